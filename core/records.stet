@@ -1,0 +1,59 @@
+// The records of a stress test, as its producers and consumers logged them.
+
+// What the queue answered. A timeout, a broken connection or a crash is `unknown`, since the
+// request may or may not have taken effect, and may yet.
+pub type Answer = accepted | refused | unknown
+
+// One attempt to send a message. A retry is another Send with the same `message`.
+pub data Send {
+  message: Text,
+  producer: Text,
+  key: Text? = none,
+  started: Moment,
+  ended: Moment,  // When the answer came, or the producer gave up.
+  answer: Answer,
+}
+
+// A consumer received a message.
+pub data Delivery { message: Text, consumer: Text, at: Moment }
+
+pub type Record = send(Send) | delivery(Delivery)
+
+// A record, and its position in the list that was audited, counted from 0.
+pub data Logged<T: Owned> { position: Int, record: T }
+
+// The records contradict themselves, so a verdict on the queue would be a guess.
+pub data BadRecord { position: Int, problem: Problem }
+pub type Problem = ends_before_start
+
+pub fn Send.may_have_landed(self) -> Bool { @answer != :refused }
+
+pub fn Record.start(self) -> Moment {
+  match self {
+    :send(send) => send.started
+    :delivery(delivery) => delivery.at
+  }
+}
+
+fn Record.end(self) -> Moment {
+  match self {
+    :send(send) => send.ended
+    :delivery(delivery) => delivery.at
+  }
+}
+
+pub fn check_times(records: [Record]) {
+  for position, record in records {
+    if record.end() < record.start() { fail BadRecord { position, problem: :ends_before_start } }
+  }
+}
+
+pub fn positions<T: Owned>(entries: [Logged<T>]) -> List<Int> {
+  entries.map(entry => entry.position)
+}
+
+// Copies the records at these positions, in order of time.
+pub fn cite(records: [Record], cited: [Int]) -> List<Logged<Record>> {
+  in_order = cited.sorted_by(position => (records[position].start(), position))
+  in_order.map(position => Logged { position, record: records[position] })
+}

@@ -1,0 +1,33 @@
+// What an audit returns.
+import ./life { Fate }
+import ./promises { Promises }
+import ./records { Logged, Record }
+
+// A message that was sent, with all of its records in order of time.
+pub data Message { id: Text, fate: Fate, history: List<Logged<Record>> }
+
+pub type Anomaly = loss(message: Text)
+
+pub data Finding { anomaly: Anomaly, evidence: List<Logged<Record>> }
+
+pub data Report {
+  messages: List<Message>,
+  violations: List<Finding>,  // These break a promise.
+  tolerated: List<Finding>,   // These happened too, but the queue never promised otherwise.
+}
+
+pub fn Anomaly.breaks(self, promises: Promises) -> Bool {
+  match self {
+    :loss(_) => not promises.delivery.may_lose
+  }
+}
+
+// Whether no promise was shown to be broken. Pending messages may yet break one.
+pub fn Report.is_clean(self) -> Bool { @violations.is_empty() }
+
+pub fn Report.count(self, fate: Fate) -> Int { @messages.count(message => message.fate == fate) }
+
+// Looks through all the messages, and returns none if this one was never sent.
+pub fn Report.message(self, id: Str) -> read Message? {
+  @messages.first_where(message => message.id == id)
+}

@@ -1,0 +1,35 @@
+// Short ways to write records and read findings. Times are in milliseconds.
+import queueaudit {
+  Anomaly, Answer, Delivery, Fate, Finding, Promises, Record, Report, Send, audit,
+}
+
+pub const at_least_once = Promises { delivery: :at_least_once, grace: 100ms }
+pub const at_most_once = Promises { ..at_least_once, delivery: :at_most_once }
+
+pub fn ms(time: Int) -> Moment { Moment.from_ms(time) }
+
+pub fn send(
+  message: Str,
+  started: Int,
+  ended: Int,
+  answer: Answer = :accepted,
+  key: Str? = "k",
+  producer: Str = "p1",
+) -> Record {
+  :send(Send { message, producer, key, started: ms(started), ended: ms(ended), answer })
+}
+
+pub fn deliver(message: Str, at: Int, consumer: Str = "c1") -> Record {
+  :delivery(Delivery { message, consumer, at: ms(at) })
+}
+
+pub fn run(records: [Record], promises: Promises = at_least_once, ended: Int = 1000) -> Report {
+  audit(records, promises, ms(ended))
+}
+
+pub fn fates(report: Report) -> List<Fate> { report.messages.map(message => message.fate) }
+
+// Each finding, with the positions of its evidence.
+pub fn cited(findings: [Finding]) -> List<(Anomaly, List<Int>)> {
+  findings.map(finding => (finding.anomaly, finding.evidence.map(entry => entry.position)))
+}
