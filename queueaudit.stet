@@ -22,6 +22,7 @@ pub type Message = report.Message
 pub type Fate = life.Fate
 pub type Finding = report.Finding
 pub type Anomaly = report.Anomaly
+pub type Origin = life.Origin
 pub type LoggedRecord = logs.Logged<Record>
 pub type BadRecord = logs.BadRecord
 pub type Problem = logs.Problem
@@ -33,9 +34,13 @@ pub fn audit(records: [Record], promises: Promises, ended: Moment) -> Report fai
 
   var messages = List<Message>(), findings = List<Finding>()
   for id, story in life.reconstruct(records) {
+    history = logs.cite(records, story.positions())
+    if story.phantom_origin(promises) is some(origin) {
+      findings.push(Finding { anomaly: :phantom(id, origin), evidence: history })
+    }
+
     if story.sends.is_empty() { continue }
     fate = story.fate(promises, ended)
-    history = logs.cite(records, story.positions())
     if fate == :lost {
       findings.push(Finding { anomaly: :loss(id), evidence: history })
     }

@@ -9,6 +9,10 @@ pub type Fate =
   | pending    // It's still within its grace period.
   | uncertain  // Its grace period passed, but the queue never said that it had accepted it.
   | refused    // The queue refused every send, and didn't deliver it.
+  | phantom    // It was delivered, though every send was refused or hadn't yet begun.
+
+// Why no send can account for a delivery.
+pub type Origin = never_sent | refused | not_yet_sent
 
 // The records that name one message, in the order that they were given.
 pub data Life { sends: List<Logged<Send>> = [], deliveries: List<Logged<Delivery>> = [] }
@@ -33,10 +37,25 @@ pub fn reconstruct(records: [Record]) -> Map<Text, Life> {
 pub fn Life.positions(self) -> List<Int> { positions(@sends) + positions(@deliveries) }
 
 pub fn Life.fate(self, promises: Promises, ended: Moment) -> Fate {
+  if @phantom_origin(promises) is not none { return :phantom }
   if not @deliveries.is_empty() { return :delivered }
   if not @sends.any(send => send.record.may_have_landed()) { return :refused }
   if @is_within_grace(promises, ended) { return :pending }
   if @sends.any(send => send.record.answer == :accepted) { :lost } else { :uncertain }
+}
+
+// Returns none if some send can account for every delivery.
+pub fn Life.phantom_origin(self, promises: Promises) -> Origin? {
+  first = try @deliveries.min_by(delivery => delivery.record.at)
+  if @sends.is_empty() { return :never_sent }
+  if not @sends.any(send => send.record.may_have_landed()) { return :refused }
+  if @sends.any(send => could_cause(send.record, first.record, promises)) { return none }
+  :not_yet_sent
+}
+
+// A delivery may come before the send's answer, and even long after it has timed out.
+fn could_cause(send: Send, delivery: Delivery, promises: Promises) -> Bool {
+  send.may_have_landed() and send.started - delivery.at <= promises.clock_skew
 }
 
 // The grace period starts again with each send that may have landed.

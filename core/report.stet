@@ -1,12 +1,12 @@
 // What an audit returns.
-import ./life { Fate }
+import ./life { Fate, Origin }
 import ./promises { Promises }
 import ./records { Logged, Record }
 
 // A message that was sent, with all of its records in order of time.
 pub data Message { id: Text, fate: Fate, history: List<Logged<Record>> }
 
-pub type Anomaly = loss(message: Text)
+pub type Anomaly = loss(message: Text) | phantom(message: Text, origin: Origin)
 
 pub data Finding { anomaly: Anomaly, evidence: List<Logged<Record>> }
 
@@ -19,6 +19,7 @@ pub data Report {
 pub fn Anomaly.breaks(self, promises: Promises) -> Bool {
   match self {
     :loss(_) => not promises.delivery.may_lose
+    :phantom(_, _) => true
   }
 }
 
