@@ -11,9 +11,11 @@ import ./core/report
 pub type Record = logs.Record
 pub type Send = logs.Send
 pub type Delivery = logs.Delivery
+pub type Ack = logs.Ack
 pub type Answer = logs.Answer
 pub type Promises = promised.Promises
 pub type Guarantee = promised.Guarantee
+pub type Completion = promised.Completion
 pub type Allowance = promised.Allowance
 
 // What comes out.

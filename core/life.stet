@@ -1,10 +1,10 @@
 // Gathers each message's records, and decides what became of it.
 import ./promises { Promises }
-import ./records { Delivery, Logged, Record, Send, positions }
+import ./records { Ack, BadRecord, Delivery, Logged, Record, Send, positions }
 
 // A sent message's final classification.
 pub type Fate =
-  | delivered
+  | delivered  // It arrived, and was acknowledged if it had to be.
   | lost       // The queue accepted it, and its grace period passed.
   | pending    // It's still within its grace period.
   | uncertain  // Its grace period passed, but the queue never said that it had accepted it.
@@ -14,8 +14,12 @@ pub type Fate =
 // Why no send can account for a delivery.
 pub type Origin = never_sent | refused | not_yet_sent
 
-// The records that name one message, in the order that they were given.
-pub data Life { sends: List<Logged<Send>> = [], deliveries: List<Logged<Delivery>> = [] }
+// The records that name one message.
+pub data Life {
+  sends: List<Logged<Send>> = [],
+  deliveries: List<Logged<Delivery>> = [],  // The earliest is first.
+  acks: List<Logged<Ack>> = [],
+}
 
 pub fn reconstruct(records: [Record]) -> Map<Text, Life> {
   var lives = Map<Text, Life>()
@@ -28,17 +32,39 @@ pub fn reconstruct(records: [Record]) -> Map<Text, Life> {
         edit life = lives.get_or_insert(delivery.message, Life {})
         life.deliveries.push(Logged { position, record: delivery })
       }
+      :ack(ack) => {
+        lives.get_or_insert(ack.message, Life {}).acks.push(Logged { position, record: ack })
+      }
     }
+  }
+
+  for _, edit life in lives {
+    life.deliveries.sort_by(delivery => (delivery.record.at, delivery.record.consumer[..]))
+    life.check_consistent()
   }
 
   lives
 }
 
-pub fn Life.positions(self) -> List<Int> { positions(@sends) + positions(@deliveries) }
+fn Life.check_consistent(self) {
+  if @acks.first_where(ack => @delivery_for(ack.record) is none) is some(stray) {
+    fail BadRecord { position: stray.position, problem: :ack_without_delivery }
+  }
+}
+
+// The index in `deliveries` of the one that an ack refers to.
+pub fn Life.delivery_for(self, ack: Ack) -> Int? {
+  earlier = @deliveries.partition_point(delivery => delivery.record.at <= ack.started)
+  @deliveries[..earlier].find_last_where(delivery => delivery.record.consumer == ack.consumer)
+}
+
+pub fn Life.positions(self) -> List<Int> {
+  positions(@sends) + positions(@deliveries) + positions(@acks)
+}
 
 pub fn Life.fate(self, promises: Promises, ended: Moment) -> Fate {
   if @phantom_origin(promises) is not none { return :phantom }
-  if not @deliveries.is_empty() { return :delivered }
+  if @may_be_done(promises) { return :delivered }
   if not @sends.any(send => send.record.may_have_landed()) { return :refused }
   if @is_within_grace(promises, ended) { return :pending }
   if @sends.any(send => send.record.answer == :accepted) { :lost } else { :uncertain }
@@ -58,8 +84,18 @@ fn could_cause(send: Send, delivery: Delivery, promises: Promises) -> Bool {
   send.may_have_landed() and send.started - delivery.at <= promises.clock_skew
 }
 
-// The grace period starts again with each send that may have landed.
+// An ack that timed out may have counted, so the queue doesn't owe another delivery.
+fn Life.may_be_done(self, promises: Promises) -> Bool {
+  match promises.done_when {
+    :delivered => not @deliveries.is_empty()
+    :acknowledged => @acks.any(ack => ack.record.answer != :refused)
+  }
+}
+
+// The grace period starts again with each of the message's records, apart from a refused send.
 fn Life.is_within_grace(self, promises: Promises, ended: Moment) -> Bool {
   wait = promises.grace + promises.clock_skew
   @sends.any(send => send.record.may_have_landed() and ended - send.record.ended <= wait)
+    or @deliveries.any(delivery => ended - delivery.record.at <= wait)
+    or @acks.any(ack => ended - ack.record.ended <= wait)
 }

@@ -17,14 +17,21 @@ pub data Send {
 // A consumer received a message.
 pub data Delivery { message: Text, consumer: Text, at: Moment }
 
-pub type Record = send(Send) | delivery(Delivery)
+// One attempt to acknowledge the consumer's latest delivery of a message. A negative
+// acknowledgment, which hands the message back, is `refused`.
+pub data Ack { message: Text, consumer: Text, started: Moment, ended: Moment, answer: Answer }
+
+pub type Record = send(Send) | delivery(Delivery) | ack(Ack)
 
 // A record, and its position in the list that was audited, counted from 0.
 pub data Logged<T: Owned> { position: Int, record: T }
 
 // The records contradict themselves, so a verdict on the queue would be a guess.
 pub data BadRecord { position: Int, problem: Problem }
-pub type Problem = ends_before_start
+
+pub type Problem =
+  | ends_before_start
+  | ack_without_delivery  // A delivery's record is missing, so its message might be called lost.
 
 pub fn Send.may_have_landed(self) -> Bool { @answer != :refused }
 
@@ -32,6 +39,7 @@ pub fn Record.start(self) -> Moment {
   match self {
     :send(send) => send.started
     :delivery(delivery) => delivery.at
+    :ack(ack) => ack.started
   }
 }
 
@@ -39,6 +47,7 @@ fn Record.end(self) -> Moment {
   match self {
     :send(send) => send.ended
     :delivery(delivery) => delivery.at
+    :ack(ack) => ack.ended
   }
 }
 

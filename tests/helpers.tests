@@ -1,10 +1,11 @@
 // Short ways to write records and read findings. Times are in milliseconds.
 import queueaudit {
-  Anomaly, Answer, Delivery, Fate, Finding, Promises, Record, Report, Send, audit,
+  Ack, Anomaly, Answer, Delivery, Fate, Finding, Promises, Record, Report, Send, audit,
 }
 
-pub const at_least_once = Promises { delivery: :at_least_once, grace: 100ms }
+pub const at_least_once = Promises { delivery: :at_least_once, done_when: :delivered, grace: 100ms }
 pub const at_most_once = Promises { ..at_least_once, delivery: :at_most_once }
+pub const until_acked = Promises { ..at_least_once, done_when: :acknowledged }
 
 pub fn ms(time: Int) -> Moment { Moment.from_ms(time) }
 
@@ -21,6 +22,16 @@ pub fn send(
 
 pub fn deliver(message: Str, at: Int, consumer: Str = "c1") -> Record {
   :delivery(Delivery { message, consumer, at: ms(at) })
+}
+
+pub fn ack(
+  message: Str,
+  started: Int,
+  ended: Int,
+  answer: Answer = :accepted,
+  consumer: Str = "c1",
+) -> Record {
+  :ack(Ack { message, consumer, started: ms(started), ended: ms(ended), answer })
 }
 
 pub fn run(records: [Record], promises: Promises = at_least_once, ended: Int = 1000) -> Report {
