@@ -2,6 +2,7 @@
 
 pub module
 
+import ./core/duplicates
 import ./core/life
 import ./core/promises as promised
 import ./core/records as logs
@@ -24,6 +25,7 @@ pub type Message = report.Message
 pub type Fate = life.Fate
 pub type Finding = report.Finding
 pub type Anomaly = report.Anomaly
+pub type Cause = duplicates.Cause
 pub type Origin = life.Origin
 pub type LoggedRecord = logs.Logged<Record>
 pub type BadRecord = logs.BadRecord
@@ -45,6 +47,10 @@ pub fn audit(records: [Record], promises: Promises, ended: Moment) -> Report fai
     fate = story.fate(promises, ended)
     if fate == :lost {
       findings.push(Finding { anomaly: :loss(id), evidence: history })
+    }
+
+    if fate == :duplicated and duplicates.find(story, promises) is some(cause) {
+      findings.push(Finding { anomaly: :duplicate(id, cause), evidence: history })
     }
 
     messages.push(Message { id, fate, history })

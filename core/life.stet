@@ -1,15 +1,17 @@
 // Gathers each message's records, and decides what became of it.
+import ./duplicates
 import ./promises { Promises }
 import ./records { Ack, BadRecord, Delivery, Logged, Record, Send, positions }
 
 // A sent message's final classification.
 pub type Fate =
-  | delivered  // It arrived, and was acknowledged if it had to be.
-  | lost       // The queue accepted it, and its grace period passed.
-  | pending    // It's still within its grace period.
-  | uncertain  // Its grace period passed, but the queue never said that it had accepted it.
-  | refused    // The queue refused every send, and didn't deliver it.
-  | phantom    // It was delivered, though every send was refused or hadn't yet begun.
+  | delivered   // It arrived, and was acknowledged if it had to be.
+  | duplicated  // It arrived again after the queue should have been done with it.
+  | lost        // The queue accepted it, and its grace period passed.
+  | pending     // It's still within its grace period.
+  | uncertain   // Its grace period passed, but the queue never said that it had accepted it.
+  | refused     // The queue refused every send, and didn't deliver it.
+  | phantom     // It was delivered, though every send was refused or hadn't yet begun.
 
 // Why no send can account for a delivery.
 pub type Origin = never_sent | refused | not_yet_sent
@@ -64,6 +66,7 @@ pub fn Life.positions(self) -> List<Int> {
 
 pub fn Life.fate(self, promises: Promises, ended: Moment) -> Fate {
   if @phantom_origin(promises) is not none { return :phantom }
+  if duplicates.find(self, promises) is not none { return :duplicated }
   if @may_be_done(promises) { return :delivered }
   if not @sends.any(send => send.record.may_have_landed()) { return :refused }
   if @is_within_grace(promises, ended) { return :pending }
@@ -80,7 +83,7 @@ pub fn Life.phantom_origin(self, promises: Promises) -> Origin? {
 }
 
 // A delivery may come before the send's answer, and even long after it has timed out.
-fn could_cause(send: Send, delivery: Delivery, promises: Promises) -> Bool {
+pub fn could_cause(send: Send, delivery: Delivery, promises: Promises) -> Bool {
   send.may_have_landed() and send.started - delivery.at <= promises.clock_skew
 }
 

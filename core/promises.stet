@@ -2,10 +2,10 @@
 
 pub type Allowance = Duration where it >= 0s
 
-pub table Guarantee | may_lose: Bool {
-  at_most_once      | true
-  at_least_once     | false
-  exactly_once      | false
+pub table Guarantee | may_lose: Bool | may_repeat: Bool {
+  at_most_once      | true           | false
+  at_least_once     | false          | true
+  exactly_once      | false          | false
 }
 
 // When the queue is done with a message. If that's once it's `acknowledged`, then until that time
@@ -16,10 +16,18 @@ pub data Promises {
   delivery: Guarantee,
   done_when: Completion,
 
+  // The queue keeps one copy of a message, however often it's sent.
+  deduplicates_sends: Bool = false,
+
   // How long a message may go unseen before it's missed. Allow for the queue's backlog, and for its
   // redelivery timeout.
   grace: Allowance,
 
   // The most by which the clocks of two producers or consumers may differ.
   clock_skew: Allowance = 0s,
+}
+
+// Whether one time is earlier than another, whatever the clocks' skew. A tie shows nothing.
+pub fn Promises.is_surely_before(self, first: Moment, second: Moment, is_one_clock: Bool) -> Bool {
+  second - first > (if is_one_clock { 0s } else { @clock_skew })
 }

@@ -1,4 +1,5 @@
 // What an audit returns.
+import ./duplicates { Cause }
 import ./life { Fate, Origin }
 import ./promises { Promises }
 import ./records { Logged, Record }
@@ -6,7 +7,10 @@ import ./records { Logged, Record }
 // A message that was sent, with all of its records in order of time.
 pub data Message { id: Text, fate: Fate, history: List<Logged<Record>> }
 
-pub type Anomaly = loss(message: Text) | phantom(message: Text, origin: Origin)
+pub type Anomaly =
+  | loss(message: Text)
+  | duplicate(message: Text, cause: Cause)
+  | phantom(message: Text, origin: Origin)
 
 pub data Finding { anomaly: Anomaly, evidence: List<Logged<Record>> }
 
@@ -19,6 +23,8 @@ pub data Report {
 pub fn Anomaly.breaks(self, promises: Promises) -> Bool {
   match self {
     :loss(_) => not promises.delivery.may_lose
+    :duplicate(_, :redelivered) => not promises.delivery.may_repeat
+    :duplicate(_, :resent) => not promises.delivery.may_repeat and promises.deduplicates_sends
     :phantom(_, _) => true
   }
 }
