@@ -4,6 +4,8 @@ pub module
 
 import ./core/duplicates
 import ./core/life
+import ./core/order
+import ./core/passage { Passage }
 import ./core/promises as promised
 import ./core/records as logs
 import ./core/report
@@ -36,24 +38,24 @@ pub type Problem = logs.Problem
 pub fn audit(records: [Record], promises: Promises, ended: Moment) -> Report fails BadRecord {
   logs.check_times(records)
 
-  var messages = List<Message>(), findings = List<Finding>()
+  var messages = List<Message>(), passages = List<Passage>(), findings = List<Finding>()
   for id, story in life.reconstruct(records) {
     history = logs.cite(records, story.positions())
-    if story.phantom_origin(promises) is some(origin) {
-      findings.push(Finding { anomaly: :phantom(id, origin), evidence: history })
-    }
-
-    if story.sends.is_empty() { continue }
     fate = story.fate(promises, ended)
-    if fate == :lost {
-      findings.push(Finding { anomaly: :loss(id), evidence: history })
+    if anomaly_in(id, story, fate, promises) is some(anomaly) {
+      findings.push(Finding { anomaly, evidence: history })
     }
 
-    if fate == :duplicated and duplicates.find(story, promises) is some(cause) {
-      findings.push(Finding { anomaly: :duplicate(id, cause), evidence: history })
+    if not story.sends.is_empty() { messages.push(Message { id, fate, history }) }
+    if fate != :phantom and Passage.of(id, story, promises) is some(passage) {
+      passages.push(passage)
     }
+  }
 
-    messages.push(Message { id, fate, history })
+  for overtaking in order.find(passages, promises) {
+    findings.push(
+      overtaking_finding(records, passages[overtaking.overtaken], passages[overtaking.by])
+    )
   }
 
   Report {
@@ -61,4 +63,24 @@ pub fn audit(records: [Record], promises: Promises, ended: Moment) -> Report fai
     violations: findings.filter(finding => finding.anomaly.breaks(promises)),
     tolerated: findings.filter(finding => not finding.anomaly.breaks(promises)),
   }
+}
+
+fn anomaly_in(id: Str, story: life.Life, fate: Fate, promises: Promises) -> Anomaly? {
+  match fate {
+    :lost => :loss(id)
+    :duplicated => duplicates.find(story, promises).map(cause => Anomaly.duplicate(id, cause))
+    :phantom => story.phantom_origin(promises).map(origin => Anomaly.phantom(id, origin))
+    :delivered | :pending | :uncertain | :refused => none
+  }
+}
+
+fn overtaking_finding(records: [Record], first: Passage, second: Passage) -> Finding {
+  accepted = first.accepted else panic("only an accepted message can be overtaken")
+  shown_by = [
+    accepted.position,
+    second.offered.position,
+    second.received.position,
+    first.received.position,
+  ]
+  Finding { anomaly: :overtaking(first.id, second.id), evidence: logs.cite(records, shown_by) }
 }

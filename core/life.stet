@@ -49,6 +49,10 @@ pub fn reconstruct(records: [Record]) -> Map<Text, Life> {
 }
 
 fn Life.check_consistent(self) {
+  if @sends.first_where(send => send.record.key != @sends[0].record.key) is some(odd) {
+    fail BadRecord { position: odd.position, problem: :key_changed }
+  }
+
   if @acks.first_where(ack => @delivery_for(ack.record) is none) is some(stray) {
     fail BadRecord { position: stray.position, problem: :ack_without_delivery }
   }

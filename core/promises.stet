@@ -19,6 +19,9 @@ pub data Promises {
   // The queue keeps one copy of a message, however often it's sent.
   deduplicates_sends: Bool = false,
 
+  // Messages that share a key are first delivered in the order that they were sent.
+  order_within_key: Bool = false,
+
   // How long a message may go unseen before it's missed. Allow for the queue's backlog, and for its
   // redelivery timeout.
   grace: Allowance,

@@ -15,7 +15,12 @@ pub data Send {
 }
 
 // A consumer received a message.
-pub data Delivery { message: Text, consumer: Text, at: Moment }
+pub data Delivery {
+  message: Text,
+  consumer: Text,
+  at: Moment,
+  place_in_batch: Int = 0,  // Orders the deliveries to one consumer that have the same time.
+}
 
 // One attempt to acknowledge the consumer's latest delivery of a message. A negative
 // acknowledgment, which hands the message back, is `refused`.
@@ -31,6 +36,7 @@ pub data BadRecord { position: Int, problem: Problem }
 
 pub type Problem =
   | ends_before_start
+  | key_changed  // Two sends of one message have different keys, so an id was probably reused.
   | ack_without_delivery  // A delivery's record is missing, so its message might be called lost.
 
 pub fn Send.may_have_landed(self) -> Bool { @answer != :refused }

@@ -10,6 +10,7 @@ pub data Message { id: Text, fate: Fate, history: List<Logged<Record>> }
 pub type Anomaly =
   | loss(message: Text)
   | duplicate(message: Text, cause: Cause)
+  | overtaking(overtaken: Text, by: Text)
   | phantom(message: Text, origin: Origin)
 
 pub data Finding { anomaly: Anomaly, evidence: List<Logged<Record>> }
@@ -25,6 +26,7 @@ pub fn Anomaly.breaks(self, promises: Promises) -> Bool {
     :loss(_) => not promises.delivery.may_lose
     :duplicate(_, :redelivered) => not promises.delivery.may_repeat
     :duplicate(_, :resent) => not promises.delivery.may_repeat and promises.deduplicates_sends
+    :overtaking(_, _) => promises.order_within_key
     :phantom(_, _) => true
   }
 }

@@ -21,8 +21,8 @@ pub fn send(
   :send(Send { message, producer, key, started: ms(started), ended: ms(ended), answer })
 }
 
-pub fn deliver(message: Str, at: Int, consumer: Str = "c1") -> Record {
-  :delivery(Delivery { message, consumer, at: ms(at) })
+pub fn deliver(message: Str, at: Int, consumer: Str = "c1", place_in_batch: Int = 0) -> Record {
+  :delivery(Delivery { message, consumer, at: ms(at), place_in_batch })
 }
 
 pub fn ack(

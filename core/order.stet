@@ -1,0 +1,75 @@
+// Finds the messages that were overtaken, without comparing every pair.
+import ./passage { Passage }
+import ./promises { Promises }
+
+// Indexes into the passages that were searched.
+pub data Overtaking { overtaken: Int, by: Int }
+
+// Which pairs of messages a sweep compares. Two times from one clock need no allowance for skew,
+// so each case needs a sweep of its own.
+table Pairs    | share_producer: Bool | share_consumer: Bool {
+  unrelated    | false                | false
+  one_producer | true                 | false
+  one_consumer | false                | true
+  one_of_each  | true                 | true
+}
+
+// Returns each message that was overtaken, with one message that overtook it.
+pub fn find(passages: [Passage], promises: Promises) -> List<Overtaking> {
+  var by_key = Map<Text, List<Int>>()
+  for index, passage in passages { by_key.get_or_insert(passage.key, []).push(index) }
+
+  var overtakers = List<Int?>.filled(passages.size, none)
+  for _, edit arrivals in by_key {
+    arrivals.sort_by(index => {
+      passage = passages[index]
+      (passage.received.at, passage.received.place_in_batch, passage.id[..])
+    })
+
+    for pairs in Pairs.all { sweep(passages, arrivals, pairs, promises, edit overtakers) }
+  }
+
+  var found = List<Overtaking>()
+  for overtaken, overtaker in overtakers {
+    if overtaker is some(by) { found.push(Overtaking { overtaken, by }) }
+  }
+
+  found
+}
+
+// Of the messages that arrived before a given one, the last to be sent overtook it if any did.
+fn sweep(
+  passages: [Passage],
+  arrivals: [Int],
+  pairs: Pairs,
+  promises: Promises,
+  edit overtakers: List<Int?>,
+) {
+  var last_sent = Map<(Text, Text), Int>(), arrived = 0
+  for index in arrivals {
+    passage = passages[index]
+
+    // This stops at `passage` itself, if not before.
+    while passages[arrivals[arrived]].received.is_before(
+      passage.received, promises, pairs.share_consumer,
+    ) {
+      next = arrivals[arrived]
+      arrived += 1
+      Passage { offered, received, .. } = passages[next]
+      if pairs.share_producer and offered.is_contested { continue }
+      edit last = last_sent.get_or_insert(pairs.group(offered.clock, received.clock), next)
+      if offered.at > passages[last].offered.at { last = next }
+    }
+
+    if overtakers[index] is none
+        and passage.accepted is some(accepted)
+        and last_sent.get(pairs.group(accepted.clock, passage.received.clock)) is some(suspect)
+        and passages[suspect].overtakes(passage, promises) {
+      overtakers[index] = suspect
+    }
+  }
+}
+
+fn Pairs.group(self, producer: Str, consumer: Str) -> (Text, Text) {
+  (if @share_producer { producer } else { "" }, if @share_consumer { consumer } else { "" })
+}
