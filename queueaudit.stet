@@ -5,6 +5,7 @@ pub module
 import ./core/duplicates
 import ./core/life
 import ./core/order
+import ./core/partitions
 import ./core/passage { Passage }
 import ./core/promises as promised
 import ./core/records as logs
@@ -15,6 +16,7 @@ pub type Record = logs.Record
 pub type Send = logs.Send
 pub type Delivery = logs.Delivery
 pub type Ack = logs.Ack
+pub type Assignment = logs.Assignment
 pub type Answer = logs.Answer
 pub type Promises = promised.Promises
 pub type Guarantee = promised.Guarantee
@@ -56,6 +58,10 @@ pub fn audit(records: [Record], promises: Promises, ended: Moment) -> Report fai
     findings.push(
       overtaking_finding(records, passages[overtaking.overtaken], passages[overtaking.by])
     )
+  }
+
+  if promises.one_consumer_per_partition {
+    findings.append(partitions.find(records, promises, ended))
   }
 
   Report {

@@ -37,6 +37,7 @@ pub fn reconstruct(records: [Record]) -> Map<Text, Life> {
       :ack(ack) => {
         lives.get_or_insert(ack.message, Life {}).acks.push(Logged { position, record: ack })
       }
+      :assignment(_) => {}
     }
   }
 

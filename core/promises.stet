@@ -22,6 +22,13 @@ pub data Promises {
   // Messages that share a key are first delivered in the order that they were sent.
   order_within_key: Bool = false,
 
+  // A partition is assigned to one consumer at a time, and only that one gets its messages.
+  one_consumer_per_partition: Bool = false,
+
+  // How long a consumer may keep a partition once another has it, and how long after giving it up
+  // it may receive messages that were on their way.
+  handover: Allowance = 0s,
+
   // How long a message may go unseen before it's missed. Allow for the queue's backlog, and for its
   // redelivery timeout.
   grace: Allowance,

@@ -19,6 +19,7 @@ pub data Delivery {
   message: Text,
   consumer: Text,
   at: Moment,
+  partition: Text? = none,  // Needed only to audit one consumer per partition.
   place_in_batch: Int = 0,  // Orders the deliveries to one consumer that have the same time.
 }
 
@@ -26,7 +27,11 @@ pub data Delivery {
 // acknowledgment, which hands the message back, is `refused`.
 pub data Ack { message: Text, consumer: Text, started: Moment, ended: Moment, answer: Answer }
 
-pub type Record = send(Send) | delivery(Delivery) | ack(Ack)
+// A consumer held a partition. `until` is when it gave the partition up or crashed, or none if it
+// held it to the end.
+pub data Assignment { consumer: Text, partition: Text, from: Moment, until: Moment? = none }
+
+pub type Record = send(Send) | delivery(Delivery) | ack(Ack) | assignment(Assignment)
 
 // A record, and its position in the list that was audited, counted from 0.
 pub data Logged<T: Owned> { position: Int, record: T }
@@ -38,6 +43,9 @@ pub type Problem =
   | ends_before_start
   | key_changed  // Two sends of one message have different keys, so an id was probably reused.
   | ack_without_delivery  // A delivery's record is missing, so its message might be called lost.
+  | no_partition  // One consumer per partition was promised, and this delivery names no partition.
+  // The same promise, and no assignment names this delivery's partition.
+  | partition_never_assigned
 
 pub fn Send.may_have_landed(self) -> Bool { @answer != :refused }
 
@@ -46,14 +54,16 @@ pub fn Record.start(self) -> Moment {
     :send(send) => send.started
     :delivery(delivery) => delivery.at
     :ack(ack) => ack.started
+    :assignment(assignment) => assignment.from
   }
 }
 
-fn Record.end(self) -> Moment {
+pub fn Record.end(self) -> Moment {
   match self {
     :send(send) => send.ended
     :delivery(delivery) => delivery.at
     :ack(ack) => ack.ended
+    :assignment(assignment) => assignment.until else assignment.from
   }
 }
 

@@ -12,6 +12,8 @@ pub type Anomaly =
   | duplicate(message: Text, cause: Cause)
   | overtaking(overtaken: Text, by: Text)
   | phantom(message: Text, origin: Origin)
+  | shared_partition(partition: Text, holder: Text, newcomer: Text)
+  | wrong_consumer(message: Text, partition: Text, consumer: Text)
 
 pub data Finding { anomaly: Anomaly, evidence: List<Logged<Record>> }
 
@@ -28,6 +30,7 @@ pub fn Anomaly.breaks(self, promises: Promises) -> Bool {
     :duplicate(_, :resent) => not promises.delivery.may_repeat and promises.deduplicates_sends
     :overtaking(_, _) => promises.order_within_key
     :phantom(_, _) => true
+    :shared_partition(_, _, _) | :wrong_consumer(_, _, _) => promises.one_consumer_per_partition
   }
 }
 

@@ -1,6 +1,6 @@
 // Short ways to write records and read findings. Times are in milliseconds.
 import queueaudit {
-  Ack, Anomaly, Answer, Delivery, Fate, Finding, Promises, Record, Report, Send, audit,
+  Ack, Anomaly, Answer, Assignment, Delivery, Fate, Finding, Promises, Record, Report, Send, audit,
 }
 
 pub const at_least_once = Promises { delivery: :at_least_once, done_when: :delivered, grace: 100ms }
@@ -22,7 +22,7 @@ pub fn send(
 }
 
 pub fn deliver(message: Str, at: Int, consumer: Str = "c1", place_in_batch: Int = 0) -> Record {
-  :delivery(Delivery { message, consumer, at: ms(at), place_in_batch })
+  :delivery(Delivery { message, consumer, at: ms(at), partition: "q0", place_in_batch })
 }
 
 pub fn ack(
@@ -33,6 +33,10 @@ pub fn ack(
   consumer: Str = "c1",
 ) -> Record {
   :ack(Ack { message, consumer, started: ms(started), ended: ms(ended), answer })
+}
+
+pub fn assign(consumer: Str, from: Int, until: Int?, partition: Str = "q0") -> Record {
+  :assignment(Assignment { consumer, partition, from: ms(from), until: until.map(ms) })
 }
 
 pub fn run(records: [Record], promises: Promises = at_least_once, ended: Int = 1000) -> Report {

@@ -1,0 +1,80 @@
+import queueaudit { BadRecord, Delivery, Promises, Record }
+import ./helpers { assign, at_least_once, cited, deliver, ms, run, send }
+
+const exclusive = Promises { ..at_least_once, one_consumer_per_partition: true }
+const relaxed = Promises { ..exclusive, handover: 10ms, clock_skew: 2ms }
+
+test "a partition can change hands, and come back" {
+  turns = [assign("c1", 0, 10), assign("c2", 10, 20), assign("c1", 20, none)]
+  traffic = [send("a", 0, 1), deliver("a", 10), deliver("a", 10, "c2"), deliver("a", 5000)]
+  expect run(turns[..] + traffic, exclusive).is_clean()
+}
+
+test "two consumers can't hold a partition at once" {
+  records = [assign("c2", 10, none), assign("c1", 0, each(some(11), none))]
+  expect cited(run(records, exclusive).violations)
+    == [(:shared_partition("q0", "c1", "c2"), [1, 0])]
+}
+
+test "partitions aren't looked at without the promise" {
+  report =
+    run([assign("c1", 0, none), assign("c2", 0, none), send("a", 0, 1), deliver("a", 5, "c3")])
+  expect report.is_clean() and report.tolerated.is_empty()
+}
+
+test "assignments may overlap if they differ in partition, or share a consumer" {
+  expect run([assign("c1", 0, 50), assign("c2", 0, 50, "q1"), assign("c1", 5, 60)], exclusive)
+    .is_clean()
+}
+
+test "a handover may overlap by its allowance and the skew" {
+  expect run([assign("c1", 0, 112), assign("c2", 100, none)], relaxed).is_clean()
+  expect not run([assign("c1", 0, 113), assign("c2", 100, none)], relaxed).is_clean()
+}
+
+test "a brief assignment in the middle of another's is no handover" {
+  expect not run([assign("c1", 0, 500), assign("c2", 100, 101)], relaxed).is_clean()
+}
+
+test "a handover that's under way at the end isn't judged" {
+  expect run([assign("c1", 0, none), assign("c2", 990, none)], relaxed).is_clean()
+}
+
+test "a consumer's own longer assignment doesn't hide a rival" {
+  report = run([assign("c1", 0, 900), assign("c2", 1, 50), assign("c1", 20, 30)], exclusive)
+  expect cited(report.violations) == [
+    (:shared_partition("q0", "c1", "c2"), [0, 1]),
+    (:shared_partition("q0", "c2", "c1"), [1, 2]),
+  ]
+}
+
+test "a message on its way may reach the old consumer for a while" {
+  records = [assign("c1", 0, 100), assign("c2", 100, none), send("a", 1, 2)]
+  expect run(records + [deliver("a", 112)], relaxed).is_clean()
+  expect cited(run(records + [deliver("a", 113)], relaxed).violations)
+    == [(:wrong_consumer("a", "q0", "c1"), [0, 1, 3])]
+}
+
+test "a consumer gets nothing before it's assigned the partition" {
+  records = [assign("c1", 0, 100), assign("c2", 100, none), send("a", 1, 2)]
+  expect run(records + [deliver("a", 98, "c2")], relaxed).is_clean()
+  expect cited(run(records + [deliver("a", 97, "c2")], relaxed).violations)
+    == [(:wrong_consumer("a", "q0", "c2"), [0, 3])]
+}
+
+test "the promise isn't passed or failed for want of records" {
+  bare = Record.delivery(Delivery { message: "a", consumer: "c1", at: ms(5) })
+  expect run([assign("c1", 0, none), bare], exclusive) fails BadRecord {
+    position: 1,
+    problem: :no_partition,
+  }
+
+  expect run([deliver("a", 5)], exclusive) fails BadRecord {
+    position: 0,
+    problem: :partition_never_assigned,
+  }
+}
+
+test "an assignment can't end before it starts" {
+  expect run([assign("c1", 5, 4)]) fails BadRecord { position: 0, problem: :ends_before_start }
+}
