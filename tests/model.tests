@@ -1,0 +1,303 @@
+// Compares the audit with a slow model that looks at every pair of records.
+import queueaudit { Anomaly, Answer, Cause, Completion, Fate, Guarantee, Promises, Record, Report }
+import random
+import ./helpers { ack, assign, deliver, run, send }
+
+type Kind = send | delivery | ack | assignment
+
+// Any record. A delivery's `from` and `until` are the same.
+data Event {
+  kind: Kind,
+  message: Text,
+  by: Text,
+  from: Int,
+  until: Int,
+  answer: Answer,
+  place: Int,
+}
+
+data World {
+  events: List<Event>,
+  promises: Promises,
+  skew: Int,
+  grace: Int,
+  handover: Int,
+  ended: Int,
+}
+
+fn key_of(message: Str) -> Str? {
+  match message {
+    "m0" => none
+    "m1" => "other"
+    else => "k"
+  }
+}
+
+// Few names and few times, so that records often overlap and tie.
+fn draw_world(edit rng: random.Rng) -> World {
+  var events: List<Event> = []
+  for _ in 0..=rng.below(24) {
+    kind: Kind = match rng.below(10) {
+      0..=2 => :send
+      3..=6 => :delivery
+      7..=8 => :ack
+      else => :assignment
+    }
+
+    from = if kind == :send { rng.below(12) } else { 6 + rng.below(16) }
+    event = Event {
+      kind,
+      message: "m{rng.below(5)}",
+      by: "{if kind == :send { "p" } else { "c" }}{rng.below(if kind == :assignment { 3 } else { 2 })}",
+      from,
+      until: from
+        + (if kind == :delivery {
+          0
+        } else {
+          rng.below(if kind == :assignment { 12 } else { 3 })
+        }),
+      answer: match rng.below(5) {
+        0 => :refused
+        1 => :unknown
+        else => :accepted
+      },
+      place: if kind == :delivery { rng.below(2) } else { 0 },
+    }
+
+    if kind != :ack or acknowledged(events, event) is not none { events.push(event) }
+  }
+
+  skew = rng.below(3)
+  grace = rng.below(16)
+  handover = rng.below(3)
+  promises = Promises {
+    delivery: Guarantee.all[rng.below(3)],
+    done_when: Completion.all[rng.below(2)],
+    deduplicates_sends: rng.below(2) == 0,
+    order_within_key: rng.below(2) == 0,
+    one_consumer_per_partition: events.any(event => event.kind == :assignment),
+    handover: handover * 1ms,
+    grace: grace * 1ms,
+    clock_skew: skew * 1ms,
+  }
+
+  World { events, promises, skew, grace, handover, ended: 15 + rng.below(15) }
+}
+
+fn Event.record(self) -> Record {
+  match @kind {
+    :send => send(@message, @from, @until, @answer, key_of(@message), @by)
+    :delivery => deliver(@message, @from, @by, @place)
+    :ack => ack(@message, @from, @until, @answer, @by)
+    :assignment => assign(@by, @from, @until)
+  }
+}
+
+fn acknowledged(events: [Event], reply: Event) -> Int? {
+  var latest: Int? = none
+  for index, event in events {
+    if event.kind == :delivery
+        and event.message == reply.message
+        and event.by == reply.by
+        and event.from <= reply.from
+        and event.from >= events[latest else index].from {
+      latest = index
+    }
+  }
+
+  latest
+}
+
+fn World.of(self, kind: Kind, id: Str) -> List<Event> {
+  @events.filter(event => event.kind == kind and event.message == id)
+}
+
+fn World.live_sends(self, id: Str) -> List<Event> {
+  @of(:send, id).filter(event => event.answer != :refused)
+}
+
+fn World.copies(self, delivery: Event) -> Int {
+  @live_sends(delivery.message).count(event => event.from <= delivery.from + @skew)
+}
+
+fn World.is_phantom(self, id: Str) -> Bool { @of(:delivery, id).any(event => @copies(event) == 0) }
+
+fn World.accepted_acks(self, index: Int) -> List<Event> {
+  @events.filter(
+    event => event.kind == :ack
+      and event.answer == :accepted
+      and acknowledged(@events, event) == index
+  )
+}
+
+fn World.is_finished(self, index: Int) -> Bool {
+  @promises.done_when == :delivered or not @accepted_acks(index).is_empty()
+}
+
+fn World.duplicate(self, id: Str) -> Cause? {
+  var cause: Cause? = none
+  for index, delivery in @events {
+    if delivery.kind != :delivery or delivery.message != id { continue }
+    var used_up = 0
+    for other_index, other in @events {
+      if other.kind != :delivery or other.message != id or other_index == index { continue }
+      margin = if other.by == delivery.by { 0 } else { @skew }
+      if (@is_finished(index) and @is_finished(other_index) and other.from <= delivery.from)
+          or @accepted_acks(other_index).any(reply => reply.until + margin < delivery.from) {
+        used_up += 1
+      }
+    }
+
+    if used_up >= @copies(delivery) { return :redelivered }
+    if used_up > 0 { cause = :resent }
+  }
+
+  cause
+}
+
+fn World.fate(self, id: Str) -> Fate {
+  if @is_phantom(id) { return :phantom }
+  if @duplicate(id) is not none { return :duplicated }
+  if @promises.done_when == :delivered and not @of(:delivery, id).is_empty() { return :delivered }
+  if @of(:ack, id).any(event => event.answer != :refused) { return :delivered }
+  activity = @live_sends(id) + @of(:delivery, id) + @of(:ack, id)
+  last_seen = activity.map(event => event.until).max() else return :refused
+  if last_seen + @grace + @skew >= @ended { return :pending }
+  if @of(:send, id).any(event => event.answer == :accepted) { :lost } else { :uncertain }
+}
+
+// Whether `event` ended before all of `later` began. One clock needs no allowance for skew, unless
+// another clock has a record so close that it might be the earliest.
+fn World.precedes_all(self, event: Event, later: [Event]) -> Bool {
+  first = later.min_by(other => (other.from, other.place)) else return false
+  event.until + @skew < first.from
+    or ((event.until, event.place) < (first.from, first.place)
+      and later.all(other => other.by == event.by or other.from > first.from + @skew))
+}
+
+fn World.overtook(self, second: Str, first: Str) -> Bool {
+  if key_of(first) is none or key_of(first) != key_of(second) { return false }
+  if @is_phantom(first) or @is_phantom(second) { return false }
+  if @promises.delivery == :at_most_once
+      and not @promises.deduplicates_sends
+      and @live_sends(first).size > 1 {
+    return false
+  }
+
+  accepted_sends = @of(:send, first).filter(event => event.answer == :accepted)
+  accepted = accepted_sends.min_by(event => (event.until, event.by[..])) else return false
+  deliveries = @of(:delivery, second)
+  arrival = deliveries.min_by(event => (event.from, event.by[..], event.place)) else return false
+  @precedes_all(accepted, @live_sends(second)) and @precedes_all(arrival, @of(:delivery, first))
+}
+
+fn World.clash(self, a: Event, b: Event) -> Bool {
+  a.kind == :assignment
+    and b.kind == :assignment
+    and a.by != b.by
+    and a.until > b.from + @handover + @skew
+    and b.until > a.from + @handover + @skew
+}
+
+fn World.holds_partition(self, delivery: Event) -> Bool {
+  @events.any(
+    event => event.kind == :assignment
+      and event.by == delivery.by
+      and event.from - @skew <= delivery.from <= event.until + @handover + @skew
+  )
+}
+
+// A line for each finding, which leaves out the witness where there may be a choice of them.
+fn World.expected(self) -> List<(Text, Bool)> {
+  var lines = List<(Text, Bool)>()
+  ids = ["m0", "m1", "m2", "m3", "m4"]
+  for id in ids {
+    if @fate(id) == :phantom { lines.push(("phantom {id}", true)) }
+    if @fate(id) == :lost {
+      lines.push(("loss {id}", @promises.delivery != :at_most_once))
+    }
+
+    if @fate(id) == :duplicated and @duplicate(id) is some(cause) {
+      is_forbidden = cause == :redelivered or @promises.deduplicates_sends
+      lines.push(("{cause} {id}", is_forbidden and @promises.delivery != :at_least_once))
+    }
+
+    if ids.any(other => @overtook(other, id)) {
+      lines.push(("overtaken {id}", @promises.order_within_key))
+    }
+  }
+
+  for event in @events {
+    if @events.any(
+      other => @clash(other, event) and (other.from, other.by[..]) < (event.from, event.by[..])
+    ) {
+      lines.push(("shared {event.by}", true))
+    }
+
+    if @promises.one_consumer_per_partition
+        and event.kind == :delivery
+        and not @holds_partition(event) {
+      lines.push(("wrong {event.message} {event.by}", true))
+    }
+  }
+
+  lines.sorted()
+}
+
+fn line(anomaly: Anomaly) -> Text {
+  match anomaly {
+    :loss(id) => "loss {id}"
+    :duplicate(id, cause) => "{cause} {id}"
+    :overtaking(id, _) => "overtaken {id}"
+    :phantom(id, _) => "phantom {id}"
+    :shared_partition(_, _, newcomer) => "shared {newcomer}"
+    :wrong_consumer(id, _, consumer) => "wrong {id} {consumer}"
+  }
+}
+
+fn actual(report: Report) -> List<(Text, Bool)> {
+  violations = report.violations.map(finding => (line(finding.anomaly), true))
+  (violations + report.tolerated.map(finding => (line(finding.anomaly), false))).sorted()
+}
+
+// Returns the kinds of finding that came up.
+fn compare(world: World) -> List<Text> {
+  records = world.events.map(event => event.record())
+  report = run(records, world.promises, world.ended)
+  sent = Set.of(world.events.filter(event => event.kind == :send).map(event => event.message))
+  expect report.messages.map(message => message.id).sorted() == sent.keys().sorted()
+  for message in report.messages { expect message.fate == world.fate(message.id) }
+  expect actual(report) == world.expected()
+
+  for finding in report.violations + report.tolerated {
+    expect finding.evidence.all(entry => records[entry.position] == entry.record)
+    shown = finding.evidence.map(entry => world.events[entry.position])
+    if finding.anomaly is :overtaking(first, second) { expect world.overtook(second, first) }
+
+    // The evidence is enough: audited alone, it shows the same thing.
+    has_assignment = shown.any(event => event.kind == :assignment)
+    if finding.anomaly is :wrong_consumer(_, _, _) and not has_assignment { continue }
+    promises = Promises { ..world.promises, one_consumer_per_partition: has_assignment }
+    alone = run(shown.map(event => event.record()), promises, world.ended)
+    expect (alone.violations + alone.tolerated).any(again => again.anomaly == finding.anomaly)
+  }
+
+  actual(report).map(((text, _)) => text.cut(' ').0)
+}
+
+test "the audit agrees with the model, on every kind of finding" {
+  set_time_limit(120s)
+  var rng = random.new(1), seen = Map<Text, Int>()
+  for _ in 0..10_000 {
+    for kind in compare(draw_world(edit rng)) { seen.increment(kind) }
+  }
+
+  expect seen.size == 7 and seen.all((_, count) => count > 100)
+}
+
+test "the audit agrees with the model, in whatever order the records come" (seed: u64) {
+  var rng = random.new(seed)
+  var world = draw_world(edit rng)
+  rng.shuffle(edit world.events)
+  _ = compare(world)
+}
