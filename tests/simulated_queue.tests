@@ -1,0 +1,129 @@
+// Audits a simulated queue whose real behavior is known. Its clients time out, retry, crash and
+// hand over, and their clocks disagree.
+import queueaudit { Answer, Completion, Guarantee, Promises, Record, Report }
+import random
+import ./helpers { ack, assign, deliver, run, send }
+
+const clock_skew = 6
+const handover = 4
+const grace = 50
+
+type Queue {
+  promises: Promises,
+  rng: random.Rng,
+  clock_errors: Map<Text, Int>,
+  now: Int = 100,
+  waiting: List<Text> = [],
+  landed: Set<Text> = Set(),
+  promised: Set<Text> = Set(),  // The producer was told that these were accepted.
+  consumed: Set<Text> = Set(),
+  holder: Text = "c0",
+  held_since: Int = 100,
+  next_message: Int = 0,
+  records: List<Record> = [],
+}
+
+fn Queue.new(seed: u64) -> Queue {
+  var rng = random.new(seed)
+  promises = Promises {
+    delivery: Guarantee.all[rng.below(3)],
+    done_when: Completion.all[rng.below(2)],
+    deduplicates_sends: rng.below(2) == 0,
+    order_within_key: true,
+    one_consumer_per_partition: true,
+    handover: handover * 1ms,
+    grace: grace * 1ms,
+    clock_skew: clock_skew * 1ms,
+  }
+
+  var clock_errors = Map<Text, Int>()
+  for name in ["p0", "p1", "c0", "c1", "c2"] { clock_errors[name] = rng.below(clock_skew + 1) }
+  Queue { promises, rng, clock_errors }
+}
+
+fn Queue.clock(self, name: Str) -> Int { @now + @clock_errors[name] }
+
+fn Queue.one_in(edit self, times: Int) -> Bool { @rng.below(times) == 0 }
+
+fn Queue.draw_answer(edit self) -> Answer {
+  match @rng.below(6) {
+    0 => :refused
+    1 | 2 => :unknown
+    else => :accepted
+  }
+}
+
+// A new message or a retry reaches the queue, perhaps well after its producer gave up on it.
+fn Queue.produce(edit self) {
+  if not @one_in(3) { @next_message += 1 }
+  id = "m{@next_message - @rng.below(2)}"
+  producer = "p{@rng.below(2)}"
+  answer = @draw_answer()
+  ended = @clock(producer) + (if answer == :unknown { -@rng.below(30) } else { @rng.below(3) })
+  started = min(ended, @clock(producer)) - @rng.below(3)
+  @records.push(send(id, started, ended, answer, producer: producer))
+
+  if answer == :accepted { @promised.add(id) }
+  if answer == :refused or (answer == :unknown and @one_in(2)) { return }
+  if not (@promises.deduplicates_sends and @landed.has(id)) { @waiting.push(id) }
+  @landed.add(id)
+}
+
+fn Queue.consume(edit self) {
+  if @waiting.is_empty() { return }
+  id = copy @waiting[0]
+  at = @clock(@holder)
+  @records.push(deliver(id, at, @holder))
+  if @promises.done_when == :acknowledged {
+    if @one_in(4) { return }  // The consumer crashed.
+    answer = @draw_answer()
+    @records.push(ack(id, at, at + @rng.below(5), answer, @holder))
+    if answer != :refused { @consumed.add(id) }
+    if answer == :refused or (answer == :unknown and @one_in(2)) { return }
+  }
+
+  @consumed.add(id)
+  if not (@promises.delivery == :at_least_once and @one_in(5)) { _ = @waiting.remove(0) }
+}
+
+// The old consumer is slow to hear of it.
+fn Queue.hand_over(edit self) {
+  from = @held_since + @clock_errors[@holder]
+  @records.push(assign(@holder, from, @clock(@holder) + @rng.below(handover + 1)))
+  @holder = "c{@rng.below(3)}"
+  @held_since = @now
+}
+
+// Runs a stress test, lets the consumers catch up and waits out the grace period.
+fn Queue.stress(edit self, drops_messages: Bool) -> Report {
+  for _ in 0..400 {
+    @now += @rng.below(3)
+    match @rng.below(20) {
+      0 => @hand_over()
+      1 => if drops_messages and not @waiting.is_empty() { _ = @waiting.remove(0) }
+      2..=9 => @produce()
+      else => @consume()
+    }
+  }
+
+  while not @waiting.is_empty() {
+    @now += 1
+    @consume()
+  }
+
+  @hand_over()
+  @rng.shuffle(edit @records)
+  run(@records, @promises, @now + 2 * grace)
+}
+
+test "a queue that keeps its promises is never accused" (seed: u64) {
+  var queue = Queue(seed)
+  expect queue.stress(drops_messages: queue.promises.delivery == :at_most_once).violations == []
+}
+
+test "a queue that drops messages is caught for exactly those that it had accepted" (seed: u64) {
+  var queue = Queue(seed)
+  report = queue.stress(drops_messages: true)
+  lost = report.messages.filter(message => message.fate == :lost).map(message => message.id)
+  expect Set.of(lost) == queue.promised.difference(queue.consumed)
+}
