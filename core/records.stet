@@ -82,3 +82,44 @@ pub fn cite(records: [Record], cited: [Int]) -> List<Logged<Record>> {
   in_order = cited.sorted_by(position => (records[position].start(), position))
   in_order.map(position => Logged { position, record: records[position] })
 }
+
+pub Record is Shown {
+  fn text(self) -> Text {
+    match self {
+      :send(send) => {
+        key = if send.key is some(name) { " with key {name}" } else { "" }
+        "{send.producer} sent {send.message}{key}: {send.answer} after {send.ended - send.started}"
+      }
+      :delivery(delivery) => {
+        source = if delivery.partition is some(name) { " from {name}" } else { "" }
+        place = if delivery.place_in_batch != 0 {
+          ", at place {delivery.place_in_batch} in its batch"
+        } else {
+          ""
+        }
+
+        "{delivery.consumer} received {delivery.message}{source}{place}"
+      }
+      :ack(ack) =>
+        "{ack.consumer} acknowledged {ack.message}: {ack.answer} after {ack.ended - ack.started}"
+      :assignment(held) => {
+        end = if held.until is some(time) { "{time}" } else { "the end" }
+        "{held.consumer} held {held.partition} until {end}"
+      }
+    }
+  }
+}
+
+pub BadRecord is Shown {
+  fn text(self) -> Text {
+    reason = match @problem {
+      :ends_before_start => "it ends before it starts"
+      :key_changed => "an earlier send of its message has another key"
+      :ack_without_delivery => "its message hadn't been delivered to that consumer"
+      :no_partition => "it names no partition, and one consumer per partition is promised"
+      :partition_never_assigned => "no assignment names its partition"
+    }
+
+    "can't audit record #{@position}: {reason}"
+  }
+}

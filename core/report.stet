@@ -43,3 +43,47 @@ pub fn Report.count(self, fate: Fate) -> Int { @messages.count(message => messag
 pub fn Report.message(self, id: Str) -> read Message? {
   @messages.first_where(message => message.id == id)
 }
+
+pub Anomaly is Shown {
+  fn text(self) -> Text {
+    match self {
+      :loss(id) => "{id} was lost"
+      :duplicate(id, :resent) => "{id} was duplicated, which its producer's retry may explain"
+      :duplicate(id, :redelivered) => "{id} was duplicated by the queue"
+      :overtaking(first, second) => "{first} was overtaken by {second}"
+      :phantom(id, :never_sent) => "{id} was delivered but never sent"
+      :phantom(id, :refused) => "{id} was delivered though the queue refused it"
+      :phantom(id, :not_yet_sent) => "{id} was delivered before it was sent"
+      :shared_partition(name, holder, newcomer) => "{holder} and {newcomer} held {name} at once"
+      :wrong_consumer(id, name, consumer) => "{consumer} received {id} without holding {name}"
+    }
+  }
+}
+
+// The anomaly, and then a line for each record that shows it.
+pub Finding is Shown {
+  fn text(self) -> Text {
+    var text = "{@anomaly}"
+    for entry in @evidence {
+      text.add("\n  #{entry.position} {entry.record.start()} {entry.record}")
+    }
+
+    text
+  }
+}
+
+// The totals, and then each violation.
+pub Report is Shown {
+  fn text(self) -> Text {
+    var text = "{@messages.size.with_noun("message", "messages")} sent"
+    for fate in Fate.all {
+      if @count(fate) > 0 { text.add(", {@count(fate)} {fate}") }
+    }
+
+    text.add(
+      "\n{@violations.size.with_noun("violation", "violations")}, {@tolerated.size} tolerated"
+    )
+    for finding in @violations { text.add("\n\n{finding}") }
+    text
+  }
+}
