@@ -1,4 +1,5 @@
 // The records of a stress test, as its producers and consumers logged them.
+import json { Json }
 
 // What the queue answered. A timeout, a broken connection or a crash is `unknown`, since the
 // request may or may not have taken effect, and may yet.
@@ -32,6 +33,9 @@ pub data Ack { message: Text, consumer: Text, started: Moment, ended: Moment, an
 pub data Assignment { consumer: Text, partition: Text, from: Moment, until: Moment? = none }
 
 pub type Record = send(Send) | delivery(Delivery) | ack(Ack) | assignment(Assignment)
+
+// In JSON, "type" names the case, and times are in RFC 3339.
+pub Record is Json { tag = :member("type") }
 
 // A record, and its position in the list that was audited, counted from 0.
 pub data Logged<T: Owned> { position: Int, record: T }
