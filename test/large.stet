@@ -1,0 +1,60 @@
+// Audits runs that are far larger than a usual stress test, in the shapes that would be slowest if
+// records were compared in pairs.
+import queueaudit { Ack, Assignment, Delivery, Promises, Record, Report, Send }
+
+const size = 100_000
+
+const promises = Promises {
+  delivery: :exactly_once,
+  done_when: :acknowledged,
+  order_within_key: true,
+  one_consumer_per_partition: true,
+  grace: 1s,
+  clock_skew: 5ms,
+}
+
+// Each message has the same key and partition, and a consumer of its own that holds it for 1 ms.
+fn traffic(id_of: fn(Int) -> Text, turn_of: fn(Int) -> Int) -> List<Record> {
+  var records = List<Record>()
+  for number in 0..size {
+    message = id_of(number)
+    consumer = "c{number}"
+    sent = Moment.from_ms(number)
+    at = Moment.from_ms(size + turn_of(number))
+    records.push(:send(Send {
+      message,
+      producer: "p",
+      key: "k",
+      started: sent,
+      ended: sent,
+      answer: :accepted,
+    }))
+
+    records.push(:assignment(Assignment { consumer, partition: "q", from: at, until: at + 1ms }))
+    records.push(:delivery(Delivery { message, consumer, partition: "q", at }))
+    records.push(:ack(Ack { message, consumer, started: at, ended: at, answer: :accepted }))
+  }
+
+  records
+}
+
+fn timed_audit(name: Str, records: [Record]) -> Report {
+  start = Clock.monotonic()
+  report = queueaudit.audit(records, promises, Moment.from_ms(3 * size))
+  Console.print("{name}: {records.size} records in {Clock.monotonic() - start}")
+  report
+}
+
+fn main() {
+  healthy = timed_audit("in order", traffic(number => "m{number}", number => number))
+  if not healthy.is_clean() or healthy.count(:delivered) != size {
+    panic("a healthy run was accused")
+  }
+
+  // The last six arrive too close to the first delivery for the clocks to tell.
+  reversed = timed_audit("reversed", traffic(number => "m{number}", number => size - number))
+  if reversed.violations.size != size - 6 { panic("overtakings were miscounted") }
+
+  retried = timed_audit("one message", traffic(_ => "m", number => number))
+  if not retried.is_clean() or retried.count(:duplicated) != 1 { panic("retries were misjudged") }
+}
