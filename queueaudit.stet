@@ -6,10 +6,10 @@ import ./core/duplicates
 import ./core/life
 import ./core/order
 import ./core/partitions
-import ./core/passage { Passage }
 import ./core/promises as promised
 import ./core/records as logs
 import ./core/report
+import ./core/verdicts
 
 // What goes in.
 pub type Record = logs.Record
@@ -39,54 +39,16 @@ pub type Problem = logs.Problem
 // `ended` is when the consumers stopped listening.
 pub fn audit(records: [Record], promises: Promises, ended: Moment) -> Report fails BadRecord {
   logs.check_times(records)
-
-  var messages = List<Message>(), passages = List<Passage>(), findings = List<Finding>()
-  for id, story in life.reconstruct(records) {
-    history = logs.cite(records, story.positions())
-    fate = story.fate(promises, ended)
-    if anomaly_in(id, story, fate, promises) is some(anomaly) {
-      findings.push(Finding { anomaly, evidence: history })
-    }
-
-    if not story.sends.is_empty() { messages.push(Message { id, fate, history }) }
-    if fate != :phantom and Passage.of(id, story, promises) is some(passage) {
-      passages.push(passage)
-    }
-  }
-
-  for overtaking in order.find(passages, promises) {
-    findings.push(
-      overtaking_finding(records, passages[overtaking.overtaken], passages[overtaking.by])
-    )
-  }
-
+  lives = life.reconstruct(records)
+  var findings =
+    verdicts.find(lives, records, promises, ended) + order.find(lives, records, promises)
   if promises.one_consumer_per_partition {
     findings.append(partitions.find(records, promises, ended))
   }
 
   Report {
-    messages,
+    messages: verdicts.classify(lives, records, promises, ended),
     violations: findings.filter(finding => finding.anomaly.breaks(promises)),
     tolerated: findings.filter(finding => not finding.anomaly.breaks(promises)),
   }
-}
-
-fn anomaly_in(id: Str, story: life.Life, fate: Fate, promises: Promises) -> Anomaly? {
-  match fate {
-    :lost => :loss(id)
-    :duplicated => duplicates.find(story, promises).map(cause => Anomaly.duplicate(id, cause))
-    :phantom => story.phantom_origin(promises).map(origin => Anomaly.phantom(id, origin))
-    :delivered | :pending | :uncertain | :refused => none
-  }
-}
-
-fn overtaking_finding(records: [Record], first: Passage, second: Passage) -> Finding {
-  accepted = first.accepted else panic("only an accepted message can be overtaken")
-  shown_by = [
-    accepted.position,
-    second.offered.position,
-    second.received.position,
-    first.received.position,
-  ]
-  Finding { anomaly: :overtaking(first.id, second.id), evidence: logs.cite(records, shown_by) }
 }

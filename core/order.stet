@@ -1,9 +1,9 @@
 // Finds the messages that were overtaken, without comparing every pair.
+import ./life { Life }
 import ./passage { Passage }
 import ./promises { Promises }
-
-// Indexes into the passages that were searched.
-pub data Overtaking { overtaken: Int, by: Int }
+import ./records { Record, cite }
+import ./report { Finding }
 
 // Which pairs of messages a sweep compares. Two times from one clock need no allowance for skew,
 // so each case needs a sweep of its own.
@@ -15,7 +15,23 @@ table Pairs    | share_producer: Bool | share_consumer: Bool {
 }
 
 // Returns each message that was overtaken, with one message that overtook it.
-pub fn find(passages: [Passage], promises: Promises) -> List<Overtaking> {
+pub fn find(lives: Map<Text, Life>, records: [Record], promises: Promises) -> List<Finding> {
+  passages = lives.filter_map((id, life) => Passage.of(id, life, promises))
+  var findings = List<Finding>()
+  for index, overtaker in overtakers_of(passages, promises) {
+    first = passages[index]
+    second = passages[overtaker else continue]
+    accepted = first.accepted else panic("only an accepted message can be overtaken")
+    marks = [accepted, second.offered, second.received, first.received]
+    evidence = cite(records, marks.map(mark => mark.position))
+    findings.push(Finding { anomaly: :overtaking(first.id, second.id), evidence })
+  }
+
+  findings
+}
+
+// For each passage, the index of one that overtook it, if any did.
+fn overtakers_of(passages: [Passage], promises: Promises) -> List<Int?> {
   var by_key = Map<Text, List<Int>>()
   for index, passage in passages { by_key.get_or_insert(passage.key, []).push(index) }
 
@@ -29,12 +45,7 @@ pub fn find(passages: [Passage], promises: Promises) -> List<Overtaking> {
     for pairs in Pairs.all { sweep(passages, arrivals, pairs, promises, edit overtakers) }
   }
 
-  var found = List<Overtaking>()
-  for overtaken, overtaker in overtakers {
-    if overtaker is some(by) { found.push(Overtaking { overtaken, by }) }
-  }
-
-  found
+  overtakers
 }
 
 // Of the messages that arrived before a given one, the last to be sent overtook it if any did.

@@ -24,6 +24,7 @@ pub data Passage {
 
 // Returns none for a message whose order can't be judged.
 pub fn Passage.of(id: Str, life: Life, promises: Promises) -> Passage? {
+  if life.phantom_origin(promises) is not none { return none }
   sends = life.sends.filter(send => send.record.may_have_landed())
   key = try (try sends.first()).record.key
   offered = try earliest(sends.map(start_mark), promises)

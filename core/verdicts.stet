@@ -1,0 +1,47 @@
+// Turns each message's life into its classification, and into a finding if it went wrong.
+import ./duplicates
+import ./life { Life }
+import ./promises { Promises }
+import ./records { Record, cite }
+import ./report { Anomaly, Finding, Message }
+
+pub fn classify(
+  lives: Map<Text, Life>,
+  records: [Record],
+  promises: Promises,
+  ended: Moment,
+) -> List<Message> {
+  var messages = List<Message>()
+  for id, life in lives {
+    if life.sends.is_empty() { continue }
+    history = cite(records, life.positions())
+    messages.push(Message { id, fate: life.fate(promises, ended), history })
+  }
+
+  messages
+}
+
+// Losses, duplicates and phantoms.
+pub fn find(
+  lives: Map<Text, Life>,
+  records: [Record],
+  promises: Promises,
+  ended: Moment,
+) -> List<Finding> {
+  var findings = List<Finding>()
+  for id, life in lives {
+    anomaly = anomaly_in(id, life, promises, ended) else continue
+    findings.push(Finding { anomaly, evidence: cite(records, life.positions()) })
+  }
+
+  findings
+}
+
+fn anomaly_in(id: Str, life: Life, promises: Promises, ended: Moment) -> Anomaly? {
+  match life.fate(promises, ended) {
+    :lost => :loss(id)
+    :duplicated => duplicates.find(life, promises).map(cause => Anomaly.duplicate(id, cause))
+    :phantom => life.phantom_origin(promises).map(origin => Anomaly.phantom(id, origin))
+    :delivered | :pending | :uncertain | :refused => none
+  }
+}
