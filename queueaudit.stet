@@ -9,6 +9,7 @@ import ./core/partitions
 import ./core/promises as promised
 import ./core/records as logs
 import ./core/report
+import ./core/rules
 import ./core/verdicts
 
 // What goes in.
@@ -38,6 +39,13 @@ pub type Problem = logs.Problem
 // Classifies every sent message, and finds what went wrong. The records may be in any order.
 // `ended` is when the consumers stopped listening.
 pub fn audit(records: [Record], promises: Promises, ended: Moment) -> Report fails BadRecord {
+  claim if succeeds { rules.classifies_once(result.messages, records) }
+  claim if succeeds {
+    every message in result.messages {
+      rules.is_fair(message.fate, records, message.id, promises, ended)
+    }
+  }
+
   logs.check_times(records)
   lives = life.reconstruct(records)
   var findings =

@@ -15,6 +15,8 @@ pub type Cause =
 type Finish { consumer: Str, at: Moment }
 
 pub fn find(life: Life, promises: Promises) -> Cause? {
+  claim if result is not none { life.deliveries.size >= 2 }
+
   if life.deliveries.size < 2 { return none }
 
   var sends = life.sends.map(send => send.record).filter(send => send.may_have_landed())

@@ -2,6 +2,7 @@
 import ./duplicates
 import ./promises { Promises }
 import ./records { Ack, BadRecord, Delivery, Logged, Record, Send, positions }
+import ./rules
 
 // A sent message's final classification.
 pub type Fate =
@@ -24,29 +25,41 @@ pub data Life {
 }
 
 pub fn reconstruct(records: [Record]) -> Map<Text, Life> {
+  claim if succeeds { describe_all(result, records) }
+
   var lives = Map<Text, Life>()
   for position, record in records {
-    match record {
-      :send(send) => {
-        lives.get_or_insert(send.message, Life {}).sends.push(Logged { position, record: send })
-      }
-      :delivery(delivery) => {
-        edit life = lives.get_or_insert(delivery.message, Life {})
-        life.deliveries.push(Logged { position, record: delivery })
-      }
-      :ack(ack) => {
-        lives.get_or_insert(ack.message, Life {}).acks.push(Logged { position, record: ack })
-      }
-      :assignment(_) => {}
-    }
+    invariant describe_all(lives, records[..position])
+
+    id = record.message() else continue
+    lives.get_or_insert(id, Life {}).add(position, record)
   }
 
   for _, edit life in lives {
-    life.deliveries.sort_by(delivery => (delivery.record.at, delivery.record.consumer[..]))
+    life.sort_deliveries()
     life.check_consistent()
   }
 
   lives
+}
+
+fn Life.add(edit self, position: Int, record: Record) {
+  claim every other: Record {
+    @has(other) == ((old self).has(other) or (other == record and record.message() is not none))
+  }
+
+  match record {
+    :send(send) => @sends.push(Logged { position, record: send })
+    :delivery(delivery) => @deliveries.push(Logged { position, record: delivery })
+    :ack(ack) => @acks.push(Logged { position, record: ack })
+    :assignment(_) => {}
+  }
+}
+
+fn Life.sort_deliveries(edit self) {
+  claim every record: Record { @has(record) == (old self).has(record) }
+
+  @deliveries.sort_by(delivery => (delivery.record.at, delivery.record.consumer[..]))
 }
 
 fn Life.check_consistent(self) {
@@ -106,4 +119,54 @@ fn Life.is_within_grace(self, promises: Promises, ended: Moment) -> Bool {
   @sends.any(send => send.record.may_have_landed() and ended - send.record.ended <= wait)
     or @deliveries.any(delivery => ended - delivery.record.at <= wait)
     or @acks.any(ack => ended - ack.record.ended <= wait)
+}
+
+// The claims above are written in these terms.
+
+pub spec fn Life.has(self, record: Record) -> Bool {
+  match record {
+    :send(send) => any logged in @sends { logged.record == send }
+    :delivery(delivery) => any logged in @deliveries { logged.record == delivery }
+    :ack(ack) => any logged in @acks { logged.record == ack }
+    :assignment(_) => false
+  }
+}
+
+// This life has all the records that name the message, and no others.
+pub spec fn Life.describes(self, id: Str, records: [Record]) -> Bool {
+  every record: Record {
+    @has(record) == (records.has(record) and record.message() == id)
+  }
+}
+
+pub spec fn describe_all(lives: Map<Text, Life>, records: [Record]) -> Bool {
+  (every id, life in lives { life.describes(id, records) }) and every record in records {
+    if record.message() is some(id) { lives.has(id) }
+  }
+}
+
+pub proof fn fate_is_fair(
+  life: Life,
+  id: Str,
+  records: [Record],
+  promises: Promises,
+  ended: Moment,
+) {
+  require life.describes(id, records)
+  claim rules.is_fair(life.fate(promises, ended), records, id, promises, ended)
+  claim rules.was_sent(records, id) == not life.sends.is_empty()
+
+  prove every logged in life.sends { life.has(:send(logged.record)) }
+  prove every logged in life.deliveries { life.has(:delivery(logged.record)) }
+  prove every logged in life.acks { life.has(:ack(logged.record)) }
+  prove every record in records {
+    if record.message() == id { life.has(record) }
+  }
+
+  prove rules.was_delivered(records, id) == not life.deliveries.is_empty()
+  prove rules.was_accepted(records, id) == life.sends.any(send => send.record.answer == :accepted)
+  prove rules.may_have_landed(records, id) == life.sends.any(send => send.record.may_have_landed())
+  prove rules.may_be_acknowledged(records, id)
+    == life.acks.any(ack => ack.record.answer != :refused)
+  prove rules.is_in_grace(records, id, promises, ended) == life.is_within_grace(promises, ended)
 }

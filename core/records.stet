@@ -53,6 +53,15 @@ pub type Problem =
 
 pub fn Send.may_have_landed(self) -> Bool { @answer != :refused }
 
+pub fn Record.message(self) -> Str? {
+  match self {
+    :send(send) => send.message
+    :delivery(delivery) => delivery.message
+    :ack(ack) => ack.message
+    :assignment(_) => none
+  }
+}
+
 pub fn Record.start(self) -> Moment {
   match self {
     :send(send) => send.started

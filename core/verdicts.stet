@@ -1,9 +1,10 @@
 // Turns each message's life into its classification, and into a finding if it went wrong.
 import ./duplicates
-import ./life { Life }
+import ./life { Life, describe_all, fate_is_fair }
 import ./promises { Promises }
 import ./records { Record, cite }
 import ./report { Anomaly, Finding, Message }
+import ./rules
 
 pub fn classify(
   lives: Map<Text, Life>,
@@ -11,8 +12,24 @@ pub fn classify(
   promises: Promises,
   ended: Moment,
 ) -> List<Message> {
+  proved require describe_all(lives, records)
+  claim rules.classifies_once(result, records)
+  claim every message in result {
+    rules.is_fair(message.fate, records, message.id, promises, ended)
+  }
+
   var messages = List<Message>()
   for id, life in lives {
+    invariant every other: Text {
+      messages.count(message => message.id == other)
+        == (if rules.was_sent(records, other) and not _rest.has(other) { 1 } else { 0 })
+    }
+
+    invariant every message in messages {
+      rules.is_fair(message.fate, records, message.id, promises, ended)
+    }
+
+    proof fate_is_fair(life, id, records, promises, ended)
     if life.sends.is_empty() { continue }
     history = cite(records, life.positions())
     messages.push(Message { id, fate: life.fate(promises, ended), history })

@@ -1,0 +1,75 @@
+// The terms that the claims use. They speak only of the records, and call nothing that the audit
+// itself does.
+import ./life { Fate }
+import ./promises { Promises }
+import ./records { Record }
+import ./report { Message }
+
+pub spec fn was_sent(records: [Record], id: Str) -> Bool {
+  any record in records { record is :send(send) and send.message == id }
+}
+
+pub spec fn may_have_landed(records: [Record], id: Str) -> Bool {
+  any record in records {
+    record is :send(send) and send.message == id and send.answer != :refused
+  }
+}
+
+pub spec fn was_accepted(records: [Record], id: Str) -> Bool {
+  any record in records {
+    record is :send(send) and send.message == id and send.answer == :accepted
+  }
+}
+
+pub spec fn was_delivered(records: [Record], id: Str) -> Bool {
+  any record in records { record is :delivery(delivery) and delivery.message == id }
+}
+
+pub spec fn may_be_acknowledged(records: [Record], id: Str) -> Bool {
+  any record in records {
+    record is :ack(ack) and ack.message == id and ack.answer != :refused
+  }
+}
+
+pub spec fn is_in_grace(records: [Record], id: Str, promises: Promises, ended: Moment) -> Bool {
+  since = ended.micros() - promises.grace.micros() - promises.clock_skew.micros()
+  any record in records {
+    match record {
+      :send(send) => send.message == id and send.answer != :refused and send.ended.micros() >= since
+      :delivery(delivery) => delivery.message == id and delivery.at.micros() >= since
+      :ack(ack) => ack.message == id and ack.ended.micros() >= since
+      :assignment(_) => false
+    }
+  }
+}
+
+// The queue accepted it, no consumer has finished with it, and its time is up.
+pub spec fn is_missing(records: [Record], id: Str, promises: Promises, ended: Moment) -> Bool {
+  was_accepted(records, id)
+    and not is_in_grace(records, id, promises, ended)
+    and match promises.done_when {
+      :delivered => not was_delivered(records, id)
+      :acknowledged => not may_be_acknowledged(records, id)
+    }
+}
+
+pub spec fn is_fair(
+  fate: Fate,
+  records: [Record],
+  id: Str,
+  promises: Promises,
+  ended: Moment,
+) -> Bool {
+  is_unseen = not was_delivered(records, id) and not may_be_acknowledged(records, id)
+  is_waiting = may_have_landed(records, id) and is_in_grace(records, id, promises, ended)
+  (if fate == :lost { is_missing(records, id, promises, ended) })
+    and (if is_unseen { (fate == :lost) == is_missing(records, id, promises, ended) })
+    and (if is_unseen { (fate == :pending) == is_waiting })
+}
+
+// Every sent message has exactly one classification, and nothing else has one.
+pub spec fn classifies_once(messages: [Message], records: [Record]) -> Bool {
+  every id: Text {
+    messages.count(message => message.id == id) == (if was_sent(records, id) { 1 } else { 0 })
+  }
+}
