@@ -46,6 +46,30 @@ pub fn audit(records: [Record], promises: Promises, ended: Moment) -> Report fai
     }
   }
 
+  // No loss or overtaking is reported without grounds.
+  claim if succeeds {
+    every finding in result.violations + result.tolerated {
+      rules.is_justified(finding.anomaly, records, promises, ended)
+    }
+  }
+
+  // A message that vanished, or came from nowhere, isn't passed over.
+  claim if succeeds and promises.delivery != :at_most_once {
+    every id: Text {
+      if rules.has_vanished(records, id, promises, ended) {
+        rules.reports(result.violations, :loss(id))
+      }
+    }
+  }
+
+  claim if succeeds {
+    every id: Text {
+      if rules.is_from_nowhere(records, id) {
+        rules.reports(result.violations, :phantom(id, :never_sent))
+      }
+    }
+  }
+
   logs.check_times(records)
   lives = life.reconstruct(records)
   var findings =

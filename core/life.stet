@@ -26,6 +26,9 @@ pub data Life {
 
 pub fn reconstruct(records: [Record]) -> Map<Text, Life> {
   claim if succeeds { describe_all(result, records) }
+  claim if succeeds {
+    every _, life in result { life.has_one_key() }
+  }
 
   var lives = Map<Text, Life>()
   for position, record in records {
@@ -63,6 +66,8 @@ fn Life.sort_deliveries(edit self) {
 }
 
 fn Life.check_consistent(self) {
+  claim if succeeds { @has_one_key() }
+
   if @sends.first_where(send => send.record.key != @sends[0].record.key) is some(odd) {
     fail BadRecord { position: odd.position, problem: :key_changed }
   }
@@ -132,6 +137,10 @@ pub spec fn Life.has(self, record: Record) -> Bool {
   }
 }
 
+pub spec fn Life.has_one_key(self) -> Bool {
+  every logged in @sends { logged.record.key == @sends[0].record.key }
+}
+
 // This life has all the records that name the message, and no others.
 pub spec fn Life.describes(self, id: Str, records: [Record]) -> Bool {
   every record: Record {
@@ -155,6 +164,7 @@ pub proof fn fate_is_fair(
   require life.describes(id, records)
   claim rules.is_fair(life.fate(promises, ended), records, id, promises, ended)
   claim rules.was_sent(records, id) == not life.sends.is_empty()
+  claim rules.was_delivered(records, id) == not life.deliveries.is_empty()
 
   prove every logged in life.sends { life.has(:send(logged.record)) }
   prove every logged in life.deliveries { life.has(:delivery(logged.record)) }
@@ -163,7 +173,6 @@ pub proof fn fate_is_fair(
     if record.message() == id { life.has(record) }
   }
 
-  prove rules.was_delivered(records, id) == not life.deliveries.is_empty()
   prove rules.was_accepted(records, id) == life.sends.any(send => send.record.answer == :accepted)
   prove rules.may_have_landed(records, id) == life.sends.any(send => send.record.may_have_landed())
   prove rules.may_be_acknowledged(records, id)

@@ -1,9 +1,10 @@
 // Finds the messages that were overtaken, without comparing every pair.
-import ./life { Life }
-import ./passage { Passage }
+import ./life { Life, describe_all }
+import ./passage { Passage, overtaking_is_fair }
 import ./promises { Promises }
 import ./records { Record, cite }
 import ./report { Finding }
+import ./rules
 
 // Which pairs of messages a sweep compares. Two times from one clock need no allowance for skew,
 // so each case needs a sweep of its own.
@@ -16,11 +17,26 @@ table Pairs    | share_producer: Bool | share_consumer: Bool {
 
 // Returns each message that was overtaken, with one message that overtook it.
 pub fn find(lives: Map<Text, Life>, records: [Record], promises: Promises) -> List<Finding> {
-  passages = lives.filter_map((id, life) => Passage.of(id, life, promises))
+  proved require describe_all(lives, records) and every _, life in lives { life.has_one_key() }
+  claim every finding in result {
+    finding.anomaly is :overtaking(first, second)
+      and rules.were_sent_in_turn(records, first, second)
+  }
+
+  var passages = List<Passage>()
+  for id, life in lives {
+    invariant every passage in passages {
+      lives.has(passage.id) and passage.summarizes(lives[passage.id])
+    }
+
+    if Passage.of(id, life, promises) is some(passage) { passages.push(passage) }
+  }
+
   var findings = List<Finding>()
   for index, overtaker in overtakers_of(passages, promises) {
     first = passages[index]
     second = passages[overtaker else continue]
+    proof overtaking_is_fair(first, second, lives, records, promises)
     accepted = first.accepted else panic("only an accepted message can be overtaken")
     marks = [accepted, second.offered, second.received, first.received]
     evidence = cite(records, marks.map(mark => mark.position))
@@ -32,6 +48,8 @@ pub fn find(lives: Map<Text, Life>, records: [Record], promises: Promises) -> Li
 
 // For each passage, the index of one that overtook it, if any did.
 fn overtakers_of(passages: [Passage], promises: Promises) -> List<Int?> {
+  claim are_real(result, passages, promises)
+
   var by_key = Map<Text, List<Int>>()
   for index, passage in passages { by_key.get_or_insert(passage.key, []).push(index) }
 
@@ -56,6 +74,8 @@ fn sweep(
   promises: Promises,
   edit overtakers: List<Int?>,
 ) {
+  claim if are_real(old overtakers, passages, promises) { are_real(overtakers, passages, promises) }
+
   var last_sent = Map<(Text, Text), Int>(), arrived = 0
   for index in arrivals {
     passage = passages[index]
@@ -83,4 +103,12 @@ fn sweep(
 
 fn Pairs.group(self, producer: Str, consumer: Str) -> (Text, Text) {
   (if @share_producer { producer } else { "" }, if @share_consumer { consumer } else { "" })
+}
+
+spec fn are_real(overtakers: [Int?], passages: [Passage], promises: Promises) -> Bool {
+  overtakers.size == passages.size and every index, overtaker in overtakers {
+    if overtaker is some(by) {
+      0 <= by < passages.size and passages[by].overtakes(passages[index], promises)
+    }
+  }
 }

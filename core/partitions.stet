@@ -15,6 +15,12 @@ type Timeline { tenures: List<Tenure>, leaders: List<Leaders> }
 type Partition { everyone: Timeline, by_consumer: Map<Text, Timeline> }
 
 pub fn find(records: [Record], promises: Promises, ended: Moment) -> List<Finding> {
+  claim if succeeds {
+    every finding in result {
+      finding.anomaly is :shared_partition(_, _, _) | :wrong_consumer(_, _, _)
+    }
+  }
+
   partitions = gather(records, ended)
   var findings = List<Finding>()
   for name, partition in partitions {

@@ -1,7 +1,8 @@
 // The moments in a message's life that bear on order, and what it takes to overtake.
 import ./life { Life }
 import ./promises { Promises }
-import ./records { Delivery, Logged, Send }
+import ./records { Delivery, Logged, Record, Send }
+import ./rules
 
 // A time that one record gives.
 pub data Mark {
@@ -24,6 +25,10 @@ pub data Passage {
 
 // Returns none for a message whose order can't be judged.
 pub fn Passage.of(id: Str, life: Life, promises: Promises) -> Passage? {
+  claim if result is some(passage) {
+    passage.id == id and if life.has_one_key() { passage.summarizes(life) }
+  }
+
   if life.phantom_origin(promises) is not none { return none }
   sends = life.sends.filter(send => send.record.may_have_landed())
   key = try (try sends.first()).record.key
@@ -55,6 +60,12 @@ pub fn Mark.is_before(self, later: Mark, promises: Promises, is_one_clock: Bool)
 }
 
 fn earliest(marks: [Mark], promises: Promises) -> Mark? {
+  claim if result is some(first) {
+    (every mark in marks { first.at <= mark.at }) and any mark in marks {
+      first.at == mark.at and first.place_in_batch == mark.place_in_batch
+    }
+  }
+
   first = try marks.min_by(mark => (mark.at, mark.clock[..], mark.place_in_batch))
   is_contested = marks.any(mark => mark.clock != first.clock and not first.precedes(mark, promises))
   Mark { ..first, is_contested }
@@ -69,4 +80,40 @@ fn end_mark(send: Logged<Send>) -> Mark { Mark { ..start_mark(send), at: send.re
 fn delivery_mark(logged: Logged<Delivery>) -> Mark {
   Delivery { consumer, at, place_in_batch, .. } = logged.record
   Mark { position: logged.position, clock: consumer, at, place_in_batch }
+}
+
+// What a passage says of its message's sends.
+pub spec fn Passage.summarizes(self, life: Life) -> Bool {
+  @offered.place_in_batch == 0
+    and (every send in life.sends {
+      send.record.key == some(@key)
+        and (send.record.answer == :refused or @offered.at <= send.record.started)
+    })
+    and if @accepted is some(mark) {
+      mark.place_in_batch == 0 and any send in life.sends {
+        send.record.answer == :accepted and send.record.ended == mark.at
+      }
+    }
+}
+
+pub proof fn overtaking_is_fair(
+  first: Passage,
+  second: Passage,
+  lives: Map<Text, Life>,
+  records: [Record],
+  promises: Promises,
+) {
+  require lives.get(first.id) is some(life)
+    and life.describes(first.id, records)
+    and first.summarizes(life)
+  require lives.get(second.id) is some(life)
+    and life.describes(second.id, records)
+    and second.summarizes(life)
+  require second.overtakes(first, promises)
+  claim rules.were_sent_in_turn(records, first.id, second.id)
+
+  prove every logged in lives[first.id].sends { lives[first.id].has(:send(logged.record)) }
+  prove every record in records {
+    if record.message() == second.id { lives[second.id].has(record) }
+  }
 }

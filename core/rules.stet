@@ -3,7 +3,7 @@
 import ./life { Fate }
 import ./promises { Promises }
 import ./records { Record }
-import ./report { Message }
+import ./report { Anomaly, Finding, Message }
 
 pub spec fn was_sent(records: [Record], id: Str) -> Bool {
   any record in records { record is :send(send) and send.message == id }
@@ -72,4 +72,47 @@ pub spec fn classifies_once(messages: [Message], records: [Record]) -> Bool {
   every id: Text {
     messages.count(message => message.id == id) == (if was_sent(records, id) { 1 } else { 0 })
   }
+}
+
+// They share a key, and the first was accepted before any send that could land the second began.
+pub spec fn were_sent_in_turn(records: [Record], first: Str, second: Str) -> Bool {
+  any record in records {
+    record is :send(earlier)
+      and earlier.message == first
+      and earlier.answer == :accepted
+      and earlier.key is not none
+      and every other in records {
+        if other is :send(later) and later.message == second and later.answer != :refused {
+          later.key == earlier.key and earlier.ended < later.started
+        }
+      }
+  }
+}
+
+pub spec fn is_justified(
+  anomaly: Anomaly,
+  records: [Record],
+  promises: Promises,
+  ended: Moment,
+) -> Bool {
+  match anomaly {
+    :loss(id) => is_missing(records, id, promises, ended)
+    :overtaking(first, second) => were_sent_in_turn(records, first, second)
+    else => true
+  }
+}
+
+pub spec fn reports(findings: [Finding], anomaly: Anomaly) -> Bool {
+  any finding in findings { finding.anomaly == anomaly }
+}
+
+// It was accepted, and no consumer ever had it.
+pub spec fn has_vanished(records: [Record], id: Str, promises: Promises, ended: Moment) -> Bool {
+  is_missing(records, id, promises, ended)
+    and not was_delivered(records, id)
+    and not may_be_acknowledged(records, id)
+}
+
+pub spec fn is_from_nowhere(records: [Record], id: Str) -> Bool {
+  was_delivered(records, id) and not was_sent(records, id)
 }

@@ -45,8 +45,38 @@ pub fn find(
   promises: Promises,
   ended: Moment,
 ) -> List<Finding> {
+  proved require describe_all(lives, records)
+  claim every finding in result {
+    rules.is_justified(finding.anomaly, records, promises, ended)
+  }
+
+  claim every id: Text {
+    if rules.has_vanished(records, id, promises, ended) { rules.reports(result, :loss(id)) }
+  }
+
+  claim every id: Text {
+    if rules.is_from_nowhere(records, id) { rules.reports(result, :phantom(id, :never_sent)) }
+  }
+
   var findings = List<Finding>()
   for id, life in lives {
+    invariant every finding in findings {
+      rules.is_justified(finding.anomaly, records, promises, ended)
+    }
+
+    invariant every other: Text {
+      if rules.has_vanished(records, other, promises, ended) and not _rest.has(other) {
+        rules.reports(findings, :loss(other))
+      }
+    }
+
+    invariant every other: Text {
+      if rules.is_from_nowhere(records, other) and not _rest.has(other) {
+        rules.reports(findings, :phantom(other, :never_sent))
+      }
+    }
+
+    proof fate_is_fair(life, id, records, promises, ended)
     anomaly = anomaly_in(id, life, promises, ended) else continue
     findings.push(Finding { anomaly, evidence: cite(records, life.positions()) })
   }
