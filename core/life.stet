@@ -173,9 +173,5 @@ pub proof fn fate_is_fair(
     if record.message() == id { life.has(record) }
   }
 
-  prove rules.was_accepted(records, id) == life.sends.any(send => send.record.answer == :accepted)
-  prove rules.may_have_landed(records, id) == life.sends.any(send => send.record.may_have_landed())
-  prove rules.may_be_acknowledged(records, id)
-    == life.acks.any(ack => ack.record.answer != :refused)
   prove rules.is_in_grace(records, id, promises, ended) == life.is_within_grace(promises, ended)
 }

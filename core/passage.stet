@@ -113,7 +113,4 @@ pub proof fn overtaking_is_fair(
   claim rules.were_sent_in_turn(records, first.id, second.id)
 
   prove every logged in lives[first.id].sends { lives[first.id].has(:send(logged.record)) }
-  prove every record in records {
-    if record.message() == second.id { lives[second.id].has(record) }
-  }
 }

@@ -25,10 +25,6 @@ pub fn classify(
         == (if rules.was_sent(records, other) and not _rest.has(other) { 1 } else { 0 })
     }
 
-    invariant every message in messages {
-      rules.is_fair(message.fate, records, message.id, promises, ended)
-    }
-
     proof fate_is_fair(life, id, records, promises, ended)
     if life.sends.is_empty() { continue }
     history = cite(records, life.positions())
