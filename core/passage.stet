@@ -85,6 +85,7 @@ fn delivery_mark(logged: Logged<Delivery>) -> Mark {
 // What a passage says of its message's sends.
 pub spec fn Passage.summarizes(self, life: Life) -> Bool {
   @offered.place_in_batch == 0
+    and (any send in life.sends { send.record.answer != :refused })
     and (every send in life.sends {
       send.record.key == some(@key)
         and (send.record.answer == :refused or @offered.at <= send.record.started)
@@ -113,4 +114,5 @@ pub proof fn overtaking_is_fair(
   claim rules.were_sent_in_turn(records, first.id, second.id)
 
   prove every logged in lives[first.id].sends { lives[first.id].has(:send(logged.record)) }
+  prove every logged in lives[second.id].sends { lives[second.id].has(:send(logged.record)) }
 }

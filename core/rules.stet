@@ -76,7 +76,7 @@ pub spec fn classifies_once(messages: [Message], records: [Record]) -> Bool {
 
 // They share a key, and the first was accepted before any send that could land the second began.
 pub spec fn were_sent_in_turn(records: [Record], first: Str, second: Str) -> Bool {
-  any record in records {
+  may_have_landed(records, second) and any record in records {
     record is :send(earlier)
       and earlier.message == first
       and earlier.answer == :accepted
