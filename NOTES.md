@@ -18,3 +18,27 @@
    handovers there were.
 6. An accepted message that never arrived, or a delivery that nobody sent, isn't passed over.
 7. Every finding comes with the records that show it.
+
+## Other rules
+- Sends with one message id are retries of one message, even from different producers.
+- The grace period runs from the end of a message's latest record, refused sends aside. It includes
+  its last instant, and clock skew is added to it.
+- A message that arrives after its grace period, or after `ended`, is still delivered.
+- An ack refers to its consumer's latest delivery of that message, at or before the ack's start.
+- Accepted acks of two different deliveries make a duplicate, even if the deliveries overlapped.
+- A message has at most one finding of loss, duplicate or phantom, whose evidence is its whole
+  history. A phantom isn't judged for order either.
+- A message that nobody sent has a finding, but no fate.
+- Order is judged by first deliveries. Being overtaken is a finding and not a fate, and it's
+  reported once, with one of the messages that overtook it.
+- A message isn't overtaken if it has no key, hasn't arrived, or was never accepted, since a
+  timed-out send may land at any later time.
+- Under at-most-once without deduplication, a message that may have landed twice isn't overtaken,
+  since the first copy may have been dropped.
+- Clock skew isn't applied between two sends of one producer, or between one consumer's deliveries
+  and acks. For order it's applied even there, if another clock has a record of the later event
+  within the skew.
+- Partitions are audited only if one consumer per partition is promised. Skew is added to `handover`.
+- An assignment that overlaps earlier ones is reported once, with the longest-lasting of them. An
+  assignment with no `until` lasts to `ended`, or to the latest record if that's later.
+- A report's messages are in the order that the records first name them.
