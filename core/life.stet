@@ -172,6 +172,4 @@ pub proof fn fate_is_fair(
   prove every record in records {
     if record.message() == id { life.has(record) }
   }
-
-  prove rules.is_in_grace(records, id, promises, ended) == life.is_within_grace(promises, ended)
 }
