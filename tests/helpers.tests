@@ -21,8 +21,14 @@ pub fn send(
   :send(Send { message, producer, key, started: ms(started), ended: ms(ended), answer })
 }
 
-pub fn deliver(message: Str, at: Int, consumer: Str = "c1", place_in_batch: Int = 0) -> Record {
-  :delivery(Delivery { message, consumer, at: ms(at), partition: "q0", place_in_batch })
+pub fn deliver(
+  message: Str,
+  at: Int,
+  consumer: Str = "c1",
+  place_in_batch: Int = 0,
+  partition: Str? = "q0",
+) -> Record {
+  :delivery(Delivery { message, consumer, at: ms(at), partition, place_in_batch })
 }
 
 pub fn ack(

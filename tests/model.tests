@@ -1,5 +1,7 @@
 // Compares the audit with a slow model that looks at every pair of records.
-import queueaudit { Anomaly, Answer, Cause, Completion, Fate, Guarantee, Promises, Record, Report }
+import queueaudit {
+  Anomaly, Answer, Cause, Completion, Fate, Guarantee, Origin, Promises, Record, Report,
+}
 import random
 import ./helpers { ack, assign, deliver, run, send }
 
@@ -14,6 +16,8 @@ data Event {
   until: Int,
   answer: Answer,
   place: Int,
+  partition: Text?,
+  is_open: Bool,  // It's an assignment that was never given up, and `until` is unused.
 }
 
 data World {
@@ -36,6 +40,7 @@ fn key_of(message: Str) -> Str? {
 // Few names and few times, so that records often overlap and tie.
 fn draw_world(edit rng: random.Rng) -> World {
   var events: List<Event> = []
+  partition_count = 1 + rng.below(3)
   for _ in 0..=rng.below(24) {
     kind: Kind = match rng.below(10) {
       0..=2 => :send
@@ -62,9 +67,17 @@ fn draw_world(edit rng: random.Rng) -> World {
         else => :accepted
       },
       place: if kind == :delivery { rng.below(2) } else { 0 },
+      partition: "q{rng.below(partition_count)}",
+      is_open: kind == :assignment and rng.below(4) == 0,
     }
 
     if kind != :ack or acknowledged(events, event) is not none { events.push(event) }
+  }
+
+  // Each delivery comes from a partition that someone was assigned, if anyone was.
+  assigned = events.filter(event => event.kind == :assignment).map(event => event.partition)
+  for edit event in events {
+    if event.kind == :delivery and rng.choice(assigned) is some(name) { event.partition = name }
   }
 
   skew = rng.below(3)
@@ -75,7 +88,7 @@ fn draw_world(edit rng: random.Rng) -> World {
     done_when: Completion.all[rng.below(2)],
     deduplicates_sends: rng.below(2) == 0,
     order_within_key: rng.below(2) == 0,
-    one_consumer_per_partition: events.any(event => event.kind == :assignment),
+    one_consumer_per_partition: not assigned.is_empty() and rng.below(8) > 0,
     handover: handover * 1ms,
     grace: grace * 1ms,
     clock_skew: skew * 1ms,
@@ -87,9 +100,14 @@ fn draw_world(edit rng: random.Rng) -> World {
 fn Event.record(self) -> Record {
   match @kind {
     :send => send(@message, @from, @until, @answer, key_of(@message), @by)
-    :delivery => deliver(@message, @from, @by, @place)
+    :delivery => deliver(@message, @from, @by, @place, @partition)
     :ack => ack(@message, @from, @until, @answer, @by)
-    :assignment => assign(@by, @from, @until)
+    :assignment => assign(
+      @by,
+      @from,
+      if @is_open { none } else { @until },
+      @partition else panic("it was drawn with one"),
+    )
   }
 }
 
@@ -121,6 +139,11 @@ fn World.copies(self, delivery: Event) -> Int {
 }
 
 fn World.is_phantom(self, id: Str) -> Bool { @of(:delivery, id).any(event => @copies(event) == 0) }
+
+fn World.origin(self, id: Str) -> Origin {
+  if @of(:send, id).is_empty() { return :never_sent }
+  if @live_sends(id).is_empty() { :refused } else { :not_yet_sent }
+}
 
 fn World.accepted_acks(self, index: Int) -> List<Event> {
   @events.filter(
@@ -191,19 +214,35 @@ fn World.overtook(self, second: Str, first: Str) -> Bool {
   @precedes_all(accepted, @live_sends(second)) and @precedes_all(arrival, @of(:delivery, first))
 }
 
+fn World.horizon(self) -> Int {
+  var latest = @ended
+  for event in @events {
+    latest = max(latest, if event.is_open { event.from } else { event.until })
+  }
+
+  latest
+}
+
+fn World.end_of(self, held: Event) -> Int {
+  if held.is_open { @horizon() } else { held.until }
+}
+
 fn World.clash(self, a: Event, b: Event) -> Bool {
   a.kind == :assignment
     and b.kind == :assignment
     and a.by != b.by
-    and a.until > b.from + @handover + @skew
-    and b.until > a.from + @handover + @skew
+    and a.partition == b.partition
+    and @end_of(a) > b.from + @handover + @skew
+    and @end_of(b) > a.from + @handover + @skew
 }
 
 fn World.holds_partition(self, delivery: Event) -> Bool {
   @events.any(
     event => event.kind == :assignment
       and event.by == delivery.by
-      and event.from - @skew <= delivery.from <= event.until + @handover + @skew
+      and event.partition == delivery.partition
+      and event.from - @skew <= delivery.from
+      and (event.is_open or delivery.from <= event.until + @handover + @skew)
   )
 }
 
@@ -212,7 +251,7 @@ fn World.expected(self) -> List<(Text, Bool)> {
   var lines = List<(Text, Bool)>()
   ids = ["m0", "m1", "m2", "m3", "m4"]
   for id in ids {
-    if @fate(id) == :phantom { lines.push(("phantom {id}", true)) }
+    if @fate(id) == :phantom { lines.push(("phantom {id} {@origin(id)}", true)) }
     if @fate(id) == :lost {
       lines.push(("loss {id}", @promises.delivery != :at_most_once))
     }
@@ -228,16 +267,16 @@ fn World.expected(self) -> List<(Text, Bool)> {
   }
 
   for event in @events {
+    if not @promises.one_consumer_per_partition { break }
+    partition = event.partition else continue
     if @events.any(
       other => @clash(other, event) and (other.from, other.by[..]) < (event.from, event.by[..])
     ) {
-      lines.push(("shared {event.by}", true))
+      lines.push(("shared {partition} {event.by}", true))
     }
 
-    if @promises.one_consumer_per_partition
-        and event.kind == :delivery
-        and not @holds_partition(event) {
-      lines.push(("wrong {event.message} {event.by}", true))
+    if event.kind == :delivery and not @holds_partition(event) {
+      lines.push(("wrong {event.message} {partition} {event.by}", true))
     }
   }
 
@@ -249,9 +288,9 @@ fn line(anomaly: Anomaly) -> Text {
     :loss(id) => "loss {id}"
     :duplicate(id, cause) => "{cause} {id}"
     :overtaking(id, _) => "overtaken {id}"
-    :phantom(id, _) => "phantom {id}"
-    :shared_partition(_, _, newcomer) => "shared {newcomer}"
-    :wrong_consumer(id, _, consumer) => "wrong {id} {consumer}"
+    :phantom(id, origin) => "phantom {id} {origin}"
+    :shared_partition(partition, _, newcomer) => "shared {partition} {newcomer}"
+    :wrong_consumer(id, partition, consumer) => "wrong {id} {partition} {consumer}"
   }
 }
 
@@ -278,7 +317,8 @@ fn compare(world: World) -> List<Text> {
     has_assignment = shown.any(event => event.kind == :assignment)
     if finding.anomaly is :wrong_consumer(_, _, _) and not has_assignment { continue }
     promises = Promises { ..world.promises, one_consumer_per_partition: has_assignment }
-    alone = run(shown.map(event => event.record()), promises, world.ended)
+    ended = if has_assignment { world.horizon() } else { world.ended }
+    alone = run(shown.map(event => event.record()), promises, ended)
     expect (alone.violations + alone.tolerated).any(again => again.anomaly == finding.anomaly)
   }
 
