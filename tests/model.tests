@@ -1,6 +1,7 @@
 // Compares the audit with a slow model that looks at every pair of records.
 import queueaudit {
-  Anomaly, Answer, Cause, Completion, Fate, Guarantee, Origin, Promises, Record, Report,
+  Anomaly, Answer, BadRecord, Cause, Completion, Fate, Guarantee, Origin, Problem, Promises, Record,
+  Report,
 }
 import random
 import ./helpers { ack, assign, deliver, run, send }
@@ -11,6 +12,7 @@ type Kind = send | delivery | ack | assignment
 data Event {
   kind: Kind,
   message: Text,
+  key: Text?,
   by: Text,
   from: Int,
   until: Int,
@@ -50,9 +52,11 @@ fn draw_world(edit rng: random.Rng) -> World {
     }
 
     from = if kind == :send { rng.below(12) } else { 6 + rng.below(16) }
+    message = "m{rng.below(5)}"
     event = Event {
       kind,
-      message: "m{rng.below(5)}",
+      message,
+      key: key_of(message),
       by: "{if kind == :send { "p" } else { "c" }}{rng.below(if kind == :assignment { 3 } else { 2 })}",
       from,
       until: from
@@ -99,7 +103,7 @@ fn draw_world(edit rng: random.Rng) -> World {
 
 fn Event.record(self) -> Record {
   match @kind {
-    :send => send(@message, @from, @until, @answer, key_of(@message), @by)
+    :send => send(@message, @from, @until, @answer, @key, @by)
     :delivery => deliver(@message, @from, @by, @place, @partition)
     :ack => ack(@message, @from, @until, @answer, @by)
     :assignment => assign(
@@ -198,8 +202,10 @@ fn World.precedes_all(self, event: Event, later: [Event]) -> Bool {
       and later.all(other => other.by == event.by or other.from > first.from + @skew))
 }
 
+fn World.key(self, id: Str) -> Text? { (try @of(:send, id).first()).key }
+
 fn World.overtook(self, second: Str, first: Str) -> Bool {
-  if key_of(first) is none or key_of(first) != key_of(second) { return false }
+  if @key(first) is none or @key(first) != @key(second) { return false }
   if @is_phantom(first) or @is_phantom(second) { return false }
   if @promises.delivery == :at_most_once
       and not @promises.deduplicates_sends
@@ -340,4 +346,68 @@ test "the audit agrees with the model, in whatever order the records come" (seed
   var world = draw_world(edit rng)
   rng.shuffle(edit world.events)
   _ = compare(world)
+}
+
+// Changes or drops one record, which often makes the log contradict itself.
+fn World.spoil(edit self, edit rng: random.Rng) {
+  if @events.is_empty() { return }
+  index = rng.below(@events.size)
+  kind = @events[index].kind
+  match rng.below(5) {
+    0 if kind != :delivery => @events[index].until = @events[index].from - 1
+    1 => @events[index].key = if rng.below(2) == 0 { none } else { "new" }
+    2 if kind == :delivery => @events[index].partition = none
+    3 => @events[index].partition = "new"
+    else => _ = @events.remove(index)
+  }
+}
+
+// Everything that's wrong with the log.
+fn World.bad_records(self) -> List<BadRecord> {
+  var bad = List<BadRecord>()
+  for position, event in @events {
+    var problems = List<Problem>()
+    if event.until < event.from and not event.is_open { problems.push(:ends_before_start) }
+    if event.kind == :send and event.key != @key(event.message) { problems.push(:key_changed) }
+    if event.kind == :ack and acknowledged(@events, event) is none {
+      problems.push(:ack_without_delivery)
+    }
+
+    if event.kind == :delivery and @promises.one_consumer_per_partition {
+      if event.partition is none {
+        problems.push(:no_partition)
+      } else if not @events.any(
+        other => other.kind == :assignment and other.partition == event.partition
+      ) {
+        problems.push(:partition_never_assigned)
+      }
+    }
+
+    for problem in problems { bad.push(BadRecord { position, problem }) }
+  }
+
+  bad
+}
+
+test "a log is refused exactly when a record is bad, and the refusal names such a record" {
+  set_time_limit(120s)
+  var rng = random.new(2), seen = Map<Text, Int>()
+  for _ in 0..5000 {
+    var world = draw_world(edit rng)
+    for _ in 0..=rng.below(3) { world.spoil(edit rng) }
+    rng.shuffle(edit world.events)
+
+    bad = world.bad_records()
+    _ = run(world.events.map(event => event.record()), world.promises, world.ended) catch refusal {
+      expect bad.has(refusal)
+      seen.increment(refusal.problem.name)
+      continue
+    }
+
+    expect bad == []
+    _ = compare(world)
+    seen.increment("audited")
+  }
+
+  expect seen.size == Problem.all.size + 1 and seen.all((_, count) => count > 50)
 }
