@@ -8,17 +8,19 @@ const clock_skew = 6
 const handover = 4
 const grace = 50
 
+const key_count = 4
+
+data Partition { name: Text, holder: Text, held_since: Int = 100, waiting: List<Text> = [] }
+
 type Queue {
   promises: Promises,
   rng: random.Rng,
   clock_errors: Map<Text, Int>,
   now: Int = 100,
-  waiting: List<Text> = [],
+  partitions: List<Partition>,
   landed: Set<Text> = Set(),
   promised: Set<Text> = Set(),  // The producer was told that these were accepted.
   consumed: Set<Text> = Set(),
-  holder: Text = "c0",
-  held_since: Int = 100,
   next_message: Int = 0,
   records: List<Record> = [],
 }
@@ -38,7 +40,9 @@ fn Queue.new(seed: u64) -> Queue {
 
   var clock_errors = Map<Text, Int>()
   for name in ["p0", "p1", "c0", "c1", "c2"] { clock_errors[name] = rng.below(clock_skew + 1) }
-  Queue { promises, rng, clock_errors }
+  partitions =
+    List.filled_by(1 + rng.below(3), index => Partition { name: "q{index}", holder: "c{index}" })
+  Queue { promises, rng, clock_errors, partitions }
 }
 
 fn Queue.clock(self, name: Str) -> Int { @now + @clock_errors[name] }
@@ -56,64 +60,96 @@ fn Queue.draw_answer(edit self) -> Answer {
 // A new message or a retry reaches the queue, perhaps well after its producer gave up on it.
 fn Queue.produce(edit self) {
   if not @one_in(3) { @next_message += 1 }
-  id = "m{@next_message - @rng.below(2)}"
+  number = @next_message - @rng.below(2)
+  id = "m{number}"
+  key = number.floor_div(3).floor_mod(key_count)
   producer = "p{@rng.below(2)}"
   answer = @draw_answer()
   ended = @clock(producer) + (if answer == :unknown { -@rng.below(30) } else { @rng.below(3) })
   started = min(ended, @clock(producer)) - @rng.below(3)
-  @records.push(send(id, started, ended, answer, producer: producer))
+  @records.push(send(id, started, ended, answer, "k{key}", producer))
 
   if answer == :accepted { @promised.add(id) }
   if answer == :refused or (answer == :unknown and @one_in(2)) { return }
-  if not (@promises.deduplicates_sends and @landed.has(id)) { @waiting.push(id) }
+  if not (@promises.deduplicates_sends and @landed.has(id)) {
+    @partitions[key % @partitions.size].waiting.push(id)
+  }
+
   @landed.add(id)
 }
 
-fn Queue.consume(edit self) {
-  if @waiting.is_empty() { return }
-  id = copy @waiting[0]
-  at = @clock(@holder)
-  @records.push(deliver(id, at, @holder))
+fn Queue.consume(edit self, index: Int) {
+  Partition { name, holder, waiting, .. } = copy @partitions[index]
+  id = waiting.first() else return
+  at = @clock(holder)
+  @records.push(deliver(id, at, holder, partition: name))
   if @promises.done_when == :acknowledged {
     if @one_in(4) { return }  // The consumer crashed.
     answer = @draw_answer()
-    @records.push(ack(id, at, at + @rng.below(5), answer, @holder))
+    @records.push(ack(id, at, at + @rng.below(5), answer, holder))
     if answer != :refused { @consumed.add(id) }
     if answer == :refused or (answer == :unknown and @one_in(2)) { return }
   }
 
   @consumed.add(id)
-  if not (@promises.delivery == :at_least_once and @one_in(5)) { _ = @waiting.remove(0) }
+  if not (@promises.delivery == :at_least_once and @one_in(5)) { @drop_first(index) }
 }
 
-// The old consumer is slow to hear of it.
-fn Queue.hand_over(edit self) {
-  from = @held_since + @clock_errors[@holder]
-  @records.push(assign(@holder, from, @clock(@holder) + @rng.below(handover + 1)))
-  @holder = "c{@rng.below(3)}"
-  @held_since = @now
+fn Queue.drop_first(edit self, index: Int) {
+  edit waiting = @partitions[index].waiting
+  if not waiting.is_empty() { _ = waiting.remove(0) }
+}
+
+// The partition's holder logs its assignment.
+fn Queue.log_holder(edit self, index: Int, until: Int?) {
+  Partition { name, holder, held_since, .. } = @partitions[index]
+  error = @clock_errors[holder]
+  @records.push(assign(holder, held_since + error, until.map(time => time + error), name))
+}
+
+// The old consumer is slow to hear of it, and may not have by the end of the test.
+fn Queue.hand_over(edit self, index: Int, is_heard: Bool = true) {
+  @log_holder(index, if is_heard { @now + @rng.below(handover + 1) } else { none })
+  @partitions[index].holder = "c{@rng.below(3)}"
+  @partitions[index].held_since = @now
+}
+
+// The consumers stop listening, perhaps in the middle of a handover.
+fn Queue.stop(edit self) {
+  for index in 0..@partitions.size {
+    if @one_in(2) { @hand_over(index, is_heard: false) }
+  }
+
+  @now += @rng.below(handover + 1)
+  for index in 0..@partitions.size {
+    @log_holder(index, if @one_in(3) { @now } else { none })
+  }
 }
 
 // Runs a stress test, lets the consumers catch up and waits out the grace period.
 fn Queue.stress(edit self, drops_messages: Bool) -> Report {
   for _ in 0..400 {
     @now += @rng.below(3)
+    index = @rng.below(@partitions.size)
     match @rng.below(20) {
-      0 => @hand_over()
-      1 => if drops_messages and not @waiting.is_empty() { _ = @waiting.remove(0) }
+      0 => @hand_over(index)
+      1 => if drops_messages { @drop_first(index) }
       2..=9 => @produce()
-      else => @consume()
+      else => @consume(index)
     }
   }
 
-  while not @waiting.is_empty() {
-    @now += 1
-    @consume()
+  for index in 0..@partitions.size {
+    while not @partitions[index].waiting.is_empty() {
+      @now += 1
+      @consume(index)
+    }
   }
 
-  @hand_over()
+  @now += 2 * grace
+  @stop()
   @rng.shuffle(edit @records)
-  run(@records, @promises, @now + 2 * grace)
+  run(@records, @promises, @now)
 }
 
 test "a queue that keeps its promises is never accused" (seed: u64) {
