@@ -40,5 +40,6 @@
   within the skew.
 - Partitions are audited only if one consumer per partition is promised. Skew is added to `handover`.
 - An assignment that overlaps earlier ones is reported once, with the longest-lasting of them. An
-  assignment with no `until` lasts to `ended`, or to the latest record if that's later.
+  assignment with no `until` lasts to `ended`, or to the latest time in a delivery or an assignment
+  if that's later. Sends and acks don't prolong it, since they may time out after the end.
 - A report's messages are in the order that the records first name them.

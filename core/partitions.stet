@@ -48,8 +48,18 @@ pub fn find(records: [Record], promises: Promises, ended: Moment) -> List<Findin
   findings
 }
 
+// A send or an ack may time out long after the consumers have stopped, so it doesn't count.
+fn last_listening(records: [Record], ended: Moment) -> Moment {
+  var latest = ended
+  for record in records {
+    if record is :delivery(_) | :assignment(_) { latest = max(latest, record.end()) }
+  }
+
+  latest
+}
+
 fn gather(records: [Record], ended: Moment) -> Map<Text, Partition> {
-  horizon = max(ended, records.map(record => record.end()).max() else ended)
+  horizon = last_listening(records, ended)
   var tenures = Map<Text, List<Tenure>>()
   for position, record in records {
     :assignment(Assignment { consumer, partition, from, until }) = record else continue

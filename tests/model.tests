@@ -223,6 +223,7 @@ fn World.overtook(self, second: Str, first: Str) -> Bool {
 fn World.horizon(self) -> Int {
   var latest = @ended
   for event in @events {
+    if event.kind is :send | :ack { continue }
     latest = max(latest, if event.is_open { event.from } else { event.until })
   }
 

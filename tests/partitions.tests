@@ -1,5 +1,5 @@
 import queueaudit { BadRecord, Delivery, Promises, Record }
-import ./helpers { assign, at_least_once, cited, deliver, ms, run, send }
+import ./helpers { ack, assign, at_least_once, cited, deliver, ms, run, send }
 
 const exclusive = Promises { ..at_least_once, one_consumer_per_partition: true }
 const relaxed = Promises { ..exclusive, handover: 10ms, clock_skew: 2ms }
@@ -38,6 +38,19 @@ test "a brief assignment in the middle of another's is no handover" {
 
 test "a handover that's under way at the end isn't judged" {
   expect run([assign("c1", 0, none), assign("c2", 990, none)], relaxed).is_clean()
+}
+
+test "a request that times out after the end doesn't prolong a handover" {
+  records = [assign("c1", 0, none), assign("c2", 990, none), send("a", 1, 2), deliver("a", 995)]
+  late = each(send("b", 999, 5000, :unknown), ack("a", 996, 5000, :unknown))
+  expect run(records + [late], relaxed).is_clean()
+}
+
+test "a delivery after the end shows that a handover went on" {
+  records = [assign("c1", 0, none), assign("c2", 990, none), send("a", 1, 2)]
+  expect run(records + [deliver("a", 1002)], relaxed).is_clean()
+  expect cited(run(records + [deliver("a", 1003)], relaxed).violations)
+    == [(:shared_partition("q0", "c1", "c2"), [0, 1])]
 }
 
 test "a consumer's own longer assignment doesn't hide a rival" {

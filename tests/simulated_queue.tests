@@ -114,7 +114,8 @@ fn Queue.hand_over(edit self, index: Int, is_heard: Bool = true) {
   @partitions[index].held_since = @now
 }
 
-// The consumers stop listening, perhaps in the middle of a handover.
+// The consumers stop listening, perhaps in the middle of a handover. A producer may wait on for
+// the answer to its last send.
 fn Queue.stop(edit self) {
   for index in 0..@partitions.size {
     if @one_in(2) { @hand_over(index, is_heard: false) }
@@ -123,6 +124,10 @@ fn Queue.stop(edit self) {
   @now += @rng.below(handover + 1)
   for index in 0..@partitions.size {
     @log_holder(index, if @one_in(3) { @now } else { none })
+  }
+
+  if @one_in(2) {
+    @records.push(send("last", @clock("p0"), @clock("p0") + 30, :unknown, none, "p0"))
   }
 }
 
