@@ -39,6 +39,17 @@ pub type Problem = logs.Problem
 // Classifies every sent message, and finds what went wrong. The records may be in any order.
 // `ended` is when the consumers stopped listening.
 pub fn audit(records: [Record], promises: Promises, ended: Moment) -> Report fails BadRecord {
+  // It refuses the records exactly when one is bad, and names one that is.
+  claim if fails BadRecord { position, problem } {
+    rules.has_problem(records, position, problem, promises)
+  }
+
+  claim if succeeds {
+    every position in 0..records.size, problem: Problem {
+      not rules.has_problem(records, position, problem, promises)
+    }
+  }
+
   claim if succeeds { rules.classifies_once(result.messages, records) }
   claim if succeeds {
     every message in result.messages {
@@ -72,6 +83,7 @@ pub fn audit(records: [Record], promises: Promises, ended: Moment) -> Report fai
 
   logs.check_times(records)
   lives = life.reconstruct(records)
+  proof life.nothing_is_contradicted(lives, records)
   var findings =
     verdicts.find(lives, records, promises, ended) + order.find(lives, records, promises)
   if promises.one_consumer_per_partition {

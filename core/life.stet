@@ -1,7 +1,7 @@
 // Gathers each message's records, and decides what became of it.
 import ./duplicates
 import ./promises { Promises }
-import ./records { Ack, BadRecord, Delivery, Logged, Record, Send, positions }
+import ./records { Ack, BadRecord, Delivery, Logged, Problem, Record, Send, positions }
 import ./rules
 
 // A sent message's final classification.
@@ -25,32 +25,40 @@ pub data Life {
 }
 
 pub fn reconstruct(records: [Record]) -> Map<Text, Life> {
+  claim if fails BadRecord { position, problem } { is_contradicted(records, position, problem) }
   claim if succeeds { describe_all(result, records) }
   claim if succeeds {
-    every _, life in result { life.has_one_key() }
+    every _, life in result { life.is_consistent() }
   }
 
-  var lives = Map<Text, Life>()
-  for position, record in records {
-    invariant describe_all(lives, records[..position])
-
-    id = record.message() else continue
-    lives.get_or_insert(id, Life {}).add(position, record)
-  }
-
-  for _, edit life in lives {
-    life.sort_deliveries()
+  lives = gather(records)
+  for id, life in lives {
+    proof contradictions_are_real(life, id, records)
     life.check_consistent()
   }
 
   lives
 }
 
-fn Life.add(edit self, position: Int, record: Record) {
-  claim every other: Record {
-    @has(other) == ((old self).has(other) or (other == record and record.message() is not none))
+fn gather(records: [Record]) -> Map<Text, Life> {
+  claim describe_all(result, records)
+
+  var lives = Map<Text, Life>()
+  for position, record in records {
+    invariant every id, life in lives { life.collects(id, records, position) }
+    invariant every earlier in 0..position {
+      if records[earlier].message() is some(id) { lives.has(id) }
+    }
+
+    id = record.message() else continue
+    lives.get_or_insert(id, Life {}).add(position, record)
   }
 
+  for _, edit life in lives { life.sort_deliveries() }
+  lives
+}
+
+fn Life.add(edit self, position: Int, record: Record) {
   match record {
     :send(send) => @sends.push(Logged { position, record: send })
     :delivery(delivery) => @deliveries.push(Logged { position, record: delivery })
@@ -60,13 +68,17 @@ fn Life.add(edit self, position: Int, record: Record) {
 }
 
 fn Life.sort_deliveries(edit self) {
-  claim every record: Record { @has(record) == (old self).has(record) }
+  claim @sends == old @sends and @acks == old @acks
+  claim is_permutation(@deliveries, old @deliveries)
+  claim @is_sorted()
 
   @deliveries.sort_by(delivery => (delivery.record.at, delivery.record.consumer[..]))
 }
 
 fn Life.check_consistent(self) {
-  claim if succeeds { @has_one_key() }
+  proved require @is_sorted()
+  claim succeeds == @is_consistent()
+  claim if fails BadRecord { position, problem } { @contradicts(position, problem) }
 
   if @sends.first_where(send => send.record.key != @sends[0].record.key) is some(odd) {
     fail BadRecord { position: odd.position, problem: :key_changed }
@@ -79,6 +91,8 @@ fn Life.check_consistent(self) {
 
 // The index in `deliveries` of the one that an ack refers to.
 pub fn Life.delivery_for(self, ack: Ack) -> Int? {
+  claim if @is_sorted() { (result is not none) == @has_delivery_for(ack) }
+
   earlier = @deliveries.partition_point(delivery => delivery.record.at <= ack.started)
   @deliveries[..earlier].find_last_where(delivery => delivery.record.consumer == ack.consumer)
 }
@@ -128,29 +142,95 @@ fn Life.is_within_grace(self, promises: Promises, ended: Moment) -> Bool {
 
 // The claims above are written in these terms.
 
-pub spec fn Life.has(self, record: Record) -> Bool {
-  match record {
-    :send(send) => any logged in @sends { logged.record == send }
-    :delivery(delivery) => any logged in @deliveries { logged.record == delivery }
-    :ack(ack) => any logged in @acks { logged.record == ack }
-    :assignment(_) => false
-  }
-}
-
 pub spec fn Life.has_one_key(self) -> Bool {
   every logged in @sends { logged.record.key == @sends[0].record.key }
 }
 
-// This life has all the records that name the message, and no others.
-pub spec fn Life.describes(self, id: Str, records: [Record]) -> Bool {
-  every record: Record {
-    @has(record) == (records.has(record) and record.message() == id)
+pub spec fn Life.has_delivery_for(self, ack: Ack) -> Bool {
+  any logged in @deliveries {
+    logged.record.consumer == ack.consumer and logged.record.at <= ack.started
   }
+}
+
+pub spec fn Life.is_consistent(self) -> Bool {
+  @has_one_key() and every logged in @acks { @has_delivery_for(logged.record) }
+}
+
+pub spec fn Life.contradicts(self, position: Int, problem: Problem) -> Bool {
+  match problem {
+    :key_changed => any logged in @sends {
+      logged.position == position and logged.record.key != @sends[0].record.key
+    }
+    :ack_without_delivery => any logged in @acks {
+      logged.position == position and not @has_delivery_for(logged.record)
+    }
+    else => false
+  }
+}
+
+pub spec fn is_contradicted(records: [Record], position: Int, problem: Problem) -> Bool {
+  0 <= position < records.size and match problem {
+    :key_changed => rules.changes_key(records, position)
+    :ack_without_delivery => rules.is_stray_ack(records, records[position])
+    else => false
+  }
+}
+
+pub spec fn Life.is_sorted(self) -> Bool {
+  every j in 0..@deliveries.size, i in 0..j { @deliveries[i].record.at <= @deliveries[j].record.at }
+}
+
+// Of the first `count` records, this life has all that name the message, and no others.
+pub spec fn Life.collects(self, id: Str, records: [Record], count: Int) -> Bool {
+  0 <= count <= records.size
+    and (every logged in @sends {
+      @sends[0].position <= logged.position
+        and 0 <= logged.position < count
+        and records[logged.position] == :send(logged.record)
+        and logged.record.message == id
+    })
+    and (every logged in @deliveries {
+      0 <= logged.position < count
+        and records[logged.position] == :delivery(logged.record)
+        and logged.record.message == id
+    })
+    and (every logged in @acks {
+      0 <= logged.position < count
+        and records[logged.position] == :ack(logged.record)
+        and logged.record.message == id
+    })
+    and every position in 0..count {
+      match records[position] {
+        :send(send) => send.message != id or any logged in @sends { logged.position == position }
+        :delivery(delivery) => delivery.message != id
+          or any logged in @deliveries { logged.position == position }
+        :ack(ack) => ack.message != id or any logged in @acks { logged.position == position }
+        :assignment(_) => true
+      }
+    }
+}
+
+pub spec fn Life.describes(self, id: Str, records: [Record]) -> Bool {
+  @collects(id, records, records.size) and @is_sorted()
 }
 
 pub spec fn describe_all(lives: Map<Text, Life>, records: [Record]) -> Bool {
   (every id, life in lives { life.describes(id, records) }) and every record in records {
     if record.message() is some(id) { lives.has(id) }
+  }
+}
+
+proof fn contradictions_are_real(life: Life, id: Str, records: [Record]) {
+  require life.describes(id, records)
+  claim every position: Int, problem: Problem {
+    if life.contradicts(position, problem) { is_contradicted(records, position, problem) }
+  }
+}
+
+pub proof fn nothing_is_contradicted(lives: Map<Text, Life>, records: [Record]) {
+  require describe_all(lives, records) and every _, life in lives { life.is_consistent() }
+  claim every position, record in records {
+    not rules.changes_key(records, position) and not rules.is_stray_ack(records, record)
   }
 }
 
@@ -165,11 +245,4 @@ pub proof fn fate_is_fair(
   claim rules.is_fair(life.fate(promises, ended), records, id, promises, ended)
   claim rules.was_sent(records, id) == not life.sends.is_empty()
   claim rules.was_delivered(records, id) == not life.deliveries.is_empty()
-
-  prove every logged in life.sends { life.has(:send(logged.record)) }
-  prove every logged in life.deliveries { life.has(:delivery(logged.record)) }
-  prove every logged in life.acks { life.has(:ack(logged.record)) }
-  prove every record in records {
-    if record.message() == id { life.has(record) }
-  }
 }

@@ -2,6 +2,7 @@
 import ./promises { Promises }
 import ./records { Assignment, BadRecord, Delivery, Logged, Record, cite }
 import ./report { Finding }
+import ./rules
 
 // An assignment, with an end even if it was never given up.
 data Tenure { position: Int, consumer: Text, from: Moment, until: Moment }
@@ -15,6 +16,17 @@ type Timeline { tenures: List<Tenure>, leaders: List<Leaders> }
 type Partition { everyone: Timeline, by_consumer: Map<Text, Timeline> }
 
 pub fn find(records: [Record], promises: Promises, ended: Moment) -> List<Finding> {
+  proved require promises.one_consumer_per_partition
+  claim if fails BadRecord { position, problem } {
+    rules.has_problem(records, position, problem, promises)
+  }
+
+  claim if succeeds {
+    every record in records {
+      not rules.lacks_partition(record) and not rules.has_unknown_partition(records, record)
+    }
+  }
+
   claim if succeeds {
     every finding in result {
       finding.anomaly is :shared_partition(_, _, _) | :wrong_consumer(_, _, _)
@@ -59,9 +71,15 @@ fn last_listening(records: [Record], ended: Moment) -> Moment {
 }
 
 fn gather(records: [Record], ended: Moment) -> Map<Text, Partition> {
+  claim every name: Text { result.has(name) == rules.was_assigned(records, name) }
+
   horizon = last_listening(records, ended)
   var tenures = Map<Text, List<Tenure>>()
   for position, record in records {
+    invariant every name: Text {
+      tenures.has(name) == rules.was_assigned(records[..position], name)
+    }
+
     :assignment(Assignment { consumer, partition, from, until }) = record else continue
     tenures.get_or_insert(partition, [])
       .push(Tenure { position, consumer, from, until: until else horizon })

@@ -112,7 +112,4 @@ pub proof fn overtaking_is_fair(
     and second.summarizes(life)
   require second.overtakes(first, promises)
   claim rules.were_sent_in_turn(records, first.id, second.id)
-
-  prove every logged in lives[first.id].sends { lives[first.id].has(:send(logged.record)) }
-  prove every logged in lives[second.id].sends { lives[second.id].has(:send(logged.record)) }
 }

@@ -1,5 +1,6 @@
 // The records of a stress test, as its producers and consumers logged them.
 import json { Json }
+import ./rules
 
 // What the queue answered. A timeout, a broken connection or a crash is `unknown`, since the
 // request may or may not have taken effect, and may yet.
@@ -81,6 +82,16 @@ pub fn Record.end(self) -> Moment {
 }
 
 pub fn check_times(records: [Record]) {
+  claim if fails BadRecord { position, problem } {
+    problem == :ends_before_start
+      and 0 <= position < records.size
+      and rules.runs_backward(records[position])
+  }
+
+  claim if succeeds {
+    every record in records { not rules.runs_backward(record) }
+  }
+
   for position, record in records {
     if record.end() < record.start() { fail BadRecord { position, problem: :ends_before_start } }
   }

@@ -2,8 +2,10 @@
 // itself does.
 import ./life { Fate }
 import ./promises { Promises }
-import ./records { Record }
+import ./records { Problem, Record }
 import ./report { Anomaly, Finding, Message }
+
+part rules/refusals
 
 pub spec fn was_sent(records: [Record], id: Str) -> Bool {
   any record in records { record is :send(send) and send.message == id }

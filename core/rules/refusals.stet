@@ -1,0 +1,56 @@
+// What makes a record bad.
+part of rules
+
+pub spec fn has_problem(
+  records: [Record],
+  position: Int,
+  problem: Problem,
+  promises: Promises,
+) -> Bool {
+  0 <= position < records.size and match problem {
+    :ends_before_start => runs_backward(records[position])
+    :key_changed => changes_key(records, position)
+    :ack_without_delivery => is_stray_ack(records, records[position])
+    :no_partition => promises.one_consumer_per_partition and lacks_partition(records[position])
+    :partition_never_assigned =>
+      promises.one_consumer_per_partition and has_unknown_partition(records, records[position])
+  }
+}
+
+pub spec fn runs_backward(record: Record) -> Bool {
+  match record {
+    :send(send) => send.ended < send.started
+    :delivery(_) => false
+    :ack(ack) => ack.ended < ack.started
+    :assignment(held) => held.until is some(until) and until < held.from
+  }
+}
+
+pub spec fn changes_key(records: [Record], position: Int) -> Bool {
+  0 <= position < records.size and records[position] is :send(send) and any earlier in 0..position {
+    records[earlier] is :send(other) and other.message == send.message and other.key != send.key
+  }
+}
+
+pub spec fn is_stray_ack(records: [Record], record: Record) -> Bool {
+  record is :ack(ack) and not any other in records {
+    other is :delivery(delivery)
+      and delivery.message == ack.message
+      and delivery.consumer == ack.consumer
+      and delivery.at <= ack.started
+  }
+}
+
+pub spec fn lacks_partition(record: Record) -> Bool {
+  record is :delivery(delivery) and delivery.partition is none
+}
+
+pub spec fn has_unknown_partition(records: [Record], record: Record) -> Bool {
+  record is :delivery(delivery)
+    and delivery.partition is some(name)
+    and not was_assigned(records, name)
+}
+
+pub spec fn was_assigned(records: [Record], partition: Str) -> Bool {
+  any record in records { record is :assignment(held) and held.partition == partition }
+}
