@@ -57,7 +57,7 @@ pub fn audit(records: [Record], promises: Promises, ended: Moment) -> Report fai
     }
   }
 
-  // No loss or overtaking is reported without grounds.
+  // No loss, duplicate or overtaking is reported without grounds.
   claim if succeeds {
     every finding in result.violations + result.tolerated {
       rules.is_justified(finding.anomaly, records, promises, ended)

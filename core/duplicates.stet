@@ -5,7 +5,10 @@
 // queue's own doing if no copy was left for it.
 import ./life { Life, could_cause }
 import ./promises { Promises }
-import ./records { Delivery }
+import ./records { Ack, Delivery, Record, Send }
+import ./rules
+
+part proofs/duplicates
 
 pub type Cause =
   | resent       // The producer's retries are enough to account for it.
@@ -15,25 +18,56 @@ pub type Cause =
 type Finish { consumer: Str, at: Moment }
 
 pub fn find(life: Life, promises: Promises) -> Cause? {
+  proved require life.is_sorted()
   claim if result is not none { life.deliveries.size >= 2 }
+  claim (result is not none) == is_repeated(life, promises)
+  claim (result == :redelivered) == is_redelivered(life, promises)
 
   if life.deliveries.size < 2 { return none }
 
-  var sends = life.sends.map(send => send.record).filter(send => send.may_have_landed())
-  sends.sort_by(send => send.started)
+  sends = sends_in_order(life)
   finished_at = finish_times(life, promises)
 
   var finishes = List<Finish>(), cause: Cause? = none
   for index, logged in life.deliveries {
+    invariant finishes.size
+      == range_list(0, index).count(earlier => is_finished(life, earlier, promises))
+    invariant if promises.done_when == :acknowledged {
+      every later in life.deliveries {
+        finishes.count(finish => finish.precedes(later.record, promises))
+          == range_list(0, index)
+            .count(earlier => was_confirmed_before(life, earlier, later.record, promises))
+      }
+    }
+
+    invariant cause != :redelivered
+    invariant (cause is not none)
+      == any earlier in 0..index { copies_used(life, earlier, promises) > 0 }
+    invariant every earlier in 0..index { not is_redelivery(life, earlier, promises) }
+
     delivery = logged.record
-    copies = sends.partition_point(send => could_cause(send, delivery, promises))
+    copies = copies_for(delivery, sends, promises)
+    prove copies == copies_sent(life, delivery, promises)
+    prove if finished_at[index] is not none {
+      copies_used(life, index, promises) == finishes.size
+    } by {
+      unfold copies_used(life, index, promises)
+    }
+
+    prove if finished_at[index] is none {
+      copies_used(life, index, promises)
+        == finishes.count(finish => finish.precedes(delivery, promises))
+    } by {
+      unfold copies_used(life, index, promises)
+    }
 
     // Two finished deliveries need two copies, even if they overlapped.
-    is_finished = finished_at[index] is not none
-    if finishes.any(finish => is_finished or finish.precedes(delivery, promises)) {
+    is_done = finished_at[index] is not none
+    if finishes.any(finish => is_done or finish.precedes(delivery, promises)) {
+      prove copies_used(life, index, promises) > 0
       if finishes.size >= copies
-          and (is_finished
-            or finishes.count(finish => finish.precedes(delivery, promises)) >= copies) {
+          and (is_done or finishes.count(finish => finish.precedes(delivery, promises)) >= copies) {
+        prove is_redelivery(life, index, promises)
         return :redelivered
       }
 
@@ -46,14 +80,45 @@ pub fn find(life: Life, promises: Promises) -> Cause? {
   cause
 }
 
+// The sends that may have landed, with the first to begin first.
+fn sends_in_order(life: Life) -> List<Send> {
+  claim are_in_order(result)
+  claim is_permutation(
+    result,
+    life.sends.map(send => send.record).filter(send => send.may_have_landed()),
+  )
+
+  var sends = life.sends.map(send => send.record).filter(send => send.may_have_landed())
+  sends.sort_by(send => send.started)
+  sends
+}
+
+fn copies_for(delivery: Delivery, sends: [Send], promises: Promises) -> Int {
+  proved require are_in_order(sends)
+  claim result == sends.count(send => could_cause(send, delivery, promises))
+
+  copies = sends.partition_point(send => could_cause(send, delivery, promises))
+  prove every at, send in sends { could_cause(send, delivery, promises) == (at < copies) }
+  proof count_join(sends[..copies], sends[copies..], send => could_cause(send, delivery, promises))
+  copies
+}
+
 // For each delivery, when it was first known to be finished, if it ever was.
 fn finish_times(life: Life, promises: Promises) -> List<Moment?> {
+  proved require life.is_sorted()
+  claim result.size == life.deliveries.size
+  claim every index, time in result { (time is not none) == is_finished(life, index, promises) }
+  claim if promises.done_when == :acknowledged { are_first_confirmed(result, life, life.acks.size) }
+
   if promises.done_when == :delivered {
     return life.deliveries.map(delivery => some(delivery.record.at))
   }
 
   var times = List<Moment?>.filled(life.deliveries.size, none)
-  for logged in life.acks {
+  for done, logged in life.acks {
+    invariant times.size == life.deliveries.size
+    invariant are_first_confirmed(times, life, done)
+
     ack = logged.record
     if ack.answer != :accepted { continue }
     index = life.delivery_for(ack) else panic("reconstruct refuses an ack that has no delivery")
@@ -65,4 +130,84 @@ fn finish_times(life: Life, promises: Promises) -> List<Moment?> {
 
 fn Finish.precedes(self, delivery: Delivery, promises: Promises) -> Bool {
   promises.is_surely_before(@at, delivery.at, is_one_clock: @consumer == delivery.consumer)
+}
+
+// The claims above are written in these terms. Each is a rule of core/rules/duplicates.stet, for
+// one life, in which a delivery is named by its index.
+
+spec fn confirms(life: Life, ack: Ack, index: Int) -> Bool {
+  ack.answer == :accepted and life.is_delivery_for(ack, index)
+}
+
+spec fn is_finished(life: Life, index: Int, promises: Promises) -> Bool {
+  promises.done_when == :delivered
+    or any logged in life.acks { confirms(life, logged.record, index) }
+}
+
+spec fn was_confirmed_before(
+  life: Life,
+  index: Int,
+  delivery: Delivery,
+  promises: Promises,
+) -> Bool {
+  any logged in life.acks {
+    confirms(life, logged.record, index)
+      and rules.is_surely_before(
+        logged.record.ended, logged.record.consumer, delivery.at, delivery.consumer, promises,
+      )
+  }
+}
+
+spec fn is_repeat_of(life: Life, earlier: Int, later: Int, promises: Promises) -> Bool {
+  if is_finished(life, later, promises) {
+    is_finished(life, earlier, promises)
+  } else {
+    life.deliveries.get(later) is some(logged)
+      and was_confirmed_before(life, earlier, logged.record, promises)
+  }
+}
+
+spec fn copies_used(life: Life, index: Int, promises: Promises) -> Int {
+  opaque
+  range_list(0, index).count(earlier => is_repeat_of(life, earlier, index, promises))
+}
+
+spec fn copies_sent(life: Life, delivery: Delivery, promises: Promises) -> Int {
+  opaque
+  life.sends.count(send => could_cause(send.record, delivery, promises))
+}
+
+spec fn is_redelivery(life: Life, index: Int, promises: Promises) -> Bool {
+  life.deliveries.get(index) is some(logged)
+    and copies_used(life, index, promises) >= max(1, copies_sent(life, logged.record, promises))
+}
+
+pub spec fn is_repeated(life: Life, promises: Promises) -> Bool {
+  any index in 0..life.deliveries.size { copies_used(life, index, promises) > 0 }
+}
+
+pub spec fn is_redelivered(life: Life, promises: Promises) -> Bool {
+  any index in 0..life.deliveries.size { is_redelivery(life, index, promises) }
+}
+
+// Each time is the earliest at which one of the first `count` acks confirmed its delivery.
+spec fn are_first_confirmed(times: [Moment?], life: Life, count: Int) -> Bool {
+  0 <= count <= life.acks.size and every index, time in times {
+    (every at in 0..count {
+      if confirms(life, life.acks[at].record, index) {
+        time is some(first) and first <= life.acks[at].record.ended
+      }
+    })
+      and if time is some(first) {
+        any at in 0..count {
+          confirms(life, life.acks[at].record, index) and life.acks[at].record.ended == first
+        }
+      }
+  }
+}
+
+spec fn are_in_order(sends: [Send]) -> Bool {
+  every j, send in sends {
+    send.may_have_landed() and every i in 0..j { sends[i].started <= send.started }
+  }
 }

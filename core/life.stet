@@ -45,7 +45,10 @@ fn gather(records: [Record]) -> Map<Text, Life> {
 
   var lives = Map<Text, Life>()
   for position, record in records {
-    invariant every id, life in lives { life.collects(id, records, position) }
+    invariant every id, life in lives {
+      life.collects(id, records, position) and life.is_in_log_order()
+    }
+
     invariant every earlier in 0..position {
       if records[earlier].message() is some(id) { lives.has(id) }
     }
@@ -70,9 +73,9 @@ fn Life.add(edit self, position: Int, record: Record) {
 fn Life.sort_deliveries(edit self) {
   claim @sends == old @sends and @acks == old @acks
   claim is_permutation(@deliveries, old @deliveries)
-  claim @is_sorted()
+  claim if (old self).is_in_log_order() { @is_sorted() }
 
-  @deliveries.sort_by(delivery => (delivery.record.at, delivery.record.consumer[..]))
+  @deliveries.sort_by(delivery => (delivery.record.at, delivery.position))
 }
 
 fn Life.check_consistent(self) {
@@ -92,6 +95,7 @@ fn Life.check_consistent(self) {
 // The index in `deliveries` of the one that an ack refers to.
 pub fn Life.delivery_for(self, ack: Ack) -> Int? {
   claim if @is_sorted() { (result is not none) == @has_delivery_for(ack) }
+  claim if @is_sorted() and result is some(index) { @is_delivery_for(ack, index) }
 
   earlier = @deliveries.partition_point(delivery => delivery.record.at <= ack.started)
   @deliveries[..earlier].find_last_where(delivery => delivery.record.consumer == ack.consumer)
@@ -102,6 +106,8 @@ pub fn Life.positions(self) -> List<Int> {
 }
 
 pub fn Life.fate(self, promises: Promises, ended: Moment) -> Fate {
+  proved require @is_sorted()
+
   if @phantom_origin(promises) is not none { return :phantom }
   if duplicates.find(self, promises) is not none { return :duplicated }
   if @may_be_done(promises) { return :delivered }
@@ -152,6 +158,16 @@ pub spec fn Life.has_delivery_for(self, ack: Ack) -> Bool {
   }
 }
 
+pub spec fn Life.is_delivery_for(self, ack: Ack, index: Int) -> Bool {
+  0 <= index < @deliveries.size
+    and @deliveries[index].record.consumer == ack.consumer
+    and @deliveries[index].record.at <= ack.started
+    and every later in index + 1..@deliveries.size {
+      @deliveries[later].record.consumer != ack.consumer
+        or @deliveries[later].record.at > ack.started
+    }
+}
+
 pub spec fn Life.is_consistent(self) -> Bool {
   @has_one_key() and every logged in @acks { @has_delivery_for(logged.record) }
 }
@@ -176,16 +192,23 @@ pub spec fn is_contradicted(records: [Record], position: Int, problem: Problem) 
   }
 }
 
+spec fn Life.is_in_log_order(self) -> Bool {
+  every j in 0..@deliveries.size, i in 0..j { @deliveries[i].position < @deliveries[j].position }
+}
+
 pub spec fn Life.is_sorted(self) -> Bool {
-  every j in 0..@deliveries.size, i in 0..j { @deliveries[i].record.at <= @deliveries[j].record.at }
+  every j in 0..@deliveries.size, i in 0..j {
+    (@deliveries[i].record.at, @deliveries[i].position)
+      < (@deliveries[j].record.at, @deliveries[j].position)
+  }
 }
 
 // Of the first `count` records, this life has all that name the message, and no others.
 pub spec fn Life.collects(self, id: Str, records: [Record], count: Int) -> Bool {
   0 <= count <= records.size
+    and (every j in 0..@sends.size, i in 0..j { @sends[i].position < @sends[j].position })
     and (every logged in @sends {
-      @sends[0].position <= logged.position
-        and 0 <= logged.position < count
+      0 <= logged.position < count
         and records[logged.position] == :send(logged.record)
         and logged.record.message == id
     })
@@ -242,7 +265,10 @@ pub proof fn fate_is_fair(
   ended: Moment,
 ) {
   require life.describes(id, records)
-  claim rules.is_fair(life.fate(promises, ended), records, id, promises, ended)
+  claim if life.fate(promises, ended) returns fate {
+    rules.is_fair(fate, records, id, promises, ended)
+  }
+
   claim rules.was_sent(records, id) == not life.sends.is_empty()
   claim rules.was_delivered(records, id) == not life.deliveries.is_empty()
 }

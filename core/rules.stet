@@ -2,10 +2,10 @@
 // itself does.
 import ./life { Fate }
 import ./promises { Promises }
-import ./records { Problem, Record }
+import ./records { Ack, Delivery, Problem, Record }
 import ./report { Anomaly, Finding, Message }
 
-part rules/refusals
+part rules/duplicates, rules/refusals
 
 pub spec fn was_sent(records: [Record], id: Str) -> Bool {
   any record in records { record is :send(send) and send.message == id }
@@ -99,6 +99,9 @@ pub spec fn is_justified(
 ) -> Bool {
   match anomaly {
     :loss(id) => is_missing(records, id, promises, ended)
+    :duplicate(id, :resent) =>
+      is_repeated(records, id, promises) and not is_redelivered(records, id, promises)
+    :duplicate(id, :redelivered) => is_redelivered(records, id, promises)
     :overtaking(first, second) => were_sent_in_turn(records, first, second)
     else => true
   }

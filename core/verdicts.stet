@@ -73,6 +73,7 @@ pub fn find(
     }
 
     proof fate_is_fair(life, id, records, promises, ended)
+    proof duplicates.holds_of_log(life, id, records, promises)
     anomaly = anomaly_in(id, life, promises, ended) else continue
     findings.push(Finding { anomaly, evidence: cite(records, life.positions()) })
   }
@@ -81,6 +82,8 @@ pub fn find(
 }
 
 fn anomaly_in(id: Str, life: Life, promises: Promises, ended: Moment) -> Anomaly? {
+  proved require life.is_sorted()
+
   match life.fate(promises, ended) {
     :lost => :loss(id)
     :duplicated => duplicates.find(life, promises).map(cause => Anomaly.duplicate(id, cause))

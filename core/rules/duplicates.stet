@@ -1,0 +1,110 @@
+// What makes a duplicate. A delivery is named by its position, since two may look alike.
+part of rules
+
+// Whether one time is earlier than another, whatever the skew of the clocks that gave them.
+pub spec fn is_surely_before(
+  first: Moment,
+  first_clock: Str,
+  second: Moment,
+  second_clock: Str,
+  promises: Promises,
+) -> Bool {
+  first.micros() + (if first_clock == second_clock { 0 } else { promises.clock_skew.micros() })
+    < second.micros()
+}
+
+pub spec fn delivery_at(records: [Record], position: Int) -> Delivery? {
+  if records.get(position) is some(:delivery(delivery)) { delivery } else { none }
+}
+
+// Two deliveries of one message, in order of time. A tie goes by position.
+pub spec fn arrives_before(records: [Record], earlier: Int, later: Int) -> Bool {
+  delivery_at(records, earlier) is some(first)
+    and delivery_at(records, later) is some(second)
+    and first.message == second.message
+    and (first.at < second.at or (first.at == second.at and earlier < later))
+}
+
+pub spec fn could_refer_to(records: [Record], ack: Ack, position: Int) -> Bool {
+  delivery_at(records, position) is some(delivery)
+    and delivery.message == ack.message
+    and delivery.consumer == ack.consumer
+    and delivery.at <= ack.started
+}
+
+// The ack was accepted, and this is the latest delivery that it could refer to.
+pub spec fn confirms(records: [Record], ack: Ack, position: Int) -> Bool {
+  ack.answer == :accepted
+    and could_refer_to(records, ack, position)
+    and every other in 0..records.size {
+      if could_refer_to(records, ack, other) { not arrives_before(records, position, other) }
+    }
+}
+
+pub spec fn is_finished(records: [Record], position: Int, promises: Promises) -> Bool {
+  promises.done_when == :delivered
+    or any record in records { record is :ack(ack) and confirms(records, ack, position) }
+}
+
+// The queue had confirmed the delivery at `position` before it made this one.
+pub spec fn was_confirmed_before(
+  records: [Record],
+  position: Int,
+  delivery: Delivery,
+  promises: Promises,
+) -> Bool {
+  any record in records {
+    record is :ack(ack)
+      and confirms(records, ack, position)
+      and is_surely_before(ack.ended, ack.consumer, delivery.at, delivery.consumer, promises)
+  }
+}
+
+// The earlier delivery used up a copy of the message, so the later one needed another.
+pub spec fn is_repeat_of(records: [Record], earlier: Int, later: Int, promises: Promises) -> Bool {
+  opaque
+  arrives_before(records, earlier, later)
+    and delivery_at(records, later) is some(delivery)
+    and if is_finished(records, later, promises) {
+      is_finished(records, earlier, promises)
+    } else {
+      was_confirmed_before(records, earlier, delivery, promises)
+    }
+}
+
+pub spec fn could_supply(record: Record, delivery: Delivery, promises: Promises) -> Bool {
+  record is :send(send)
+    and send.message == delivery.message
+    and send.answer != :refused
+    and send.started.micros() <= delivery.at.micros() + promises.clock_skew.micros()
+}
+
+// How many copies earlier deliveries had used up.
+pub spec fn copies_used(records: [Record], position: Int, promises: Promises) -> Int {
+  opaque
+  range_list(0, records.size).count(earlier => is_repeat_of(records, earlier, position, promises))
+}
+
+// How many copies the producers may have put in the queue in time for this delivery.
+pub spec fn copies_sent(records: [Record], delivery: Delivery, promises: Promises) -> Int {
+  opaque
+  records.count(record => could_supply(record, delivery, promises))
+}
+
+pub spec fn is_repeated(records: [Record], id: Str, promises: Promises) -> Bool {
+  any position, record in records {
+    record is :delivery(delivery)
+      and delivery.message == id
+      and copies_used(records, position, promises) > 0
+  }
+}
+
+// It's repeated, and the producers' retries aren't enough to account for that.
+pub spec fn is_redelivered(records: [Record], id: Str, promises: Promises) -> Bool {
+  any position, record in records {
+    record is :delivery(delivery)
+      and delivery.message == id
+      and copies_used(records, position, promises)
+        >= max(1, copies_sent(records, delivery, promises))
+  }
+}
