@@ -50,10 +50,12 @@ pub fn audit(records: [Record], promises: Promises, ended: Moment) -> Report fai
     }
   }
 
+  // Every sent message gets one fate, and it's the right one.
   claim if succeeds { rules.classifies_once(result.messages, records) }
   claim if succeeds {
     every message in result.messages {
-      rules.is_fair(message.fate, records, message.id, promises, ended)
+      message.fate == rules.fate_of(records, message.id, promises, ended)
+        and rules.is_fair(message.fate, records, message.id, promises, ended)
     }
   }
 

@@ -257,7 +257,7 @@ pub proof fn nothing_is_contradicted(lives: Map<Text, Life>, records: [Record]) 
   }
 }
 
-pub proof fn fate_is_fair(
+pub proof fn fate_is_right(
   life: Life,
   id: Str,
   records: [Record],
@@ -266,9 +266,19 @@ pub proof fn fate_is_fair(
 ) {
   require life.describes(id, records)
   claim if life.fate(promises, ended) returns fate {
-    rules.is_fair(fate, records, id, promises, ended)
+    fate == rules.fate_of(records, id, promises, ended)
   }
 
   claim rules.was_sent(records, id) == not life.sends.is_empty()
   claim rules.was_delivered(records, id) == not life.deliveries.is_empty()
+
+  duplicates.holds_of_log(life, id, records, promises)
+  phantom_is_right(life, id, records, promises)
+  prove life.may_be_done(promises) == rules.is_consumed(records, id, promises)
+  prove life.is_within_grace(promises, ended) == rules.is_in_grace(records, id, promises, ended)
+}
+
+pub proof fn phantom_is_right(life: Life, id: Str, records: [Record], promises: Promises) {
+  require life.describes(id, records)
+  claim (life.phantom_origin(promises) is not none) == rules.is_phantom(records, id, promises)
 }

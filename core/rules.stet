@@ -45,16 +45,41 @@ pub spec fn is_in_grace(records: [Record], id: Str, promises: Promises, ended: M
   }
 }
 
+// A consumer has finished with it, or may have.
+pub spec fn is_consumed(records: [Record], id: Str, promises: Promises) -> Bool {
+  match promises.done_when {
+    :delivered => was_delivered(records, id)
+    :acknowledged => may_be_acknowledged(records, id)
+  }
+}
+
 // The queue accepted it, no consumer has finished with it, and its time is up.
 pub spec fn is_missing(records: [Record], id: Str, promises: Promises, ended: Moment) -> Bool {
   was_accepted(records, id)
     and not is_in_grace(records, id, promises, ended)
-    and match promises.done_when {
-      :delivered => not was_delivered(records, id)
-      :acknowledged => not may_be_acknowledged(records, id)
-    }
+    and not is_consumed(records, id, promises)
 }
 
+// It has a delivery that no send can account for.
+pub spec fn is_phantom(records: [Record], id: Str, promises: Promises) -> Bool {
+  any record in records {
+    record is :delivery(delivery)
+      and delivery.message == id
+      and not any other in records { could_supply(other, delivery, promises) }
+  }
+}
+
+// The table of fates in README.md.
+pub spec fn fate_of(records: [Record], id: Str, promises: Promises, ended: Moment) -> Fate {
+  if is_phantom(records, id, promises) { return :phantom }
+  if is_repeated(records, id, promises) { return :duplicated }
+  if is_consumed(records, id, promises) { return :delivered }
+  if not may_have_landed(records, id) { return :refused }
+  if is_in_grace(records, id, promises, ended) { return :pending }
+  if was_accepted(records, id) { :lost } else { :uncertain }
+}
+
+// What a fate must never get wrong, whatever that table says.
 pub spec fn is_fair(
   fate: Fate,
   records: [Record],
@@ -63,10 +88,16 @@ pub spec fn is_fair(
   ended: Moment,
 ) -> Bool {
   is_unseen = not was_delivered(records, id) and not may_be_acknowledged(records, id)
+  is_owed = not is_consumed(records, id, promises) and not is_phantom(records, id, promises)
   is_waiting = may_have_landed(records, id) and is_in_grace(records, id, promises, ended)
   (if fate == :lost { is_missing(records, id, promises, ended) })
-    and (if is_unseen { (fate == :lost) == is_missing(records, id, promises, ended) })
-    and (if is_unseen { (fate == :pending) == is_waiting })
+    and (if is_unseen or is_owed { (fate == :lost) == is_missing(records, id, promises, ended) })
+    and (if is_unseen or is_owed { (fate == :pending) == is_waiting })
+    and (if is_consumed(records, id, promises) { fate is :delivered | :duplicated | :phantom })
+    and (if fate is :delivered | :duplicated { is_consumed(records, id, promises) })
+    and (if fate == :refused {
+      not may_have_landed(records, id) and not was_delivered(records, id)
+    })
 }
 
 // Every sent message has exactly one classification, and nothing else has one.
@@ -120,4 +151,26 @@ pub spec fn has_vanished(records: [Record], id: Str, promises: Promises, ended: 
 
 pub spec fn is_from_nowhere(records: [Record], id: Str) -> Bool {
   was_delivered(records, id) and not was_sent(records, id)
+}
+
+pub proof fn table_is_fair(records: [Record], id: Str, promises: Promises, ended: Moment) {
+  claim is_fair(fate_of(records, id, promises, ended), records, id, promises, ended)
+
+  repeats_are_consumed(records, id, promises)
+}
+
+pub proof fn repeats_are_consumed(records: [Record], id: Str, promises: Promises) {
+  claim if is_repeated(records, id, promises) { is_consumed(records, id, promises) }
+
+  prove every position, record in records {
+    if record is :delivery(delivery)
+        and delivery.message == id
+        and not is_consumed(records, id, promises) {
+      copies_used(records, position, promises) == 0
+    }
+  } by {
+    prove every earlier in 0..records.size {
+      not is_repeat_of(records, earlier, position, promises)
+    }
+  }
 }

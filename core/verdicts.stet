@@ -1,6 +1,6 @@
 // Turns each message's life into its classification, and into a finding if it went wrong.
 import ./duplicates
-import ./life { Life, describe_all, fate_is_fair }
+import ./life { Life, describe_all, fate_is_right }
 import ./promises { Promises }
 import ./records { Record, cite }
 import ./report { Anomaly, Finding, Message }
@@ -15,7 +15,8 @@ pub fn classify(
   proved require describe_all(lives, records)
   claim rules.classifies_once(result, records)
   claim every message in result {
-    rules.is_fair(message.fate, records, message.id, promises, ended)
+    message.fate == rules.fate_of(records, message.id, promises, ended)
+      and rules.is_fair(message.fate, records, message.id, promises, ended)
   }
 
   var messages = List<Message>()
@@ -25,7 +26,8 @@ pub fn classify(
         == (if rules.was_sent(records, other) and not _rest.has(other) { 1 } else { 0 })
     }
 
-    proof fate_is_fair(life, id, records, promises, ended)
+    proof fate_is_right(life, id, records, promises, ended)
+    proof rules.table_is_fair(records, id, promises, ended)
     if life.sends.is_empty() { continue }
     history = cite(records, life.positions())
     messages.push(Message { id, fate: life.fate(promises, ended), history })
@@ -72,7 +74,8 @@ pub fn find(
       }
     }
 
-    proof fate_is_fair(life, id, records, promises, ended)
+    proof fate_is_right(life, id, records, promises, ended)
+    proof rules.table_is_fair(records, id, promises, ended)
     proof duplicates.holds_of_log(life, id, records, promises)
     anomaly = anomaly_in(id, life, promises, ended) else continue
     findings.push(Finding { anomaly, evidence: cite(records, life.positions()) })
