@@ -59,10 +59,31 @@ pub fn audit(records: [Record], promises: Promises, ended: Moment) -> Report fai
     }
   }
 
-  // No loss, duplicate or overtaking is reported without grounds.
+  // No loss, duplicate, phantom or overtaking is reported without grounds.
   claim if succeeds {
     every finding in result.violations + result.tolerated {
       rules.is_justified(finding.anomaly, records, promises, ended)
+    }
+  }
+
+  // A finding is a violation exactly when the promises forbid it.
+  claim if succeeds {
+    (every finding in result.violations { rules.is_forbidden(finding.anomaly, promises) })
+      and every finding in result.tolerated { not rules.is_forbidden(finding.anomaly, promises) }
+  }
+
+  // Every loss, duplicate and phantom is reported, once, and agrees with its message's fate.
+  claim if succeeds {
+    rules.reports_every_verdict(result.violations + result.tolerated, records, promises, ended)
+  }
+
+  claim if succeeds {
+    rules.repeats_no_verdict(result.violations + result.tolerated)
+  }
+
+  claim if succeeds {
+    every message in result.messages {
+      rules.matches_findings(message, result.violations + result.tolerated)
     }
   }
 
@@ -86,15 +107,20 @@ pub fn audit(records: [Record], promises: Promises, ended: Moment) -> Report fai
   logs.check_times(records)
   lives = life.reconstruct(records)
   proof life.nothing_is_contradicted(lives, records)
-  var findings =
-    verdicts.find(lives, records, promises, ended) + order.find(lives, records, promises)
+  var findings = verdicts.find(lives, records, promises, ended)
+  spec settled = findings
+  findings.append(order.find(lives, records, promises))
   if promises.one_consumer_per_partition {
     findings.append(partitions.find(records, promises, ended))
   }
 
-  Report {
-    messages: verdicts.classify(lives, records, promises, ended),
-    violations: findings.filter(finding => finding.anomaly.breaks(promises)),
-    tolerated: findings.filter(finding => not finding.anomaly.breaks(promises)),
+  messages = verdicts.classify(lives, records, promises, ended)
+  violations = findings.filter(finding => finding.anomaly.breaks(promises))
+  tolerated = findings.filter(finding => not finding.anomaly.breaks(promises))
+  proof rules.verdicts_stay_single(settled, findings[settled.size..], violations + tolerated)
+  prove every message in messages { rules.matches_findings(message, violations + tolerated) } by {
+    rules.fate_matches_findings(message, violations + tolerated, records, promises, ended)
   }
+
+  Report { messages, violations, tolerated }
 }

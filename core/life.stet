@@ -281,4 +281,5 @@ pub proof fn fate_is_right(
 pub proof fn phantom_is_right(life: Life, id: Str, records: [Record], promises: Promises) {
   require life.describes(id, records)
   claim (life.phantom_origin(promises) is not none) == rules.is_phantom(records, id, promises)
+  claim if life.phantom_origin(promises) is some(origin) { origin == rules.origin_of(records, id) }
 }

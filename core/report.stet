@@ -3,6 +3,7 @@ import ./duplicates { Cause }
 import ./life { Fate, Origin }
 import ./promises { Promises }
 import ./records { Logged, Record }
+import ./rules
 
 // A message that was sent, with all of its records in order of time.
 pub data Message { id: Text, fate: Fate, history: List<Logged<Record>> }
@@ -24,6 +25,8 @@ pub data Report {
 }
 
 pub fn Anomaly.breaks(self, promises: Promises) -> Bool {
+  claim result == rules.is_forbidden(self, promises)
+
   match self {
     :loss(_) => not promises.delivery.may_lose
     :duplicate(_, :redelivered) => not promises.delivery.may_repeat

@@ -1,11 +1,12 @@
 // The terms that the claims use. They speak only of the records, and call nothing that the audit
 // itself does.
-import ./life { Fate }
+import ./duplicates { Cause }
+import ./life { Fate, Origin }
 import ./promises { Promises }
 import ./records { Ack, Delivery, Problem, Record }
 import ./report { Anomaly, Finding, Message }
 
-part rules/duplicates, rules/refusals
+part rules/duplicates, rules/findings, rules/refusals
 
 pub spec fn was_sent(records: [Record], id: Str) -> Bool {
   any record in records { record is :send(send) and send.message == id }
@@ -122,37 +123,6 @@ pub spec fn were_sent_in_turn(records: [Record], first: Str, second: Str) -> Boo
   }
 }
 
-pub spec fn is_justified(
-  anomaly: Anomaly,
-  records: [Record],
-  promises: Promises,
-  ended: Moment,
-) -> Bool {
-  match anomaly {
-    :loss(id) => is_missing(records, id, promises, ended)
-    :duplicate(id, :resent) =>
-      is_repeated(records, id, promises) and not is_redelivered(records, id, promises)
-    :duplicate(id, :redelivered) => is_redelivered(records, id, promises)
-    :overtaking(first, second) => were_sent_in_turn(records, first, second)
-    else => true
-  }
-}
-
-pub spec fn reports(findings: [Finding], anomaly: Anomaly) -> Bool {
-  any finding in findings { finding.anomaly == anomaly }
-}
-
-// It was accepted, and no consumer ever had it.
-pub spec fn has_vanished(records: [Record], id: Str, promises: Promises, ended: Moment) -> Bool {
-  is_missing(records, id, promises, ended)
-    and not was_delivered(records, id)
-    and not may_be_acknowledged(records, id)
-}
-
-pub spec fn is_from_nowhere(records: [Record], id: Str) -> Bool {
-  was_delivered(records, id) and not was_sent(records, id)
-}
-
 pub proof fn table_is_fair(records: [Record], id: Str, promises: Promises, ended: Moment) {
   claim is_fair(fate_of(records, id, promises, ended), records, id, promises, ended)
 
@@ -172,5 +142,41 @@ pub proof fn repeats_are_consumed(records: [Record], id: Str, promises: Promises
     prove every earlier in 0..records.size {
       not is_repeat_of(records, earlier, position, promises)
     }
+  }
+}
+
+pub proof fn fate_matches_findings(
+  message: Message,
+  findings: [Finding],
+  records: [Record],
+  promises: Promises,
+  ended: Moment,
+) {
+  require message.fate == fate_of(records, message.id, promises, ended)
+  require every finding in findings { is_justified(finding.anomaly, records, promises, ended) }
+  require reports_every_verdict(findings, records, promises, ended)
+  claim matches_findings(message, findings)
+
+  id = message.id
+  cause: Cause = if is_redelivered(records, id, promises) { :redelivered } else { :resent }
+  table_is_fair(records, id, promises, ended)
+  prove if message.fate == :lost { is_justified(:loss(id), records, promises, ended) }
+  prove if message.fate == :duplicated {
+    is_justified(:duplicate(id, cause), records, promises, ended)
+  }
+
+  prove if message.fate == :phantom {
+    is_justified(:phantom(id, origin_of(records, id)), records, promises, ended)
+  }
+}
+
+pub proof fn verdicts_stay_single(verdicts: [Finding], others: [Finding], all: [Finding]) {
+  require repeats_no_verdict(verdicts),
+    every finding in others { verdict_on(finding.anomaly) is none }
+  require is_permutation(all, verdicts + others)
+  claim repeats_no_verdict(all)
+
+  prove every id: Text {
+    others.count(finding => verdict_on(finding.anomaly) == some(id)) == 0
   }
 }

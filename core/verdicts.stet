@@ -1,6 +1,6 @@
 // Turns each message's life into its classification, and into a finding if it went wrong.
 import ./duplicates
-import ./life { Life, describe_all, fate_is_right }
+import ./life { Life, describe_all, fate_is_right, phantom_is_right }
 import ./promises { Promises }
 import ./records { Record, cite }
 import ./report { Anomaly, Finding, Message }
@@ -45,38 +45,34 @@ pub fn find(
 ) -> List<Finding> {
   proved require describe_all(lives, records)
   claim every finding in result {
-    rules.is_justified(finding.anomaly, records, promises, ended)
+    rules.verdict_on(finding.anomaly) is not none
+      and rules.is_justified(finding.anomaly, records, promises, ended)
   }
 
-  claim every id: Text {
-    if rules.has_vanished(records, id, promises, ended) { rules.reports(result, :loss(id)) }
-  }
-
-  claim every id: Text {
-    if rules.is_from_nowhere(records, id) { rules.reports(result, :phantom(id, :never_sent)) }
-  }
+  claim rules.reports_every_verdict(result, records, promises, ended)
+  claim rules.repeats_no_verdict(result)
 
   var findings = List<Finding>()
   for id, life in lives {
     invariant every finding in findings {
-      rules.is_justified(finding.anomaly, records, promises, ended)
+      rules.verdict_on(finding.anomaly) is not none
+        and rules.is_justified(finding.anomaly, records, promises, ended)
     }
 
-    invariant every other: Text {
-      if rules.has_vanished(records, other, promises, ended) and not _rest.has(other) {
-        rules.reports(findings, :loss(other))
+    invariant every anomaly: Anomaly {
+      if rules.verdict_on(anomaly) is some(other)
+          and not _rest.has(other)
+          and rules.is_justified(anomaly, records, promises, ended) {
+        rules.reports(findings, anomaly)
       }
     }
 
     invariant every other: Text {
-      if rules.is_from_nowhere(records, other) and not _rest.has(other) {
-        rules.reports(findings, :phantom(other, :never_sent))
-      }
+      findings.count(finding => rules.verdict_on(finding.anomaly) == some(other))
+        <= (if _rest.has(other) { 0 } else { 1 })
     }
 
-    proof fate_is_right(life, id, records, promises, ended)
-    proof rules.table_is_fair(records, id, promises, ended)
-    proof duplicates.holds_of_log(life, id, records, promises)
+    proof anomaly_is_right(life, id, records, promises, ended)
     anomaly = anomaly_in(id, life, promises, ended) else continue
     findings.push(Finding { anomaly, evidence: cite(records, life.positions()) })
   }
@@ -93,4 +89,26 @@ fn anomaly_in(id: Str, life: Life, promises: Promises, ended: Moment) -> Anomaly
     :phantom => life.phantom_origin(promises).map(origin => Anomaly.phantom(id, origin))
     :delivered | :pending | :uncertain | :refused => none
   }
+}
+
+proof fn anomaly_is_right(
+  life: Life,
+  id: Text,
+  records: [Record],
+  promises: Promises,
+  ended: Moment,
+) {
+  require life.describes(id, records)
+  claim if anomaly_in(id, life, promises, ended) returns found {
+    every anomaly: Anomaly {
+      (found == some(anomaly))
+        == (rules.verdict_on(anomaly) == some(id)
+          and rules.is_justified(anomaly, records, promises, ended))
+    }
+  }
+
+  fate_is_right(life, id, records, promises, ended)
+  phantom_is_right(life, id, records, promises)
+  duplicates.holds_of_log(life, id, records, promises)
+  rules.table_is_fair(records, id, promises, ended)
 }

@@ -1,0 +1,87 @@
+// What a report has to say, and what it may.
+part of rules
+
+// The records bear the finding out.
+pub spec fn is_justified(
+  anomaly: Anomaly,
+  records: [Record],
+  promises: Promises,
+  ended: Moment,
+) -> Bool {
+  match anomaly {
+    :loss(id) => is_missing(records, id, promises, ended) and not is_phantom(records, id, promises)
+    :duplicate(id, cause) => is_repeated(records, id, promises)
+      and not is_phantom(records, id, promises)
+      and (cause == :redelivered) == is_redelivered(records, id, promises)
+    :phantom(id, origin) => is_phantom(records, id, promises) and origin == origin_of(records, id)
+    :overtaking(first, second) => were_sent_in_turn(records, first, second)
+    :shared_partition(_, _, _) | :wrong_consumer(_, _, _) => true
+  }
+}
+
+pub spec fn origin_of(records: [Record], id: Str) -> Origin {
+  if not was_sent(records, id) { return :never_sent }
+  if may_have_landed(records, id) { :not_yet_sent } else { :refused }
+}
+
+// The table of promises in README.md.
+pub spec fn is_forbidden(anomaly: Anomaly, promises: Promises) -> Bool {
+  match anomaly {
+    :loss(_) => promises.delivery is :at_least_once | :exactly_once
+    :duplicate(_, cause) => promises.delivery is :at_most_once | :exactly_once
+      and (cause == :redelivered or promises.deduplicates_sends)
+    :phantom(_, _) => true
+    :overtaking(_, _) => promises.order_within_key
+    :shared_partition(_, _, _) | :wrong_consumer(_, _, _) => promises.one_consumer_per_partition
+  }
+}
+
+// A verdict is a finding that settles a message's fate. This returns that message.
+pub spec fn verdict_on(anomaly: Anomaly) -> Text? {
+  match anomaly {
+    :loss(id) | :duplicate(id, _) | :phantom(id, _) => id
+    :overtaking(_, _) | :shared_partition(_, _, _) | :wrong_consumer(_, _, _) => none
+  }
+}
+
+pub spec fn reports(findings: [Finding], anomaly: Anomaly) -> Bool {
+  any finding in findings { finding.anomaly == anomaly }
+}
+
+pub spec fn reports_every_verdict(
+  findings: [Finding],
+  records: [Record],
+  promises: Promises,
+  ended: Moment,
+) -> Bool {
+  every anomaly: Anomaly {
+    if verdict_on(anomaly) is not none and is_justified(anomaly, records, promises, ended) {
+      reports(findings, anomaly)
+    }
+  }
+}
+
+pub spec fn repeats_no_verdict(findings: [Finding]) -> Bool {
+  every id: Text {
+    findings.count(finding => verdict_on(finding.anomaly) == some(id)) <= 1
+  }
+}
+
+pub spec fn matches_findings(message: Message, findings: [Finding]) -> Bool {
+  (message.fate == :lost) == reports(findings, :loss(message.id))
+    and (message.fate == :duplicated)
+      == (any cause: Cause { reports(findings, :duplicate(message.id, cause)) })
+    and (message.fate == :phantom)
+      == (any origin: Origin { reports(findings, :phantom(message.id, origin)) })
+}
+
+// It was accepted, and no consumer ever had it.
+pub spec fn has_vanished(records: [Record], id: Str, promises: Promises, ended: Moment) -> Bool {
+  is_missing(records, id, promises, ended)
+    and not was_delivered(records, id)
+    and not may_be_acknowledged(records, id)
+}
+
+pub spec fn is_from_nowhere(records: [Record], id: Str) -> Bool {
+  was_delivered(records, id) and not was_sent(records, id)
+}
