@@ -87,6 +87,15 @@ pub fn audit(records: [Record], promises: Promises, ended: Moment) -> Report fai
     }
   }
 
+  // Every finding comes with the records that show it, and every message with all of its own.
+  claim if succeeds {
+    every finding in result.violations + result.tolerated { rules.is_shown(finding, records) }
+  }
+
+  claim if succeeds {
+    every message in result.messages { rules.is_history(message.history, records, message.id) }
+  }
+
   // A message that vanished, or came from nowhere, isn't passed over.
   claim if succeeds and promises.delivery != :at_most_once {
     every id: Text {

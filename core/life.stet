@@ -1,7 +1,7 @@
 // Gathers each message's records, and decides what became of it.
 import ./duplicates
 import ./promises { Promises }
-import ./records { Ack, BadRecord, Delivery, Logged, Problem, Record, Send, positions }
+import ./records { Ack, BadRecord, Delivery, Logged, Problem, Record, Send, cite, positions }
 import ./rules
 
 // A sent message's final classification.
@@ -101,8 +101,12 @@ pub fn Life.delivery_for(self, ack: Ack) -> Int? {
   @deliveries[..earlier].find_last_where(delivery => delivery.record.consumer == ack.consumer)
 }
 
-pub fn Life.positions(self) -> List<Int> {
-  positions(@sends) + positions(@deliveries) + positions(@acks)
+pub fn Life.history(self, records: [Record]) -> List<Logged<Record>> {
+  claim every id: Text {
+    if @describes(id, records) { rules.is_history(result, records, id) }
+  }
+
+  cite(records, positions(@sends) + positions(@deliveries) + positions(@acks))
 }
 
 pub fn Life.fate(self, promises: Promises, ended: Moment) -> Fate {
@@ -207,6 +211,7 @@ pub spec fn Life.is_sorted(self) -> Bool {
 pub spec fn Life.collects(self, id: Str, records: [Record], count: Int) -> Bool {
   0 <= count <= records.size
     and (every j in 0..@sends.size, i in 0..j { @sends[i].position < @sends[j].position })
+    and (every j in 0..@acks.size, i in 0..j { @acks[i].position < @acks[j].position })
     and (every logged in @sends {
       0 <= logged.position < count
         and records[logged.position] == :send(logged.record)

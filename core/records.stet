@@ -103,6 +103,14 @@ pub fn positions<T: Owned>(entries: [Logged<T>]) -> List<Int> {
 
 // Copies the records at these positions, in order of time.
 pub fn cite(records: [Record], cited: [Int]) -> List<Logged<Record>> {
+  claim rules.quotes(result, records)
+  claim result.size == cited.size
+  claim every position in cited { rules.cites(result, position) }
+  claim every entry in result { cited.has(entry.position) }
+  claim if every j in 0..cited.size, i in 0..j { cited[i] != cited[j] } {
+    every j in 0..result.size, i in 0..j { result[i].position != result[j].position }
+  }
+
   in_order = cited.sorted_by(position => (records[position].start(), position))
   in_order.map(position => Logged { position, record: records[position] })
 }

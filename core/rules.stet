@@ -3,10 +3,10 @@
 import ./duplicates { Cause }
 import ./life { Fate, Origin }
 import ./promises { Promises }
-import ./records { Ack, Delivery, Problem, Record }
+import ./records { Ack, Delivery, Logged, Problem, Record }
 import ./report { Anomaly, Finding, Message }
 
-part rules/duplicates, rules/findings, rules/refusals
+part rules/duplicates, rules/evidence, rules/findings, rules/refusals
 
 pub spec fn was_sent(records: [Record], id: Str) -> Bool {
   any record in records { record is :send(send) and send.message == id }

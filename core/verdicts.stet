@@ -2,7 +2,7 @@
 import ./duplicates
 import ./life { Life, describe_all, fate_is_right, phantom_is_right }
 import ./promises { Promises }
-import ./records { Record, cite }
+import ./records { Record }
 import ./report { Anomaly, Finding, Message }
 import ./rules
 
@@ -19,6 +19,8 @@ pub fn classify(
       and rules.is_fair(message.fate, records, message.id, promises, ended)
   }
 
+  claim every message in result { rules.is_history(message.history, records, message.id) }
+
   var messages = List<Message>()
   for id, life in lives {
     invariant every other: Text {
@@ -29,7 +31,7 @@ pub fn classify(
     proof fate_is_right(life, id, records, promises, ended)
     proof rules.table_is_fair(records, id, promises, ended)
     if life.sends.is_empty() { continue }
-    history = cite(records, life.positions())
+    history = life.history(records)
     messages.push(Message { id, fate: life.fate(promises, ended), history })
   }
 
@@ -51,6 +53,7 @@ pub fn find(
 
   claim rules.reports_every_verdict(result, records, promises, ended)
   claim rules.repeats_no_verdict(result)
+  claim every finding in result { rules.is_shown(finding, records) }
 
   var findings = List<Finding>()
   for id, life in lives {
@@ -74,7 +77,7 @@ pub fn find(
 
     proof anomaly_is_right(life, id, records, promises, ended)
     anomaly = anomaly_in(id, life, promises, ended) else continue
-    findings.push(Finding { anomaly, evidence: cite(records, life.positions()) })
+    findings.push(Finding { anomaly, evidence: life.history(records) })
   }
 
   findings
