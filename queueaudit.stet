@@ -89,7 +89,9 @@ pub fn audit(records: [Record], promises: Promises, ended: Moment) -> Report fai
 
   // Every finding comes with the records that show it, and every message with all of its own.
   claim if succeeds {
-    every finding in result.violations + result.tolerated { rules.is_shown(finding, records) }
+    every finding in result.violations + result.tolerated {
+      rules.is_shown(finding, records, promises)
+    }
   }
 
   claim if succeeds {

@@ -1,6 +1,6 @@
 // Finds the messages that were overtaken, without comparing every pair.
 import ./life { Life, describe_all }
-import ./passage { Passage, overtaking_is_fair }
+import ./passage { Passage, overtaking_is_real, summary_holds_of_log }
 import ./promises { Promises }
 import ./records { Record, cite }
 import ./report { Finding }
@@ -20,26 +20,27 @@ pub fn find(lives: Map<Text, Life>, records: [Record], promises: Promises) -> Li
   proved require describe_all(lives, records) and every _, life in lives { life.has_one_key() }
   claim every finding in result {
     finding.anomaly is :overtaking(first, second)
-      and rules.were_sent_in_turn(records, first, second)
+      and rules.was_overtaken(records, first, second, promises)
+      and rules.is_shown(finding, records, promises)
   }
 
   var passages = List<Passage>()
   for id, life in lives {
-    invariant every passage in passages {
-      lives.has(passage.id) and passage.summarizes(lives[passage.id])
-    }
+    invariant every passage in passages { passage.is_drawn_from(records, promises) }
 
-    if Passage.of(id, life, promises) is some(passage) { passages.push(passage) }
+    passage = Passage.of(id, life, promises) else continue
+    proof summary_holds_of_log(passage, life, records, promises)
+    passages.push(passage)
   }
 
   var findings = List<Finding>()
   for index, overtaker in overtakers_of(passages, promises) {
     first = passages[index]
     second = passages[overtaker else continue]
-    proof overtaking_is_fair(first, second, lives, records, promises)
     accepted = first.accepted else panic("only an accepted message can be overtaken")
     marks = [accepted, second.offered, second.received, first.received]
     evidence = cite(records, marks.map(mark => mark.position))
+    proof overtaking_is_real(first, second, evidence, records, promises)
     findings.push(Finding { anomaly: :overtaking(first.id, second.id), evidence })
   }
 

@@ -1,8 +1,10 @@
 // The moments in a message's life that bear on order, and what it takes to overtake.
-import ./life { Life }
+import ./life { Life, phantom_is_right }
 import ./promises { Promises }
 import ./records { Delivery, Logged, Record, Send }
 import ./rules
+
+part proofs/passage
 
 // A time that one record gives.
 pub data Mark {
@@ -26,7 +28,7 @@ pub data Passage {
 // Returns none for a message whose order can't be judged.
 pub fn Passage.of(id: Str, life: Life, promises: Promises) -> Passage? {
   claim if result is some(passage) {
-    passage.id == id and if life.has_one_key() { passage.summarizes(life) }
+    passage.id == id and if life.has_one_key() { passage.summarizes(life, promises) }
   }
 
   if life.phantom_origin(promises) is not none { return none }
@@ -61,9 +63,8 @@ pub fn Mark.is_before(self, later: Mark, promises: Promises, is_one_clock: Bool)
 
 fn earliest(marks: [Mark], promises: Promises) -> Mark? {
   claim if result is some(first) {
-    (every mark in marks { first.at <= mark.at }) and any mark in marks {
-      first.at == mark.at and first.place_in_batch == mark.place_in_batch
-    }
+    (every mark in marks { first.leads(mark, promises) })
+      and any mark in marks { first.is_copy_of(mark) }
   }
 
   first = try marks.min_by(mark => (mark.at, mark.clock[..], mark.place_in_batch))
@@ -82,34 +83,81 @@ fn delivery_mark(logged: Logged<Delivery>) -> Mark {
   Mark { position: logged.position, clock: consumer, at, place_in_batch }
 }
 
-// What a passage says of its message's sends.
-pub spec fn Passage.summarizes(self, life: Life) -> Bool {
-  @offered.place_in_batch == 0
-    and (any send in life.sends { send.record.answer != :refused })
+// The claims above are written in these terms.
+
+pub spec fn Mark.is_copy_of(self, mark: Mark) -> Bool {
+  @position == mark.position
+    and @clock == mark.clock
+    and @at == mark.at
+    and @place_in_batch == mark.place_in_batch
+}
+
+// It's no later than the other mark, and surely earlier if that has another clock and is no
+// contest.
+pub spec fn Mark.leads(self, other: Mark, promises: Promises) -> Bool {
+  @at <= other.at
+    and if @clock == other.clock {
+      @at < other.at or @place_in_batch <= other.place_in_batch
+    } else {
+      @is_contested or rules.is_surely_before(@at, @clock, other.at, other.clock, promises)
+    }
+}
+
+// What a passage says of its message's records.
+pub spec fn Passage.summarizes(self, life: Life, promises: Promises) -> Bool {
+  life.phantom_origin(promises) is none
+    and (any send in life.sends {
+      send.record.answer != :refused and @offered.is_copy_of(start_mark(send))
+    })
     and (every send in life.sends {
       send.record.key == some(@key)
-        and (send.record.answer == :refused or @offered.at <= send.record.started)
+        and (send.record.answer == :refused or @offered.leads(start_mark(send), promises))
     })
+    and (any delivery in life.deliveries { @received.is_copy_of(delivery_mark(delivery)) })
+    and (every delivery in life.deliveries { @received.leads(delivery_mark(delivery), promises) })
     and if @accepted is some(mark) {
-      mark.place_in_batch == 0 and any send in life.sends {
-        send.record.answer == :accepted and send.record.ended == mark.at
+      not may_drop_first_copy(life, promises) and any send in life.sends {
+        send.record.answer == :accepted and mark.is_copy_of(end_mark(send))
       }
     }
 }
 
-pub proof fn overtaking_is_fair(
-  first: Passage,
-  second: Passage,
-  lives: Map<Text, Life>,
-  records: [Record],
-  promises: Promises,
-) {
-  require lives.get(first.id) is some(life)
-    and life.describes(first.id, records)
-    and first.summarizes(life)
-  require lives.get(second.id) is some(life)
-    and life.describes(second.id, records)
-    and second.summarizes(life)
-  require second.overtakes(first, promises)
-  claim rules.were_sent_in_turn(records, first.id, second.id)
+pub spec fn may_drop_first_copy(life: Life, promises: Promises) -> Bool {
+  promises.delivery == :at_most_once
+    and not promises.deduplicates_sends
+    and life.sends.count(send => send.record.answer != :refused) > 1
+}
+
+// What it says of the log.
+pub spec fn Passage.is_drawn_from(self, records: [Record], promises: Promises) -> Bool {
+  opaque
+  not rules.is_phantom(records, @id, promises)
+    and records.get(@offered.position) is some(:send(offer))
+    and rules.may_land(:send(offer), @id)
+    and @offered.is_copy_of(start_mark(Logged { position: @offered.position, record: offer }))
+    and records.get(@received.position) is some(:delivery(arrival))
+    and arrival.message == @id
+    and @received.is_copy_of(delivery_mark(Logged {
+      position: @received.position,
+      record: arrival,
+    }))
+    and (every position, record in records {
+      if record is :send(send) and send.message == @id {
+        send.key == some(@key)
+          and (send.answer == :refused
+            or @offered.leads(start_mark(Logged { position, record: send }), promises))
+      }
+    })
+    and (every position, record in records {
+      if record is :delivery(delivery) and delivery.message == @id {
+        @received.leads(delivery_mark(Logged { position, record: delivery }), promises)
+      }
+    })
+    and if @accepted is some(mark) {
+      not rules.may_be_later_copy(records, @id, promises)
+        and records.get(mark.position) is some(:send(send))
+        and send.message == @id
+        and send.answer == :accepted
+        and mark.is_copy_of(end_mark(Logged { position: mark.position, record: send }))
+    }
 }

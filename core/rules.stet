@@ -3,10 +3,10 @@
 import ./duplicates { Cause }
 import ./life { Fate, Origin }
 import ./promises { Promises }
-import ./records { Ack, Delivery, Logged, Problem, Record }
+import ./records { Ack, Delivery, Logged, Problem, Record, Send }
 import ./report { Anomaly, Finding, Message }
 
-part rules/duplicates, rules/evidence, rules/findings, rules/refusals
+part rules/duplicates, rules/evidence, rules/findings, rules/order, rules/refusals
 
 pub spec fn was_sent(records: [Record], id: Str) -> Bool {
   any record in records { record is :send(send) and send.message == id }
@@ -105,21 +105,6 @@ pub spec fn is_fair(
 pub spec fn classifies_once(messages: [Message], records: [Record]) -> Bool {
   every id: Text {
     messages.count(message => message.id == id) == (if was_sent(records, id) { 1 } else { 0 })
-  }
-}
-
-// They share a key, and the first was accepted before any send that could land the second began.
-pub spec fn were_sent_in_turn(records: [Record], first: Str, second: Str) -> Bool {
-  may_have_landed(records, second) and any record in records {
-    record is :send(earlier)
-      and earlier.message == first
-      and earlier.answer == :accepted
-      and earlier.key is not none
-      and every other in records {
-        if other is :send(later) and later.message == second and later.answer != :refused {
-          later.key == earlier.key and earlier.ended < later.started
-        }
-      }
   }
 }
 

@@ -40,9 +40,38 @@ pub spec fn is_history(entries: [Logged<Record>], records: [Record], id: Str) ->
     and every j in 0..entries.size, i in 0..j { entries[i].position != entries[j].position }
 }
 
-pub spec fn is_shown(finding: Finding, records: [Record]) -> Bool {
+// A send and a delivery of each message, in the one order and then in the other.
+pub spec fn shows_overtaking(
+  entries: [Logged<Record>],
+  records: [Record],
+  first: Str,
+  second: Str,
+  promises: Promises,
+) -> Bool {
+  opaque
+  quotes(entries, records)
+    and entries.size == 4
+    and (any entry in entries {
+      entry.record is :send(send)
+        and send.message == first
+        and is_sent_ahead(records, send, second, promises)
+    })
+    and (any entry in entries { may_land(entry.record, second) })
+    and (any entry in entries {
+      entry.record is :delivery(delivery)
+        and delivery.message == second
+        and is_received_ahead(records, delivery, first, promises)
+    })
+    and any entry in entries {
+      entry.record is :delivery(delivery) and delivery.message == first
+    }
+}
+
+pub spec fn is_shown(finding: Finding, records: [Record], promises: Promises) -> Bool {
   match finding.anomaly {
     :loss(id) | :duplicate(id, _) | :phantom(id, _) => is_history(finding.evidence, records, id)
+    :overtaking(first, second) =>
+      shows_overtaking(finding.evidence, records, first, second, promises)
     else => true
   }
 }

@@ -14,7 +14,7 @@ pub spec fn is_justified(
       and not is_phantom(records, id, promises)
       and (cause == :redelivered) == is_redelivered(records, id, promises)
     :phantom(id, origin) => is_phantom(records, id, promises) and origin == origin_of(records, id)
-    :overtaking(first, second) => were_sent_in_turn(records, first, second)
+    :overtaking(first, second) => was_overtaken(records, first, second, promises)
     :shared_partition(_, _, _) | :wrong_consumer(_, _, _) => true
   }
 }

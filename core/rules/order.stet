@@ -1,0 +1,69 @@
+// What makes an overtaking.
+part of rules
+
+// This send was accepted before any send that could land the other message began, and they share a
+// key.
+pub spec fn is_sent_ahead(records: [Record], earlier: Send, id: Str, promises: Promises) -> Bool {
+  earlier.answer == :accepted
+    and earlier.key is not none
+    and may_have_landed(records, id)
+    and every record in records {
+      if record is :send(later) and later.message == id and later.answer != :refused {
+        later.key == earlier.key
+          and is_surely_before(
+            earlier.ended, earlier.producer, later.started, later.producer, promises,
+          )
+      }
+    }
+}
+
+pub spec fn is_received_before(first: Delivery, second: Delivery, promises: Promises) -> Bool {
+  is_surely_before(first.at, first.consumer, second.at, second.consumer, promises)
+    or (first.consumer == second.consumer
+      and first.at == second.at
+      and first.place_in_batch < second.place_in_batch)
+}
+
+// The other message arrived too, but each of its deliveries came after this one.
+pub spec fn is_received_ahead(
+  records: [Record],
+  earlier: Delivery,
+  id: Str,
+  promises: Promises,
+) -> Bool {
+  was_delivered(records, id) and every record in records {
+    if record is :delivery(later) and later.message == id {
+      is_received_before(earlier, later, promises)
+    }
+  }
+}
+
+// A queue that may lose messages might have dropped one copy, and delivered a later one.
+pub spec fn may_be_later_copy(records: [Record], id: Str, promises: Promises) -> Bool {
+  promises.delivery == :at_most_once
+    and not promises.deduplicates_sends
+    and any j in 0..records.size, i in 0..j {
+      may_land(records[i], id) and may_land(records[j], id)
+    }
+}
+
+pub spec fn may_land(record: Record, id: Str) -> Bool {
+  record is :send(send) and send.message == id and send.answer != :refused
+}
+
+pub spec fn was_overtaken(records: [Record], first: Str, second: Str, promises: Promises) -> Bool {
+  opaque
+  (any record in records {
+    record is :send(send)
+      and send.message == first
+      and is_sent_ahead(records, send, second, promises)
+  })
+    and (any record in records {
+      record is :delivery(delivery)
+        and delivery.message == second
+        and is_received_ahead(records, delivery, first, promises)
+    })
+    and not is_phantom(records, first, promises)
+    and not is_phantom(records, second, promises)
+    and not may_be_later_copy(records, first, promises)
+}
