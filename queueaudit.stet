@@ -59,7 +59,7 @@ pub fn audit(records: [Record], promises: Promises, ended: Moment) -> Report fai
     }
   }
 
-  // No loss, duplicate, phantom or overtaking is reported without grounds.
+  // Nothing is reported without grounds.
   claim if succeeds {
     every finding in result.violations + result.tolerated {
       rules.is_justified(finding.anomaly, records, promises, ended)
@@ -90,7 +90,7 @@ pub fn audit(records: [Record], promises: Promises, ended: Moment) -> Report fai
   // Every finding comes with the records that show it, and every message with all of its own.
   claim if succeeds {
     every finding in result.violations + result.tolerated {
-      rules.is_shown(finding, records, promises)
+      rules.is_shown(finding, records, promises, ended)
     }
   }
 

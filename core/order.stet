@@ -21,7 +21,7 @@ pub fn find(lives: Map<Text, Life>, records: [Record], promises: Promises) -> Li
   claim every finding in result {
     finding.anomaly is :overtaking(first, second)
       and rules.was_overtaken(records, first, second, promises)
-      and rules.is_shown(finding, records, promises)
+      and rules.shows_overtaking(finding.evidence, records, first, second, promises)
   }
 
   var passages = List<Passage>()

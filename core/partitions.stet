@@ -4,6 +4,8 @@ import ./records { Assignment, BadRecord, Delivery, Logged, Record, cite }
 import ./report { Finding }
 import ./rules
 
+part proofs/partitions
+
 // An assignment, with an end even if it was never given up.
 data Tenure { position: Int, consumer: Text, from: Moment, until: Moment }
 
@@ -12,8 +14,19 @@ data Leaders { first: Int, second: Int? }
 
 // Tenures in the order that they began. `leaders[i]` is of `tenures[..=i]`.
 type Timeline { tenures: List<Tenure>, leaders: List<Leaders> }
+  claim @leaders.size == @tenures.size
+    and every index, best in @leaders { best.lead(@tenures, index + 1) }
+  claim every j in 0..@tenures.size, i in 0..j { @tenures[i].from <= @tenures[j].from }
 
 type Partition { everyone: Timeline, by_consumer: Map<Text, Timeline> }
+  claim every consumer, own in @by_consumer {
+    every tenure in own.tenures {
+      tenure.consumer == consumer and @everyone.tenures.has(tenure)
+    }
+  }
+  claim every tenure in @everyone.tenures {
+    @by_consumer.get(tenure.consumer) is some(own) and own.tenures.has(tenure)
+  }
 
 pub fn find(records: [Record], promises: Promises, ended: Moment) -> List<Finding> {
   proved require promises.one_consumer_per_partition
@@ -28,33 +41,90 @@ pub fn find(records: [Record], promises: Promises, ended: Moment) -> List<Findin
   }
 
   claim if succeeds {
-    every finding in result {
-      finding.anomaly is :shared_partition(_, _, _) | :wrong_consumer(_, _, _)
-    }
+    every finding in result { is_sound(finding, records, promises, ended) }
   }
 
   partitions = gather(records, ended)
+  find_shared(partitions, records, promises, ended)
+    + find_trespasses(partitions, records, promises, ended)
+}
+
+fn find_shared(
+  partitions: Map<Text, Partition>,
+  records: [Record],
+  promises: Promises,
+  ended: Moment,
+) -> List<Finding> {
+  proved require promises.one_consumer_per_partition and describe_all(partitions, records, ended)
+  claim every finding in result { is_sound(finding, records, promises, ended) }
+
   var findings = List<Finding>()
   for name, partition in partitions {
+    invariant every finding in findings { is_sound(finding, records, promises, ended) }
+
     for index, tenure in partition.everyone.tenures {
+      invariant every finding in findings { is_sound(finding, records, promises, ended) }
+
       rival = partition.everyone.earlier_rival(index, promises) else continue
-      findings.push(Finding {
+      finding = Finding {
         anomaly: :shared_partition(name, rival.consumer, tenure.consumer),
         evidence: cite(records, [rival.position, tenure.position]),
-      })
+      }
+
+      prove rules.are_rivals(
+        records[rival.position],
+        records[tenure.position],
+        finding.anomaly,
+        rules.end_of_listening(records, ended),
+        promises,
+      )
+      prove is_sound(finding, records, promises, ended)
+      findings.push(finding)
     }
   }
 
+  findings
+}
+
+fn find_trespasses(
+  partitions: Map<Text, Partition>,
+  records: [Record],
+  promises: Promises,
+  ended: Moment,
+) -> List<Finding> {
+  proved require promises.one_consumer_per_partition and describe_all(partitions, records, ended)
+  claim if fails BadRecord { position, problem } {
+    rules.has_problem(records, position, problem, promises)
+  }
+
+  claim if succeeds {
+    every record in records {
+      not rules.lacks_partition(record) and not rules.has_unknown_partition(records, record)
+    }
+  }
+
+  claim if succeeds {
+    every finding in result { is_sound(finding, records, promises, ended) }
+  }
+
+  var findings = List<Finding>()
   for position, record in records {
+    invariant every finding in findings { is_sound(finding, records, promises, ended) }
+
     :delivery(delivery) = record else continue
     name = delivery.partition else fail BadRecord { position, problem: :no_partition }
     partition = partitions.get(name)
       else fail BadRecord { position, problem: :partition_never_assigned }
+    proof entitled_alike(partition.everyone.tenures, name, delivery, records, promises, ended)
     tenures = partition.shows_trespass(delivery, promises) else continue
-    findings.push(Finding {
+    finding = Finding {
       anomaly: :wrong_consumer(delivery.message, name, delivery.consumer),
       evidence: cite(records, tenures + [position]),
-    })
+    }
+
+    prove rules.is_trespass(record, finding.anomaly, records, promises)
+    prove is_sound(finding, records, promises, ended)
+    findings.push(finding)
   }
 
   findings
@@ -62,8 +132,12 @@ pub fn find(records: [Record], promises: Promises, ended: Moment) -> List<Findin
 
 // A send or an ack may time out long after the consumers have stopped, so it doesn't count.
 fn last_listening(records: [Record], ended: Moment) -> Moment {
+  claim result == rules.end_of_listening(records, ended)
+
   var latest = ended
-  for record in records {
+  for position, record in records {
+    invariant latest == rules.end_of_listening(records[..position], ended)
+
     if record is :delivery(_) | :assignment(_) { latest = max(latest, record.end()) }
   }
 
@@ -71,36 +145,81 @@ fn last_listening(records: [Record], ended: Moment) -> Moment {
 }
 
 fn gather(records: [Record], ended: Moment) -> Map<Text, Partition> {
-  claim every name: Text { result.has(name) == rules.was_assigned(records, name) }
+  claim describe_all(result, records, ended)
 
-  horizon = last_listening(records, ended)
+  tenures = tenures_in(records, last_listening(records, ended))
+  var partitions = Map<Text, Partition>()
+  for name, held in tenures {
+    invariant every other: Text {
+      partitions.has(other) == (tenures.has(other) and not _rest.has(other))
+    }
+
+    invariant every other, partition in partitions {
+      are_all_of(
+        partition.everyone.tenures,
+        other,
+        records,
+        records.size,
+        rules.end_of_listening(records, ended),
+      )
+    }
+
+    partitions[name] = Partition(held)
+  }
+
+  partitions
+}
+
+fn tenures_in(records: [Record], horizon: Moment) -> Map<Text, List<Tenure>> {
+  claim every name: Text { result.has(name) == rules.was_assigned(records, name) }
+  claim every name, held in result { are_all_of(held, name, records, records.size, horizon) }
+
   var tenures = Map<Text, List<Tenure>>()
   for position, record in records {
     invariant every name: Text {
       tenures.has(name) == rules.was_assigned(records[..position], name)
     }
 
+    invariant every name, held in tenures { are_all_of(held, name, records, position, horizon) }
+
     :assignment(Assignment { consumer, partition, from, until }) = record else continue
     tenures.get_or_insert(partition, [])
       .push(Tenure { position, consumer, from, until: until else horizon })
   }
 
-  var partitions = Map<Text, Partition>()
-  for name, held in tenures {
-    var by_consumer = Map<Text, Timeline>()
-    for consumer, own in held.group_by(tenure => tenure.consumer) {
-      by_consumer[consumer] = Timeline(own)
+  tenures
+}
+
+fn Partition.new(held: [Tenure]) -> Partition {
+  claim is_permutation(result.everyone.tenures, held)
+
+  groups = held.group_by(tenure => tenure.consumer)
+  var by_consumer = Map<Text, Timeline>()
+  for consumer, own in groups {
+    invariant every other: Text {
+      by_consumer.has(other) == (groups.has(other) and not _rest.has(other))
     }
 
-    partitions[name] = Partition { everyone: Timeline(held), by_consumer }
+    invariant every other, timeline in by_consumer {
+      is_permutation(timeline.tenures, groups[other])
+    }
+
+    by_consumer[consumer] = Timeline(own)
   }
 
-  partitions
+  Partition { everyone: Timeline(held), by_consumer }
 }
 
 // If the delivery's consumer didn't hold this partition, returns the positions of the assignment
 // that it had last and of the one that another consumer had then, where there are any.
 fn Partition.shows_trespass(self, delivery: Delivery, promises: Promises) -> List<Int>? {
+  claim (result is none) == any tenure in @everyone.tenures { tenure.entitles(delivery, promises) }
+  claim if result is some(shown_by) {
+    every position in shown_by {
+      any tenure in @everyone.tenures { tenure.position == position }
+    }
+  }
+
   var shown_by = List<Int>()
   if @by_consumer.get(delivery.consumer) is some(own)
       and own.last_to_end(own.begun_by(delivery.at + promises.clock_skew)) is some(tenure) {
@@ -117,9 +236,19 @@ fn Partition.shows_trespass(self, delivery: Delivery, promises: Promises) -> Lis
 }
 
 fn Timeline.new(held: [Tenure]) -> Timeline {
+  claim is_permutation(result.tenures, held)
+
   tenures = held.sorted_by(tenure => (tenure.from, tenure.consumer[..], tenure.until))
   var leaders = List<Leaders>(), best = Leaders { first: 0, second: none }
   for index, tenure in tenures {
+    invariant leaders.size == index
+      and every at, earlier in leaders { earlier.lead(tenures, at + 1) }
+    invariant if index == 0 {
+      best == Leaders { first: 0, second: none }
+    } else {
+      best.lead(tenures, index)
+    }
+
     is_rival = tenure.consumer != tenures[best.first].consumer
     if tenure.until > tenures[best.first].until {
       best = Leaders { first: index, second: if is_rival { best.first } else { best.second } }
@@ -134,11 +263,24 @@ fn Timeline.new(held: [Tenure]) -> Timeline {
 }
 
 fn Timeline.begun_by(self, time: Moment) -> Int {
+  claim 0 <= result <= @tenures.size
+  claim every index, tenure in @tenures { (tenure.from <= time) == (index < result) }
+
   @tenures.partition_point(tenure => tenure.from <= time)
 }
 
 // Of the first `count` tenures, the last to end.
 fn Timeline.last_to_end(self, count: Int, except_consumer: Str? = none) -> read Tenure? {
+  claim if result is some(last) {
+    last.consumer != except_consumer and any index in 0..count { @tenures[index] == last }
+  }
+
+  claim every index in 0..count {
+    if @tenures[index].consumer != except_consumer {
+      result is some(last) and @tenures[index].until <= last.until
+    }
+  }
+
   best = try @leaders[..count].last()
   @tenures[
     if @tenures[best.first].consumer == except_consumer { try best.second } else { best.first }
@@ -147,6 +289,10 @@ fn Timeline.last_to_end(self, count: Int, except_consumer: Str? = none) -> read 
 
 // An earlier tenure of another consumer's, such that neither was handed over to the other.
 fn Timeline.earlier_rival(self, index: Int, promises: Promises) -> read Tenure? {
+  claim if result is some(rival) {
+    @tenures.has(rival) and rival.clashes(@tenures[index], promises)
+  }
+
   tenure = @tenures[index]
   count = @tenures[..index].partition_point(
     other => outlasts_handover(tenure.until, other.from, promises)
@@ -156,5 +302,80 @@ fn Timeline.earlier_rival(self, index: Int, promises: Promises) -> read Tenure? 
 }
 
 fn outlasts_handover(time: Moment, handed_over: Moment, promises: Promises) -> Bool {
+  claim result == rules.outlasts(time, handed_over, promises)
+
   time - handed_over > promises.handover + promises.clock_skew
+}
+
+// The claims above are written in these terms.
+
+spec fn is_sound(finding: Finding, records: [Record], promises: Promises, ended: Moment) -> Bool {
+  opaque
+  finding.anomaly is :shared_partition(_, _, _) | :wrong_consumer(_, _, _)
+    and rules.is_justified(finding.anomaly, records, promises, ended)
+    and rules.is_shown(finding, records, promises, ended)
+}
+
+// These are the leaders of the first `count` tenures.
+spec fn Leaders.lead(self, tenures: [Tenure], count: Int) -> Bool {
+  0 <= @first < count <= tenures.size
+    and (if @second is some(second) {
+      0 <= second < count and tenures[second].consumer != tenures[@first].consumer
+    })
+    and every index in 0..count {
+      tenures[index].until <= tenures[@first].until
+        and if tenures[index].consumer != tenures[@first].consumer {
+          @second is some(second) and tenures[index].until <= tenures[second].until
+        }
+    }
+}
+
+spec fn Tenure.entitles(self, delivery: Delivery, promises: Promises) -> Bool {
+  @consumer == delivery.consumer
+    and @from.micros() <= delivery.at.micros() + promises.clock_skew.micros()
+    and not rules.outlasts(delivery.at, @until, promises)
+}
+
+spec fn Tenure.clashes(self, later: Tenure, promises: Promises) -> Bool {
+  @consumer != later.consumer
+    and @from <= later.from
+    and rules.outlasts(@until, later.from, promises)
+    and rules.outlasts(later.until, @from, promises)
+}
+
+// They're the partition's assignments among the first `count` records.
+spec fn are_all_of(
+  tenures: [Tenure],
+  name: Str,
+  records: [Record],
+  count: Int,
+  horizon: Moment,
+) -> Bool {
+  0 <= count <= records.size
+    and (every tenure in tenures {
+      0 <= tenure.position < count
+        and records[tenure.position] is :assignment(held)
+        and held.partition == name
+        and held.consumer == tenure.consumer
+        and held.from == tenure.from
+        and (held.until else horizon) == tenure.until
+    })
+    and every position in 0..count {
+      if records[position] is :assignment(held) and held.partition == name {
+        any tenure in tenures { tenure.position == position }
+      }
+    }
+}
+
+spec fn describe_all(partitions: Map<Text, Partition>, records: [Record], ended: Moment) -> Bool {
+  (every name: Text { partitions.has(name) == rules.was_assigned(records, name) })
+    and every name, partition in partitions {
+      are_all_of(
+        partition.everyone.tenures,
+        name,
+        records,
+        records.size,
+        rules.end_of_listening(records, ended),
+      )
+    }
 }

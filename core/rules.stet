@@ -3,10 +3,10 @@
 import ./duplicates { Cause }
 import ./life { Fate, Origin }
 import ./promises { Promises }
-import ./records { Ack, Delivery, Logged, Problem, Record, Send }
+import ./records { Ack, Assignment, Delivery, Logged, Problem, Record, Send }
 import ./report { Anomaly, Finding, Message }
 
-part rules/duplicates, rules/evidence, rules/findings, rules/order, rules/refusals
+part rules/duplicates, rules/evidence, rules/findings, rules/order, rules/partitions, rules/refusals
 
 pub spec fn was_sent(records: [Record], id: Str) -> Bool {
   any record in records { record is :send(send) and send.message == id }

@@ -53,7 +53,7 @@ pub fn find(
 
   claim rules.reports_every_verdict(result, records, promises, ended)
   claim rules.repeats_no_verdict(result)
-  claim every finding in result { rules.is_shown(finding, records, promises) }
+  claim every finding in result { rules.is_shown(finding, records, promises, ended) }
 
   var findings = List<Finding>()
   for id, life in lives {

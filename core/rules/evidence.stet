@@ -67,11 +67,34 @@ pub spec fn shows_overtaking(
     }
 }
 
-pub spec fn is_shown(finding: Finding, records: [Record], promises: Promises) -> Bool {
+pub spec fn is_shown(
+  finding: Finding,
+  records: [Record],
+  promises: Promises,
+  ended: Moment,
+) -> Bool {
   match finding.anomaly {
     :loss(id) | :duplicate(id, _) | :phantom(id, _) => is_history(finding.evidence, records, id)
     :overtaking(first, second) =>
       shows_overtaking(finding.evidence, records, first, second, promises)
-    else => true
+    :shared_partition(_, _, _) => quotes(finding.evidence, records)
+      and finding.evidence.size == 2
+      and any first in finding.evidence, second in finding.evidence {
+        are_rivals(
+          first.record,
+          second.record,
+          finding.anomaly,
+          end_of_listening(records, ended),
+          promises,
+        )
+      }
+    :wrong_consumer(_, partition, _) => quotes(finding.evidence, records)
+      and any entry in finding.evidence {
+        is_trespass(entry.record, finding.anomaly, records, promises)
+          and every other in finding.evidence {
+            other.position == entry.position
+              or (other.record is :assignment(held) and held.partition == partition)
+          }
+      }
   }
 }

@@ -15,7 +15,12 @@ pub spec fn is_justified(
       and (cause == :redelivered) == is_redelivered(records, id, promises)
     :phantom(id, origin) => is_phantom(records, id, promises) and origin == origin_of(records, id)
     :overtaking(first, second) => was_overtaken(records, first, second, promises)
-    :shared_partition(_, _, _) | :wrong_consumer(_, _, _) => true
+    :shared_partition(_, _, _) => promises.one_consumer_per_partition
+      and any first in records, second in records {
+        are_rivals(first, second, anomaly, end_of_listening(records, ended), promises)
+      }
+    :wrong_consumer(_, _, _) => promises.one_consumer_per_partition
+      and any record in records { is_trespass(record, anomaly, records, promises) }
   }
 }
 
