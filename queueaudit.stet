@@ -87,6 +87,12 @@ pub fn audit(records: [Record], promises: Promises, ended: Moment) -> Report fai
     }
   }
 
+  // So is every breach of one consumer per partition.
+  claim if succeeds and promises.one_consumer_per_partition {
+    rules.reports_every_trespass(result.violations, records, promises)
+      and rules.reports_every_clash(result.violations, records, promises, ended)
+  }
+
   // Every finding comes with the records that show it, and every message with all of its own.
   claim if succeeds {
     every finding in result.violations + result.tolerated {

@@ -1,7 +1,7 @@
 // Checks that a partition has one consumer at a time, and that only that one gets its messages.
 import ./promises { Promises }
 import ./records { Assignment, BadRecord, Delivery, Logged, Record, cite }
-import ./report { Finding }
+import ./report { Anomaly, Finding }
 import ./rules
 
 part proofs/partitions
@@ -44,6 +44,11 @@ pub fn find(records: [Record], promises: Promises, ended: Moment) -> List<Findin
     every finding in result { is_sound(finding, records, promises, ended) }
   }
 
+  claim if succeeds {
+    rules.reports_every_trespass(result, records, promises)
+      and rules.reports_every_clash(result, records, promises, ended)
+  }
+
   partitions = gather(records, ended)
   find_shared(partitions, records, promises, ended)
     + find_trespasses(partitions, records, promises, ended)
@@ -57,12 +62,23 @@ fn find_shared(
 ) -> List<Finding> {
   proved require promises.one_consumer_per_partition and describe_all(partitions, records, ended)
   claim every finding in result { is_sound(finding, records, promises, ended) }
+  claim rules.reports_every_clash(result, records, promises, ended)
 
   var findings = List<Finding>()
   for name, partition in partitions {
+    invariant every other, done in partitions {
+      _rest.has(other)
+        or reports_clashes(
+          findings, other, done.everyone.tenures, done.everyone.tenures.size, promises,
+        )
+    }
+
     invariant every finding in findings { is_sound(finding, records, promises, ended) }
 
+    spec before = findings
     for index, tenure in partition.everyone.tenures {
+      invariant before.is_prefix_of(findings)
+      invariant reports_clashes(findings, name, partition.everyone.tenures, index, promises)
       invariant every finding in findings { is_sound(finding, records, promises, ended) }
 
       rival = partition.everyone.earlier_rival(index, promises) else continue
@@ -83,6 +99,7 @@ fn find_shared(
     }
   }
 
+  proof clashes_alike(findings, partitions, records, promises, ended)
   findings
 }
 
@@ -107,8 +124,16 @@ fn find_trespasses(
     every finding in result { is_sound(finding, records, promises, ended) }
   }
 
+  claim if succeeds { rules.reports_every_trespass(result, records, promises) }
+
   var findings = List<Finding>()
   for position, record in records {
+    invariant every earlier in 0..position, anomaly: Anomaly {
+      if rules.is_trespass(records[earlier], anomaly, records, promises) {
+        rules.reports(findings, anomaly)
+      }
+    }
+
     invariant every finding in findings { is_sound(finding, records, promises, ended) }
 
     :delivery(delivery) = record else continue
@@ -293,6 +318,10 @@ fn Timeline.earlier_rival(self, index: Int, promises: Promises) -> read Tenure? 
     @tenures.has(rival) and rival.clashes(@tenures[index], promises)
   }
 
+  claim every other in 0..index {
+    if @tenures[other].clashes(@tenures[index], promises) { result is not none }
+  }
+
   tenure = @tenures[index]
   count = @tenures[..index].partition_point(
     other => outlasts_handover(tenure.until, other.from, promises)
@@ -341,6 +370,21 @@ spec fn Tenure.clashes(self, later: Tenure, promises: Promises) -> Bool {
     and @from <= later.from
     and rules.outlasts(@until, later.from, promises)
     and rules.outlasts(later.until, @from, promises)
+}
+
+// Of the first `count` tenures, each that clashes with an earlier one is reported.
+spec fn reports_clashes(
+  findings: [Finding],
+  name: Str,
+  tenures: [Tenure],
+  count: Int,
+  promises: Promises,
+) -> Bool {
+  count <= tenures.size and every j in 0..count, i in 0..j {
+    if tenures[i].clashes(tenures[j], promises) {
+      rules.reports_newcomer(findings, name, tenures[j].consumer)
+    }
+  }
 }
 
 // They're the partition's assignments among the first `count` records.

@@ -62,3 +62,39 @@ pub spec fn is_trespass(
     and anomaly == :wrong_consumer(delivery.message, name, delivery.consumer)
     and not any other in records { entitles(other, delivery, promises) }
 }
+
+pub spec fn reports_every_trespass(
+  findings: [Finding],
+  records: [Record],
+  promises: Promises,
+) -> Bool {
+  every record in records, anomaly: Anomaly {
+    if is_trespass(record, anomaly, records, promises) { reports(findings, anomaly) }
+  }
+}
+
+pub spec fn reports_newcomer(findings: [Finding], partition: Str, consumer: Str) -> Bool {
+  any finding in findings {
+    finding.anomaly is :shared_partition(name, _, newcomer)
+      and name == partition
+      and newcomer == consumer
+  }
+}
+
+// If two assignments began together, either may be called the newcomer.
+pub spec fn reports_every_clash(
+  findings: [Finding],
+  records: [Record],
+  promises: Promises,
+  ended: Moment,
+) -> Bool {
+  every first in records, second in records {
+    if first is :assignment(earlier)
+        and second is :assignment(later)
+        and clash(earlier, later, end_of_listening(records, ended), promises) {
+      reports_newcomer(findings, later.partition, later.consumer)
+        or (earlier.from == later.from
+          and reports_newcomer(findings, later.partition, earlier.consumer))
+    }
+  }
+}
