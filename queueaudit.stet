@@ -87,6 +87,11 @@ pub fn audit(records: [Record], promises: Promises, ended: Moment) -> Report fai
     }
   }
 
+  // So is every overtaken message, unless it was a close call between several clocks.
+  claim if succeeds {
+    rules.reports_every_overtaking(result.violations + result.tolerated, records, promises)
+  }
+
   // So is every breach of one consumer per partition.
   claim if succeeds and promises.one_consumer_per_partition {
     rules.reports_every_trespass(result.violations, records, promises)

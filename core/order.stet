@@ -1,10 +1,15 @@
 // Finds the messages that were overtaken, without comparing every pair.
 import ./life { Life, describe_all }
-import ./passage { Passage, overtaking_is_real, summary_holds_of_log }
+import ./passage {
+  Passage, is_judged_for_order, overtaking_has_order, overtaking_is_real, plain_overtaking_is_seen,
+  summary_holds_of_log,
+}
 import ./promises { Promises }
 import ./records { Record, cite }
 import ./report { Finding }
 import ./rules
+
+part proofs/order
 
 // Which pairs of messages a sweep compares. Two times from one clock need no allowance for skew,
 // so each case needs a sweep of its own.
@@ -24,17 +29,16 @@ pub fn find(lives: Map<Text, Life>, records: [Record], promises: Promises) -> Li
       and rules.shows_overtaking(finding.evidence, records, first, second, promises)
   }
 
-  var passages = List<Passage>()
-  for id, life in lives {
-    invariant every passage in passages { passage.is_drawn_from(records, promises) }
+  claim rules.reports_every_overtaking(result, records, promises)
 
-    passage = Passage.of(id, life, promises) else continue
-    proof summary_holds_of_log(passage, life, records, promises)
-    passages.push(passage)
-  }
-
+  passages = passages_of(lives, records, promises)
+  overtakers = overtakers_of(passages, promises)
   var findings = List<Finding>()
-  for index, overtaker in overtakers_of(passages, promises) {
+  for index, overtaker in overtakers {
+    invariant every earlier in 0..index {
+      overtakers[earlier] is none or rules.reports_overtaken(findings, passages[earlier].id)
+    }
+
     first = passages[index]
     second = passages[overtaker else continue]
     accepted = first.accepted else panic("only an accepted message can be overtaken")
@@ -44,27 +48,111 @@ pub fn find(lives: Map<Text, Life>, records: [Record], promises: Promises) -> Li
     findings.push(Finding { anomaly: :overtaking(first.id, second.id), evidence })
   }
 
+  proof none_is_missed(findings, passages, records, promises)
   findings
+}
+
+fn passages_of(lives: Map<Text, Life>, records: [Record], promises: Promises) -> List<Passage> {
+  proved require describe_all(lives, records) and every _, life in lives { life.has_one_key() }
+  claim cover(result, records, promises)
+
+  var passages = List<Passage>()
+  for id, life in lives {
+    invariant every passage in passages {
+      passage.is_drawn_from(records, promises)
+        and passage.is_exact(records, promises)
+        and passage.offered.place_in_batch == 0
+    }
+
+    invariant every other: Text {
+      if is_judged_for_order(records, other, promises) and not _rest.has(other) {
+        any passage in passages { passage.id == other }
+      }
+    }
+
+    proof overtaking_has_order(life, id, records, promises)
+    passage = Passage.of(id, life, promises) else continue
+    proof summary_holds_of_log(passage, life, records, promises)
+    passages.push(passage)
+  }
+
+  passages
 }
 
 // For each passage, the index of one that overtook it, if any did.
 fn overtakers_of(passages: [Passage], promises: Promises) -> List<Int?> {
+  proved require every passage in passages { passage.offered.place_in_batch == 0 }
   claim are_real(result, passages, promises)
+  claim every index, first in passages {
+    every second in passages {
+      if second.overtakes(first, promises) { result[index] is not none }
+    }
+  }
 
-  var by_key = Map<Text, List<Int>>()
-  for index, passage in passages { by_key.get_or_insert(passage.key, []).push(index) }
-
+  by_key = arrivals_by_key(passages)
   var overtakers = List<Int?>.filled(passages.size, none)
-  for _, edit arrivals in by_key {
-    arrivals.sort_by(index => {
-      passage = passages[index]
-      (passage.received.at, passage.received.place_in_batch, passage.id[..])
-    })
+  for _, arrivals in by_key {
+    invariant are_real(overtakers, passages, promises)
+    invariant every other, done in by_key {
+      _rest.has(other)
+        or every pairs: Pairs { are_found(overtakers, passages, done, pairs, promises) }
+    }
 
-    for pairs in Pairs.all { sweep(passages, arrivals, pairs, promises, edit overtakers) }
+    spec before = overtakers
+    for turn, pairs in Pairs.all {
+      invariant are_real(overtakers, passages, promises) and keeps(overtakers, before)
+      invariant every earlier in 0..turn {
+        are_found(overtakers, passages, arrivals, Pairs.all[earlier], promises)
+      }
+
+      sweep(passages, arrivals, pairs, promises, edit overtakers)
+    }
+  }
+
+  prove every i, first in passages {
+    every j, second in passages {
+      if second.overtakes(first, promises) { overtakers[i] is not none }
+    }
+  } by {
+    some_sweep_compares(first, second, promises)
+    prove by_key[first.key].has(i) and by_key[first.key].has(j)
   }
 
   overtakers
+}
+
+// For each key, the indexes of its passages in the order that they arrived.
+fn arrivals_by_key(passages: [Passage]) -> Map<Text, List<Int>> {
+  claim every key, arrivals in result {
+    share_key(passages, arrivals, key) and are_in_order(passages, arrivals)
+  }
+
+  claim every index, passage in passages {
+    result.get(passage.key) is some(arrivals) and arrivals.has(index)
+  }
+
+  var by_key = Map<Text, List<Int>>()
+  for index, passage in passages {
+    invariant every key, arrivals in by_key { share_key(passages, arrivals, key) }
+    invariant every earlier in 0..index {
+      by_key.get(passages[earlier].key) is some(arrivals) and arrivals.has(earlier)
+    }
+
+    by_key.get_or_insert(passage.key, []).push(index)
+  }
+
+  for _, edit arrivals in by_key { sort_arrivals(passages, edit arrivals) }
+  by_key
+}
+
+fn sort_arrivals(passages: [Passage], edit arrivals: List<Int>) {
+  proved require every index in arrivals { 0 <= index < passages.size }
+  claim is_permutation(arrivals, old arrivals) and are_in_order(passages, arrivals)
+
+  arrivals.sort_by(index => {
+    passage = passages[index]
+    (passage.received.at, passage.received.place_in_batch, passage.id[..])
+  })
 }
 
 // Of the messages that arrived before a given one, the last to be sent overtook it if any did.
@@ -75,22 +163,56 @@ fn sweep(
   promises: Promises,
   edit overtakers: List<Int?>,
 ) {
-  claim if are_real(old overtakers, passages, promises) { are_real(overtakers, passages, promises) }
+  proved require are_real(overtakers, passages, promises) and are_in_order(passages, arrivals)
+  proved require every i in arrivals, j in arrivals { passages[i].key == passages[j].key }
+  proved require every passage in passages { passage.offered.place_in_batch == 0 }
+  claim are_real(overtakers, passages, promises) and keeps(overtakers, old overtakers)
+  claim are_found(overtakers, passages, arrivals, pairs, promises)
 
   var last_sent = Map<(Text, Text), Int>(), arrived = 0
-  for index in arrivals {
+  for turn, index in arrivals {
+    invariant are_real(overtakers, passages, promises) and keeps(overtakers, old overtakers)
+    invariant 0 <= arrived <= turn
+    invariant if turn < arrivals.size {
+      every at in 0..arrived {
+        passages[arrivals[at]].received.is_before(
+          passages[arrivals[turn]].received,
+          promises,
+          pairs.share_consumer,
+        )
+      }
+    }
+
+    invariant are_last_sent(last_sent, passages, arrivals, arrived, pairs)
+    invariant every at in 0..turn, by in arrivals {
+      if pairs.catches(passages[arrivals[at]], passages[by], promises) {
+        overtakers[arrivals[at]] is not none
+      }
+    }
+
     passage = passages[index]
 
     // This stops at `passage` itself, if not before.
     while passages[arrivals[arrived]].received.is_before(
       passage.received, promises, pairs.share_consumer,
     ) {
+      invariant 0 <= arrived <= turn
+      invariant every at in 0..arrived {
+        passages[arrivals[at]].received.is_before(passage.received, promises, pairs.share_consumer)
+      }
+
+      invariant are_last_sent(last_sent, passages, arrivals, arrived, pairs)
+
       next = arrivals[arrived]
       arrived += 1
       Passage { offered, received, .. } = passages[next]
       if pairs.share_producer and offered.is_contested { continue }
       edit last = last_sent.get_or_insert(pairs.group(offered.clock, received.clock), next)
       if offered.at > passages[last].offered.at { last = next }
+    }
+
+    prove every at in 0..arrivals.size {
+      if pairs.catches(passage, passages[arrivals[at]], promises) { at < arrived }
     }
 
     if overtakers[index] is none
@@ -106,10 +228,102 @@ fn Pairs.group(self, producer: Str, consumer: Str) -> (Text, Text) {
   (if @share_producer { producer } else { "" }, if @share_consumer { consumer } else { "" })
 }
 
+// The claims above are written in these terms.
+
 spec fn are_real(overtakers: [Int?], passages: [Passage], promises: Promises) -> Bool {
   overtakers.size == passages.size and every index, overtaker in overtakers {
     if overtaker is some(by) {
       0 <= by < passages.size and passages[by].overtakes(passages[index], promises)
     }
   }
+}
+
+spec fn cover(passages: [Passage], records: [Record], promises: Promises) -> Bool {
+  (every passage in passages {
+    passage.is_drawn_from(records, promises)
+      and passage.is_exact(records, promises)
+      and passage.offered.place_in_batch == 0
+  })
+    and every id: Text {
+      if is_judged_for_order(records, id, promises) {
+        any passage in passages { passage.id == id }
+      }
+    }
+}
+
+spec fn keeps(overtakers: [Int?], before: [Int?]) -> Bool {
+  overtakers.size == before.size
+    and every index, overtaker in before { overtaker is none or overtakers[index] is not none }
+}
+
+spec fn share_key(passages: [Passage], arrivals: [Int], key: Str) -> Bool {
+  every index in arrivals { 0 <= index < passages.size and passages[index].key == key }
+}
+
+spec fn are_in_order(passages: [Passage], arrivals: [Int]) -> Bool {
+  (every index in arrivals { 0 <= index < passages.size })
+    and every j in 0..arrivals.size, i in 0..j {
+      (passages[arrivals[i]].received.at, passages[arrivals[i]].received.place_in_batch)
+        <= (passages[arrivals[j]].received.at, passages[arrivals[j]].received.place_in_batch)
+    }
+}
+
+// The second overtook the first, in the way that this sweep looks for.
+spec fn Pairs.catches(self, first: Passage, second: Passage, promises: Promises) -> Bool {
+  first.accepted is some(accepted)
+    and (if @share_producer {
+      accepted.clock == second.offered.clock and not second.offered.is_contested
+    })
+    and (if @share_consumer {
+      first.received.clock == second.received.clock and not first.received.is_contested
+    })
+    and accepted.is_before(second.offered, promises, @share_producer)
+    and second.received.is_before(first.received, promises, @share_consumer)
+}
+
+spec fn are_found(
+  overtakers: [Int?],
+  passages: [Passage],
+  arrivals: [Int],
+  pairs: Pairs,
+  promises: Promises,
+) -> Bool {
+  overtakers.size == passages.size and every index in arrivals, by in arrivals {
+    if 0 <= index < passages.size
+        and 0 <= by < passages.size
+        and pairs.catches(passages[index], passages[by], promises) {
+      overtakers[index] is not none
+    }
+  }
+}
+
+// The group that a sweep files a passage under, if it does.
+spec fn Pairs.group_of(self, passage: Passage) -> (Text, Text)? {
+  if @share_producer and passage.offered.is_contested {
+    none
+  } else {
+    @group(passage.offered.clock, passage.received.clock)
+  }
+}
+
+// Of the first `count` arrivals, it has the last of each group to be sent.
+spec fn are_last_sent(
+  last_sent: Map<(Text, Text), Int>,
+  passages: [Passage],
+  arrivals: [Int],
+  count: Int,
+  pairs: Pairs,
+) -> Bool {
+  0 <= count <= arrivals.size
+    and (every index in arrivals { 0 <= index < passages.size })
+    and (every group, last in last_sent {
+      (any at in 0..count { arrivals[at] == last })
+        and pairs.group_of(passages[last]) == some(group)
+    })
+    and every at in 0..count {
+      if pairs.group_of(passages[arrivals[at]]) is some(group) {
+        last_sent.get(group) is some(last)
+          and passages[arrivals[at]].offered.at <= passages[last].offered.at
+      }
+    }
 }

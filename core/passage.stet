@@ -31,6 +31,8 @@ pub fn Passage.of(id: Str, life: Life, promises: Promises) -> Passage? {
     passage.id == id and if life.has_one_key() { passage.summarizes(life, promises) }
   }
 
+  claim if life.has_one_key() and has_order(life, promises) { result is not none }
+
   if life.phantom_origin(promises) is not none { return none }
   sends = life.sends.filter(send => send.record.may_have_landed())
   key = try (try sends.first()).record.key
@@ -41,6 +43,12 @@ pub fn Passage.of(id: Str, life: Life, promises: Promises) -> Passage? {
   may_be_later_copy =
     sends.size > 1 and promises.delivery.may_lose and not promises.deduplicates_sends
   answers = sends.filter(send => send.record.answer == :accepted).map(end_mark)
+  prove every send in life.sends {
+    if send.record.answer == :accepted { sends.has(send) and answers.has(end_mark(send)) }
+  }
+
+  prove sends.size == life.sends.count(send => send.record.answer != :refused)
+  prove may_be_later_copy == may_drop_first_copy(life, promises)
   accepted = if may_be_later_copy { none } else { earliest(answers, promises) }
   Passage { id, key, offered, accepted, received }
 }
@@ -65,6 +73,11 @@ fn earliest(marks: [Mark], promises: Promises) -> Mark? {
   claim if result is some(first) {
     (every mark in marks { first.leads(mark, promises) })
       and any mark in marks { first.is_copy_of(mark) }
+  }
+
+  claim (result is none) == marks.is_empty()
+  claim if result is some(first) and first.is_contested {
+    any mark in marks { mark.clock != first.clock }
   }
 
   first = try marks.min_by(mark => (mark.at, mark.clock[..], mark.place_in_batch))
@@ -106,6 +119,17 @@ pub spec fn Mark.leads(self, other: Mark, promises: Promises) -> Bool {
 // What a passage says of its message's records.
 pub spec fn Passage.summarizes(self, life: Life, promises: Promises) -> Bool {
   life.phantom_origin(promises) is none
+    and (if @offered.is_contested {
+      any send in life.sends { send.record.producer != @offered.clock }
+    })
+    and (if @received.is_contested {
+      any delivery in life.deliveries { delivery.record.consumer != @received.clock }
+    })
+    and (every send in life.sends {
+      if send.record.answer == :accepted and not may_drop_first_copy(life, promises) {
+        @accepted is some(mark) and mark.at <= send.record.ended
+      }
+    })
     and (any send in life.sends {
       send.record.answer != :refused and @offered.is_copy_of(start_mark(send))
     })
@@ -120,6 +144,12 @@ pub spec fn Passage.summarizes(self, life: Life, promises: Promises) -> Bool {
         send.record.answer == :accepted and mark.is_copy_of(end_mark(send))
       }
     }
+}
+
+pub spec fn has_order(life: Life, promises: Promises) -> Bool {
+  life.phantom_origin(promises) is none
+    and not life.deliveries.is_empty()
+    and any send in life.sends { send.record.key is not none }
 }
 
 pub spec fn may_drop_first_copy(life: Life, promises: Promises) -> Bool {
@@ -159,5 +189,38 @@ pub spec fn Passage.is_drawn_from(self, records: [Record], promises: Promises) -
         and send.message == @id
         and send.answer == :accepted
         and mark.is_copy_of(end_mark(Logged { position: mark.position, record: send }))
+    }
+}
+
+// It's as early and as certain as the log allows.
+pub spec fn Passage.is_exact(self, records: [Record], promises: Promises) -> Bool {
+  opaque
+  (if @offered.is_contested {
+    any record in records {
+      record is :send(send) and send.message == @id and send.producer != @offered.clock
+    }
+  })
+    and (if @received.is_contested {
+      any record in records {
+        record is :delivery(delivery)
+          and delivery.message == @id
+          and delivery.consumer != @received.clock
+      }
+    })
+    and every record in records {
+      if record is :send(send)
+          and send.message == @id
+          and send.answer == :accepted
+          and not rules.may_be_later_copy(records, @id, promises) {
+        @accepted is some(mark) and mark.at <= send.ended
+      }
+    }
+}
+
+pub spec fn is_judged_for_order(records: [Record], id: Str, promises: Promises) -> Bool {
+  not rules.is_phantom(records, id, promises)
+    and rules.was_delivered(records, id)
+    and any record in records {
+      record is :send(send) and send.message == id and send.key is not none
     }
 }

@@ -21,6 +21,8 @@ pub proof fn summary_holds_of_log(
 ) {
   require life.describes(passage.id, records), passage.summarizes(life, promises)
   claim passage.is_drawn_from(records, promises)
+  claim passage.is_exact(records, promises)
+  claim passage.offered.place_in_batch == 0
 
   phantom_is_right(life, passage.id, records, promises)
   later_copy_alike(life, passage.id, records, promises)
@@ -50,4 +52,28 @@ pub proof fn overtaking_is_real(
   prove records.get(second.received.position) is some(:delivery(delivery))
     and delivery.message == second.id
     and rules.is_received_ahead(records, delivery, first.id, promises)
+}
+
+pub proof fn overtaking_has_order(life: Life, id: Str, records: [Record], promises: Promises) {
+  require life.describes(id, records)
+  claim if is_judged_for_order(records, id, promises) { has_order(life, promises) }
+
+  phantom_is_right(life, id, records, promises)
+}
+
+pub proof fn plain_overtaking_is_seen(
+  first: Passage,
+  second: Passage,
+  records: [Record],
+  promises: Promises,
+) {
+  require first.is_drawn_from(records, promises), second.is_drawn_from(records, promises)
+  require first.is_exact(records, promises), second.is_exact(records, promises)
+  require rules.was_plainly_overtaken(records, first.id, second.id, promises)
+  claim second.overtakes(first, promises)
+
+  prove rules.was_overtaken(records, first.id, second.id, promises)
+  prove first.key == second.key
+  prove first.accepted is some(accepted) and accepted.precedes(second.offered, promises)
+  prove second.received.precedes(first.received, promises)
 }

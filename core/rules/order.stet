@@ -67,3 +67,82 @@ pub spec fn was_overtaken(records: [Record], first: Str, second: Str, promises: 
     and not is_phantom(records, second, promises)
     and not may_be_later_copy(records, first, promises)
 }
+
+// One producer made every send of the two messages, or they were further apart than the skew.
+pub spec fn are_plainly_sent(
+  records: [Record],
+  first: Str,
+  second: Str,
+  promises: Promises,
+) -> Bool {
+  (every one in records, other in records {
+    if one is :send(a) and other is :send(b) and a.message == first and b.message == second {
+      a.producer == b.producer
+    }
+  })
+    or any one in records {
+      one is :send(earlier)
+        and earlier.message == first
+        and earlier.answer == :accepted
+        and every other in records {
+          if other is :send(later) and may_land(other, second) {
+            earlier.ended.micros() + promises.clock_skew.micros() < later.started.micros()
+          }
+        }
+    }
+}
+
+// One consumer had every delivery of the two messages, or they were further apart than the skew.
+pub spec fn are_plainly_received(
+  records: [Record],
+  first: Str,
+  second: Str,
+  promises: Promises,
+) -> Bool {
+  (every one in records, other in records {
+    if one is :delivery(a)
+        and other is :delivery(b)
+        and a.message == first
+        and b.message == second {
+      a.consumer == b.consumer
+    }
+  })
+    or any one in records {
+      one is :delivery(earlier) and earlier.message == first and every other in records {
+        if other is :delivery(later) and later.message == second {
+          earlier.at.micros() + promises.clock_skew.micros() < later.at.micros()
+        }
+      }
+    }
+}
+
+// An overtaking that's no close call between several clocks.
+pub spec fn was_plainly_overtaken(
+  records: [Record],
+  first: Str,
+  second: Str,
+  promises: Promises,
+) -> Bool {
+  opaque
+  was_overtaken(records, first, second, promises)
+    and are_plainly_sent(records, first, second, promises)
+    and are_plainly_received(records, second, first, promises)
+}
+
+pub spec fn reports_overtaken(findings: [Finding], id: Str) -> Bool {
+  any finding in findings {
+    finding.anomaly is :overtaking(overtaken, _) and overtaken == id
+  }
+}
+
+pub spec fn reports_every_overtaking(
+  findings: [Finding],
+  records: [Record],
+  promises: Promises,
+) -> Bool {
+  every first: Text, second: Text {
+    if was_plainly_overtaken(records, first, second, promises) {
+      reports_overtaken(findings, first)
+    }
+  }
+}
