@@ -39,6 +39,10 @@ pub type Problem = logs.Problem
 // Classifies every sent message, and finds what went wrong. The records may be in any order.
 // `ended` is when the consumers stopped listening.
 pub fn audit(records: [Record], promises: Promises, ended: Moment) -> Report fails BadRecord {
+  // It always ends, with a report or a BadRecord.
+  claim never panics
+  claim terminates
+
   // It refuses the records exactly when one is bad, and names one that is.
   claim if fails BadRecord { position, problem } {
     rules.has_problem(records, position, problem, promises)
