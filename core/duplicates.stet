@@ -97,10 +97,7 @@ fn copies_for(delivery: Delivery, sends: [Send], promises: Promises) -> Int {
   proved require are_in_order(sends)
   claim result == sends.count(send => could_cause(send, delivery, promises))
 
-  copies = sends.partition_point(send => could_cause(send, delivery, promises))
-  prove every at, send in sends { could_cause(send, delivery, promises) == (at < copies) }
-  proof count_join(sends[..copies], sends[copies..], send => could_cause(send, delivery, promises))
-  copies
+  sends.partition_point(send => could_cause(send, delivery, promises))
 }
 
 // For each delivery, when it was first known to be finished, if it ever was.

@@ -32,10 +32,7 @@ pub fn reconstruct(records: [Record]) -> Map<Text, Life> {
   }
 
   lives = gather(records)
-  for id, life in lives {
-    proof contradictions_are_real(life, id, records)
-    life.check_consistent()
-  }
+  for _, life in lives { life.check_consistent() }
 
   lives
 }
@@ -248,13 +245,6 @@ pub spec fn describe_all(lives: Map<Text, Life>, records: [Record]) -> Bool {
   }
 }
 
-proof fn contradictions_are_real(life: Life, id: Str, records: [Record]) {
-  require life.describes(id, records)
-  claim every position: Int, problem: Problem {
-    if life.contradicts(position, problem) { is_contradicted(records, position, problem) }
-  }
-}
-
 pub proof fn nothing_is_contradicted(lives: Map<Text, Life>, records: [Record]) {
   require describe_all(lives, records) and every _, life in lives { life.is_consistent() }
   claim every position, record in records {
@@ -279,8 +269,6 @@ pub proof fn fate_is_right(
 
   duplicates.holds_of_log(life, id, records, promises)
   phantom_is_right(life, id, records, promises)
-  prove life.may_be_done(promises) == rules.is_consumed(records, id, promises)
-  prove life.is_within_grace(promises, ended) == rules.is_in_grace(records, id, promises, ended)
 }
 
 pub proof fn phantom_is_right(life: Life, id: Str, records: [Record], promises: Promises) {

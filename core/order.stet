@@ -35,10 +35,6 @@ pub fn find(lives: Map<Text, Life>, records: [Record], promises: Promises) -> Li
   overtakers = overtakers_of(passages, promises)
   var findings = List<Finding>()
   for index, overtaker in overtakers {
-    invariant every earlier in 0..index {
-      overtakers[earlier] is none or rules.reports_overtaken(findings, passages[earlier].id)
-    }
-
     first = passages[index]
     second = passages[overtaker else continue]
     accepted = first.accepted else panic("only an accepted message can be overtaken")
@@ -58,12 +54,6 @@ fn passages_of(lives: Map<Text, Life>, records: [Record], promises: Promises) ->
 
   var passages = List<Passage>()
   for id, life in lives {
-    invariant every passage in passages {
-      passage.is_drawn_from(records, promises)
-        and passage.is_exact(records, promises)
-        and passage.offered.place_in_batch == 0
-    }
-
     invariant every other: Text {
       if is_judged_for_order(records, other, promises) and not _rest.has(other) {
         any passage in passages { passage.id == other }

@@ -160,9 +160,7 @@ fn last_listening(records: [Record], ended: Moment) -> Moment {
   claim result == rules.end_of_listening(records, ended)
 
   var latest = ended
-  for position, record in records {
-    invariant latest == rules.end_of_listening(records[..position], ended)
-
+  for record in records {
     if record is :delivery(_) | :assignment(_) { latest = max(latest, record.end()) }
   }
 

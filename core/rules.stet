@@ -116,18 +116,6 @@ pub proof fn table_is_fair(records: [Record], id: Str, promises: Promises, ended
 
 pub proof fn repeats_are_consumed(records: [Record], id: Str, promises: Promises) {
   claim if is_repeated(records, id, promises) { is_consumed(records, id, promises) }
-
-  prove every position, record in records {
-    if record is :delivery(delivery)
-        and delivery.message == id
-        and not is_consumed(records, id, promises) {
-      copies_used(records, position, promises) == 0
-    }
-  } by {
-    prove every earlier in 0..records.size {
-      not is_repeat_of(records, earlier, position, promises)
-    }
-  }
 }
 
 pub proof fn fate_matches_findings(
@@ -142,17 +130,7 @@ pub proof fn fate_matches_findings(
   require reports_every_verdict(findings, records, promises, ended)
   claim matches_findings(message, findings)
 
-  id = message.id
-  cause: Cause = if is_redelivered(records, id, promises) { :redelivered } else { :resent }
-  table_is_fair(records, id, promises, ended)
-  prove if message.fate == :lost { is_justified(:loss(id), records, promises, ended) }
-  prove if message.fate == :duplicated {
-    is_justified(:duplicate(id, cause), records, promises, ended)
-  }
-
-  prove if message.fate == :phantom {
-    is_justified(:phantom(id, origin_of(records, id)), records, promises, ended)
-  }
+  table_is_fair(records, message.id, promises, ended)
 }
 
 pub proof fn verdicts_stay_single(verdicts: [Finding], others: [Finding], all: [Finding]) {
@@ -160,8 +138,4 @@ pub proof fn verdicts_stay_single(verdicts: [Finding], others: [Finding], all: [
     every finding in others { verdict_on(finding.anomaly) is none }
   require is_permutation(all, verdicts + others)
   claim repeats_no_verdict(all)
-
-  prove every id: Text {
-    others.count(finding => verdict_on(finding.anomaly) == some(id)) == 0
-  }
 }

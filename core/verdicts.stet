@@ -111,7 +111,6 @@ proof fn anomaly_is_right(
   }
 
   fate_is_right(life, id, records, promises, ended)
-  phantom_is_right(life, id, records, promises)
   duplicates.holds_of_log(life, id, records, promises)
   rules.table_is_fair(records, id, promises, ended)
 }

@@ -26,11 +26,6 @@ proof fn count_by_position<T: Exact>(
   }
 }
 
-proof fn confirms_alike(life: Life, id: Str, records: [Record], ack: Ack, index: Int) {
-  require life.describes(id, records), ack.message == id, 0 <= index < life.deliveries.size
-  claim confirms(life, ack, index) == rules.confirms(records, ack, life.deliveries[index].position)
-}
-
 proof fn finished_alike(life: Life, id: Str, records: [Record], index: Int, promises: Promises) {
   require life.describes(id, records), 0 <= index < life.deliveries.size
   claim is_finished(life, index, promises)
@@ -42,13 +37,6 @@ proof fn finished_alike(life: Life, id: Str, records: [Record], index: Int, prom
       later.record,
       promises,
     )
-  }
-
-  prove every logged in life.acks {
-    confirms(life, logged.record, index)
-      == rules.confirms(records, logged.record, life.deliveries[index].position)
-  } by {
-    confirms_alike(life, id, records, logged.record, index)
   }
 }
 

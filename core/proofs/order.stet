@@ -22,13 +22,6 @@ proof fn none_is_missed(
 
   claim rules.reports_every_overtaking(findings, records, promises)
 
-  prove every first: Text, second: Text {
-    if rules.was_plainly_overtaken(records, first, second, promises) {
-      is_judged_for_order(records, first, promises)
-        and is_judged_for_order(records, second, promises)
-    }
-  }
-
   prove every first in passages, second in passages {
     if rules.was_plainly_overtaken(records, first.id, second.id, promises) {
       second.overtakes(first, promises)
