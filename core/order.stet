@@ -217,103 +217,3 @@ fn sweep(
 fn Pairs.group(self, producer: Str, consumer: Str) -> (Text, Text) {
   (if @share_producer { producer } else { "" }, if @share_consumer { consumer } else { "" })
 }
-
-// The claims above are written in these terms.
-
-spec fn are_real(overtakers: [Int?], passages: [Passage], promises: Promises) -> Bool {
-  overtakers.size == passages.size and every index, overtaker in overtakers {
-    if overtaker is some(by) {
-      0 <= by < passages.size and passages[by].overtakes(passages[index], promises)
-    }
-  }
-}
-
-spec fn cover(passages: [Passage], records: [Record], promises: Promises) -> Bool {
-  (every passage in passages {
-    passage.is_drawn_from(records, promises)
-      and passage.is_exact(records, promises)
-      and passage.offered.place_in_batch == 0
-  })
-    and every id: Text {
-      if is_judged_for_order(records, id, promises) {
-        any passage in passages { passage.id == id }
-      }
-    }
-}
-
-spec fn keeps(overtakers: [Int?], before: [Int?]) -> Bool {
-  overtakers.size == before.size
-    and every index, overtaker in before { overtaker is none or overtakers[index] is not none }
-}
-
-spec fn share_key(passages: [Passage], arrivals: [Int], key: Str) -> Bool {
-  every index in arrivals { 0 <= index < passages.size and passages[index].key == key }
-}
-
-spec fn are_in_order(passages: [Passage], arrivals: [Int]) -> Bool {
-  (every index in arrivals { 0 <= index < passages.size })
-    and every j in 0..arrivals.size, i in 0..j {
-      (passages[arrivals[i]].received.at, passages[arrivals[i]].received.place_in_batch)
-        <= (passages[arrivals[j]].received.at, passages[arrivals[j]].received.place_in_batch)
-    }
-}
-
-// The second overtook the first, in the way that this sweep looks for.
-spec fn Pairs.catches(self, first: Passage, second: Passage, promises: Promises) -> Bool {
-  first.accepted is some(accepted)
-    and (if @share_producer {
-      accepted.clock == second.offered.clock and not second.offered.is_contested
-    })
-    and (if @share_consumer {
-      first.received.clock == second.received.clock and not first.received.is_contested
-    })
-    and accepted.is_before(second.offered, promises, @share_producer)
-    and second.received.is_before(first.received, promises, @share_consumer)
-}
-
-spec fn are_found(
-  overtakers: [Int?],
-  passages: [Passage],
-  arrivals: [Int],
-  pairs: Pairs,
-  promises: Promises,
-) -> Bool {
-  overtakers.size == passages.size and every index in arrivals, by in arrivals {
-    if 0 <= index < passages.size
-        and 0 <= by < passages.size
-        and pairs.catches(passages[index], passages[by], promises) {
-      overtakers[index] is not none
-    }
-  }
-}
-
-// The group that a sweep files a passage under, if it does.
-spec fn Pairs.group_of(self, passage: Passage) -> (Text, Text)? {
-  if @share_producer and passage.offered.is_contested {
-    none
-  } else {
-    @group(passage.offered.clock, passage.received.clock)
-  }
-}
-
-// Of the first `count` arrivals, it has the last of each group to be sent.
-spec fn are_last_sent(
-  last_sent: Map<(Text, Text), Int>,
-  passages: [Passage],
-  arrivals: [Int],
-  count: Int,
-  pairs: Pairs,
-) -> Bool {
-  0 <= count <= arrivals.size
-    and (every index in arrivals { 0 <= index < passages.size })
-    and (every group, last in last_sent {
-      (any at in 0..count { arrivals[at] == last })
-        and pairs.group_of(passages[last]) == some(group)
-    })
-    and every at in 0..count {
-      if pairs.group_of(passages[arrivals[at]]) is some(group) {
-        last_sent.get(group) is some(last)
-          and passages[arrivals[at]].offered.at <= passages[last].offered.at
-      }
-    }
-}

@@ -333,91 +333,3 @@ fn outlasts_handover(time: Moment, handed_over: Moment, promises: Promises) -> B
 
   time - handed_over > promises.handover + promises.clock_skew
 }
-
-// The claims above are written in these terms.
-
-spec fn is_sound(finding: Finding, records: [Record], promises: Promises, ended: Moment) -> Bool {
-  opaque
-  finding.anomaly is :shared_partition(_, _, _) | :wrong_consumer(_, _, _)
-    and rules.is_justified(finding.anomaly, records, promises, ended)
-    and rules.is_shown(finding, records, promises, ended)
-}
-
-// These are the leaders of the first `count` tenures.
-spec fn Leaders.lead(self, tenures: [Tenure], count: Int) -> Bool {
-  0 <= @first < count <= tenures.size
-    and (if @second is some(second) {
-      0 <= second < count and tenures[second].consumer != tenures[@first].consumer
-    })
-    and every index in 0..count {
-      tenures[index].until <= tenures[@first].until
-        and if tenures[index].consumer != tenures[@first].consumer {
-          @second is some(second) and tenures[index].until <= tenures[second].until
-        }
-    }
-}
-
-spec fn Tenure.entitles(self, delivery: Delivery, promises: Promises) -> Bool {
-  @consumer == delivery.consumer
-    and @from.micros() <= delivery.at.micros() + promises.clock_skew.micros()
-    and not rules.outlasts(delivery.at, @until, promises)
-}
-
-spec fn Tenure.clashes(self, later: Tenure, promises: Promises) -> Bool {
-  @consumer != later.consumer
-    and @from <= later.from
-    and rules.outlasts(@until, later.from, promises)
-    and rules.outlasts(later.until, @from, promises)
-}
-
-// Of the first `count` tenures, each that clashes with an earlier one is reported.
-spec fn reports_clashes(
-  findings: [Finding],
-  name: Str,
-  tenures: [Tenure],
-  count: Int,
-  promises: Promises,
-) -> Bool {
-  count <= tenures.size and every j in 0..count, i in 0..j {
-    if tenures[i].clashes(tenures[j], promises) {
-      rules.reports_newcomer(findings, name, tenures[j].consumer)
-    }
-  }
-}
-
-// They're the partition's assignments among the first `count` records.
-spec fn are_all_of(
-  tenures: [Tenure],
-  name: Str,
-  records: [Record],
-  count: Int,
-  horizon: Moment,
-) -> Bool {
-  0 <= count <= records.size
-    and (every tenure in tenures {
-      0 <= tenure.position < count
-        and records[tenure.position] is :assignment(held)
-        and held.partition == name
-        and held.consumer == tenure.consumer
-        and held.from == tenure.from
-        and (held.until else horizon) == tenure.until
-    })
-    and every position in 0..count {
-      if records[position] is :assignment(held) and held.partition == name {
-        any tenure in tenures { tenure.position == position }
-      }
-    }
-}
-
-spec fn describe_all(partitions: Map<Text, Partition>, records: [Record], ended: Moment) -> Bool {
-  (every name: Text { partitions.has(name) == rules.was_assigned(records, name) })
-    and every name, partition in partitions {
-      are_all_of(
-        partition.everyone.tenures,
-        name,
-        records,
-        records.size,
-        rules.end_of_listening(records, ended),
-      )
-    }
-}

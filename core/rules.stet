@@ -1,5 +1,5 @@
 // The terms that the claims use. They speak only of the records, and call nothing that the audit
-// itself does.
+// itself does. This file has those for a message's fate, and rules/ has the rest.
 import ./duplicates { Cause }
 import ./life { Fate, Origin }
 import ./promises { Promises }
@@ -7,6 +7,7 @@ import ./records { Ack, Assignment, Delivery, Logged, Problem, Record, Send }
 import ./report { Anomaly, Finding, Message }
 
 part rules/duplicates, rules/evidence, rules/findings, rules/order, rules/partitions, rules/refusals
+part proofs/rules
 
 pub spec fn was_sent(records: [Record], id: Str) -> Bool {
   any record in records { record is :send(send) and send.message == id }
@@ -61,6 +62,26 @@ pub spec fn is_missing(records: [Record], id: Str, promises: Promises, ended: Mo
     and not is_consumed(records, id, promises)
 }
 
+// Whether one time is earlier than another, whatever the skew of the clocks that gave them.
+pub spec fn is_surely_before(
+  first: Moment,
+  first_clock: Str,
+  second: Moment,
+  second_clock: Str,
+  promises: Promises,
+) -> Bool {
+  first.micros() + (if first_clock == second_clock { 0 } else { promises.clock_skew.micros() })
+    < second.micros()
+}
+
+// This send may have put the message in the queue in time for the delivery.
+pub spec fn could_supply(record: Record, delivery: Delivery, promises: Promises) -> Bool {
+  record is :send(send)
+    and send.message == delivery.message
+    and send.answer != :refused
+    and send.started.micros() <= delivery.at.micros() + promises.clock_skew.micros()
+}
+
 // It has a delivery that no send can account for.
 pub spec fn is_phantom(records: [Record], id: Str, promises: Promises) -> Bool {
   any record in records {
@@ -106,36 +127,4 @@ pub spec fn classifies_once(messages: [Message], records: [Record]) -> Bool {
   every id: Text {
     messages.count(message => message.id == id) == (if was_sent(records, id) { 1 } else { 0 })
   }
-}
-
-pub proof fn table_is_fair(records: [Record], id: Str, promises: Promises, ended: Moment) {
-  claim is_fair(fate_of(records, id, promises, ended), records, id, promises, ended)
-
-  repeats_are_consumed(records, id, promises)
-}
-
-pub proof fn repeats_are_consumed(records: [Record], id: Str, promises: Promises) {
-  claim if is_repeated(records, id, promises) { is_consumed(records, id, promises) }
-}
-
-pub proof fn fate_matches_findings(
-  message: Message,
-  findings: [Finding],
-  records: [Record],
-  promises: Promises,
-  ended: Moment,
-) {
-  require message.fate == fate_of(records, message.id, promises, ended)
-  require every finding in findings { is_justified(finding.anomaly, records, promises, ended) }
-  require reports_every_verdict(findings, records, promises, ended)
-  claim matches_findings(message, findings)
-
-  table_is_fair(records, message.id, promises, ended)
-}
-
-pub proof fn verdicts_stay_single(verdicts: [Finding], others: [Finding], all: [Finding]) {
-  require repeats_no_verdict(verdicts),
-    every finding in others { verdict_on(finding.anomaly) is none }
-  require is_permutation(all, verdicts + others)
-  claim repeats_no_verdict(all)
 }

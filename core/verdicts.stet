@@ -1,10 +1,12 @@
 // Turns each message's life into its classification, and into a finding if it went wrong.
 import ./duplicates
-import ./life { Life, describe_all, fate_is_right, phantom_is_right }
+import ./life { Life, describe_all, fate_is_right }
 import ./promises { Promises }
 import ./records { Record }
 import ./report { Anomaly, Finding, Message }
 import ./rules
+
+part proofs/verdicts
 
 pub fn classify(
   lives: Map<Text, Life>,
@@ -92,25 +94,4 @@ fn anomaly_in(id: Str, life: Life, promises: Promises, ended: Moment) -> Anomaly
     :phantom => life.phantom_origin(promises).map(origin => Anomaly.phantom(id, origin))
     :delivered | :pending | :uncertain | :refused => none
   }
-}
-
-proof fn anomaly_is_right(
-  life: Life,
-  id: Text,
-  records: [Record],
-  promises: Promises,
-  ended: Moment,
-) {
-  require life.describes(id, records)
-  claim if anomaly_in(id, life, promises, ended) returns found {
-    every anomaly: Anomaly {
-      (found == some(anomaly))
-        == (rules.verdict_on(anomaly) == some(id)
-          and rules.is_justified(anomaly, records, promises, ended))
-    }
-  }
-
-  fate_is_right(life, id, records, promises, ended)
-  duplicates.holds_of_log(life, id, records, promises)
-  rules.table_is_fair(records, id, promises, ended)
 }

@@ -1,18 +1,6 @@
 // What makes a duplicate. A delivery is named by its position, since two may look alike.
 part of rules
 
-// Whether one time is earlier than another, whatever the skew of the clocks that gave them.
-pub spec fn is_surely_before(
-  first: Moment,
-  first_clock: Str,
-  second: Moment,
-  second_clock: Str,
-  promises: Promises,
-) -> Bool {
-  first.micros() + (if first_clock == second_clock { 0 } else { promises.clock_skew.micros() })
-    < second.micros()
-}
-
 pub spec fn delivery_at(records: [Record], position: Int) -> Delivery? {
   if records.get(position) is some(:delivery(delivery)) { delivery } else { none }
 }
@@ -70,13 +58,6 @@ pub spec fn is_repeat_of(records: [Record], earlier: Int, later: Int, promises: 
     } else {
       was_confirmed_before(records, earlier, delivery, promises)
     }
-}
-
-pub spec fn could_supply(record: Record, delivery: Delivery, promises: Promises) -> Bool {
-  record is :send(send)
-    and send.message == delivery.message
-    and send.answer != :refused
-    and send.started.micros() <= delivery.at.micros() + promises.clock_skew.micros()
 }
 
 // How many copies earlier deliveries had used up.
