@@ -105,8 +105,8 @@ pub spec fn Mark.is_copy_of(self, mark: Mark) -> Bool {
     and @place_in_batch == mark.place_in_batch
 }
 
-// It's no later than the other mark, and surely earlier if that has another clock and is no
-// contest.
+// It's no later than the other mark. Unless it's contested, it's surely before one of another
+// clock.
 pub spec fn Mark.leads(self, other: Mark, promises: Promises) -> Bool {
   @at <= other.at
     and if @clock == other.clock {

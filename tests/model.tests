@@ -253,6 +253,40 @@ fn World.holds_partition(self, delivery: Event) -> Bool {
   )
 }
 
+// Of the earlier assignments that clash with the newcomer's, none outlasts the one that's shown.
+fn World.has_longest_rival(self, shown: [Event], newcomer: Str) -> Bool {
+  later = shown.first_where(event => event.by == newcomer) else return false
+  rival = shown.first_where(event => event.by != newcomer) else return false
+  @events.all(
+    other => not (@clash(other, later) and begins_before(other, later))
+      or @end_of(other) <= @end_of(rival)
+  )
+}
+
+// A delivery to the wrong consumer is shown with the assignment that this consumer had last, and
+// with one that another consumer had then, where there are any.
+fn World.has_both_holders(self, shown: [Event]) -> Bool {
+  delivery = shown.first_where(event => event.kind == :delivery) else return false
+  @last_own_end(shown, delivery) == @last_own_end(@events, delivery)
+    and @is_held_then(shown, delivery) == @is_held_then(@events, delivery)
+}
+
+fn World.last_own_end(self, events: [Event], delivery: Event) -> Int? {
+  own = assignments_for(delivery, events)
+    .filter(held => held.by == delivery.by and held.from <= delivery.from + @skew)
+  own.map(held => @end_of(held)).max()
+}
+
+fn World.is_held_then(self, events: [Event], delivery: Event) -> Bool {
+  assignments_for(delivery, events).any(held => held.from <= delivery.from <= @end_of(held))
+}
+
+fn assignments_for(delivery: Event, events: [Event]) -> List<Event> {
+  events.filter(event => event.kind == :assignment and event.partition == delivery.partition)
+}
+
+fn begins_before(a: Event, b: Event) -> Bool { (a.from, a.by[..]) < (b.from, b.by[..]) }
+
 // A line for each finding, which leaves out the witness where there may be a choice of them.
 fn World.expected(self) -> List<(Text, Bool)> {
   var lines = List<(Text, Bool)>()
@@ -276,9 +310,7 @@ fn World.expected(self) -> List<(Text, Bool)> {
   for event in @events {
     if not @promises.one_consumer_per_partition { break }
     partition = event.partition else continue
-    if @events.any(
-      other => @clash(other, event) and (other.from, other.by[..]) < (event.from, event.by[..])
-    ) {
+    if @events.any(other => @clash(other, event) and begins_before(other, event)) {
       lines.push(("shared {partition} {event.by}", true))
     }
 
@@ -310,8 +342,9 @@ fn actual(report: Report) -> List<(Text, Bool)> {
 fn compare(world: World) -> List<Text> {
   records = world.events.map(event => event.record())
   report = run(records, world.promises, world.ended)
-  sent = Set.of(world.events.filter(event => event.kind == :send).map(event => event.message))
-  expect report.messages.map(message => message.id).sorted() == sent.keys().sorted()
+  named = world.events.filter(event => event.kind != :assignment).map(event => event.message)
+  sent = Set.of(named).keys().filter(id => not world.of(:send, id).is_empty())
+  expect report.messages.map(message => message.id) == sent
   for message in report.messages { expect message.fate == world.fate(message.id) }
   expect actual(report) == world.expected()
 
@@ -319,6 +352,11 @@ fn compare(world: World) -> List<Text> {
     expect finding.evidence.all(entry => records[entry.position] == entry.record)
     shown = finding.evidence.map(entry => world.events[entry.position])
     if finding.anomaly is :overtaking(first, second) { expect world.overtook(second, first) }
+    if finding.anomaly is :shared_partition(_, _, newcomer) {
+      expect world.has_longest_rival(shown, newcomer)
+    }
+
+    if finding.anomaly is :wrong_consumer(_, _, _) { expect world.has_both_holders(shown) }
 
     // The evidence is enough: audited alone, it shows the same thing.
     has_assignment = shown.any(event => event.kind == :assignment)

@@ -83,6 +83,12 @@ test "another consumer may really have had the first message sooner" {
     .is_clean()
 }
 
+test "within the skew, only the overtaker's first delivery by the clocks is compared" {
+  close_call = a_then_b + [deliver("b", 51), deliver("a", 52)]
+  expect run(close_call + [deliver("b", 50, "c2")], skewed).is_clean()
+  expect not run(close_call + [deliver("b", 52, "c2")], skewed).is_clean()
+}
+
 test "a message can't change its key" {
   expect run([send("a", 0, 1), send("a", 2, 3, key: none)]) fails BadRecord {
     position: 1,

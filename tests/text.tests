@@ -1,4 +1,5 @@
-import queueaudit { Anomaly, BadRecord }
+import json
+import queueaudit { Anomaly, BadRecord, Problem, Record }
 import ./helpers { ack, assign, deliver, run, send, until_acked }
 
 test "a report prints its totals, and each violation with its evidence" {
@@ -24,3 +25,40 @@ expect "{Anomaly.wrong_consumer("a", "q0", "c1")}" == "c1 received a without hol
 
 expect "{BadRecord { position: 3, problem: :ends_before_start }}"
   == "can't audit record #3: it ends before it starts"
+
+expect "{deliver("a", 0, partition: none)}" == "c1 received a"
+
+fn describe(anomaly: Anomaly) -> Text { "{anomaly}" }
+
+test describe {
+  :duplicate("a", :resent)            => "a was duplicated, which its producer's retry may explain"
+  :duplicate("a", :redelivered)       => "a was duplicated by the queue"
+  :phantom("a", :never_sent)          => "a was delivered but never sent"
+  :phantom("a", :refused)             => "a was delivered though the queue refused it"
+  :phantom("a", :not_yet_sent)        => "a was delivered before it was sent"
+  :shared_partition("q0", "c1", "c2") => "c1 and c2 held q0 at once"
+}
+
+fn reason(problem: Problem) -> Text {
+  "{BadRecord { position: 0, problem }}".trim_prefix("can't audit record #0: ")
+}
+
+test reason {
+  :key_changed              => "an earlier send of its message has another key"
+  :ack_without_delivery     => "its message hadn't been delivered to that consumer"
+  :no_partition             => "it names no partition, and one consumer per partition is promised"
+  :partition_never_assigned => "no assignment names its partition"
+}
+
+test "a record reads back from its JSON, with or without its optional fields" {
+  record = each(
+    send("a", 1, 2),
+    send("a", 1, 2, :unknown, key: none),
+    deliver("a", 3, "c2", 4),
+    deliver("a", 3, partition: none),
+    ack("a", 5, 6, :refused),
+    assign("c1", 7, 8),
+    assign("c1", 7, none),
+  )
+  expect json.decode_strict<Record>(json.encode(record)) == record
+}
