@@ -7,6 +7,10 @@
   deliveries, even under exactly-once. `Promises.deduplicates_sends` says otherwise.
 - **What of a timed-out send that was delivered, never acknowledged and never seen again?** The
   queue surely had it, but the spec says that an unknown send is never lost. So it's `uncertain`.
+- **When does an assignment with no `until` end, if some records are later than `ended`?** A later
+  delivery or assignment is taken to show that the consumers were still at work, so it can make a
+  handover too long, and isn't in that finding's evidence. A later send or ack isn't counted, since
+  it may just have timed out.
 
 ## Rules that must always hold
 1. A message isn't called lost unless the queue said that it had accepted it. A send with an
@@ -38,8 +42,10 @@
 - Clock skew isn't applied between two sends of one producer, or between one consumer's deliveries
   and acks. For order it's applied even there, if another clock has a record of the later event
   within the skew.
+- For order, a message has one acceptance and one first delivery, the earliest by the clocks. So an
+  overtaking within the skew is passed over if only a later record, from another clock, shows it.
 - Partitions are audited only if one consumer per partition is promised. Skew is added to `handover`.
 - An assignment that overlaps earlier ones is reported once, with the longest-lasting of them. An
   assignment with no `until` lasts to `ended`, or to the latest time in a delivery or an assignment
-  if that's later. Sends and acks don't prolong it, since they may time out after the end.
+  if that's later.
 - A report's messages are in the order that the records first name them.

@@ -89,23 +89,52 @@ are none. `report.tolerated` has the rest, such as duplicates under at-least-onc
 - `:wrong_consumer(message, partition, consumer)`
 
 ## What's proved
-These hold of every report that `audit` returns, in terms of the records that it was given
-(core/rules.stet):
+These hold of every call of `audit`, in terms of the records that it was given. The claims are in
+[queueaudit.stet](queueaudit.stet), and their terms in core/rules.stet and core/rules/, which share
+no code with the audit.
 
-- Every sent message gets exactly one fate, and nothing else gets one.
-- A message is called lost, by its fate or by a finding, only if a send of it was accepted, its
-  grace period is over, and no consumer finished with it. So unknown sends alone never make a loss.
-- A message that wasn't refused and hasn't been delivered or acknowledged is pending exactly while
-  it's within its grace period. After that, if it was accepted, it's lost, which is a violation
-  unless the promise is at-most-once.
-- A delivery of a message that nobody sent is a violation.
-- An overtaking is reported only between messages that share a key, where the first was accepted
-  before any send of the second began, refused sends aside.
+- **Refusals.** It ends without a panic. It fails exactly when some record is bad in one of the ways
+  listed under Records, and then names a record that has the problem that it gives.
+- **Fates.** Every sent message gets exactly one fate, the first that fits in the table above, and
+  nothing else gets one. A message that a consumer finished with is never pending, lost, uncertain
+  or refused.
+- **Losses.** A message is called lost only if a send of it was accepted, its grace period is over,
+  and no consumer finished with it. So unknown sends alone never make a loss. Refused messages and
+  phantoms aside, one that no consumer finished with is pending exactly while it's within its grace
+  period, even if it was delivered. After that, if it was accepted, it's lost.
+- **Losses, duplicates and phantoms** are reported exactly when the records show them, with the
+  right cause or origin, and at most one for each message. A sent message has such a finding exactly
+  when it has that fate. A delivery of a message that nobody sent is a violation.
+- **Overtakings.** One is reported only between messages that share a key, where the first was
+  accepted before any send of the second began, refused sends aside, and both arrived, the second
+  before any delivery of the first. Times from different clocks have to differ by more than the skew.
+  Such a message is always reported as overtaken, apart from the exceptions in NOTES.md for phantoms
+  and for retries under at-most-once, and from close calls (below).
+- **Partitions,** if one consumer per partition is promised. A `:wrong_consumer` is reported exactly
+  when no assignment covers a delivery. A `:shared_partition` names two consumers whose assignments
+  overlapped by more than a handover, and the later of any two such is reported as a newcomer.
+- **Promises.** A finding is in `violations` if the promises forbid it, and otherwise in `tolerated`.
+- **Evidence.** Each entry is the record at its position, and they're in order of time. A message's
+  `history` has each of its records once and no others, and so does the evidence of a loss, a
+  duplicate or a phantom. An overtaking cites a send and a delivery of each message, among them the
+  accepted send and the early delivery that prove it. A shared partition cites the two assignments,
+  and a wrong consumer the delivery, with nothing else but assignments of its partition.
+
+The proofs assume that memory doesn't run out, and that Stet's library does what it claims.
 
 ## What's only tested
-Everything else: duplicates, phantoms that were refused or early, the fate of a message that was
-delivered, partitions, which deliveries make an overtaking and that each is found, skew's part in
-order, the evidence, the text and JSON, and that `audit` refuses only bad records. The tests have
-examples at each boundary, a slow model that's compared on 10,000 random logs, a simulated queue
-that must never be accused while it keeps its promises, and runs of 400,000 records. Indexes are
-checked at run time where they aren't proved, and so is that an allowance isn't negative.
+- **That the rules suit a real queue.** The proofs show that a report follows from the records by the
+  rules above. That those rules never accuse a queue which kept its promises is tested, on a
+  simulated one with several partitions, timeouts, retries, handovers and skewed clocks.
+- **Close calls in order,** where the two sends, or the two deliveries, are within the skew of each
+  other, and more than one clock logged those messages' sends, or their deliveries. One that's
+  reported is proved to be real. Which ones are reported is tested, and NOTES.md has the rule.
+- **The choice of witnesses:** which rival a shared partition cites, which assignments a wrong
+  consumer does, and that an overtaking cites the overtaker's first send and the other's first
+  delivery.
+- That an overtaking or a partition finding isn't repeated, and the order of a report's messages.
+- A report's methods and text, JSON, and speed.
+
+The tests have examples at each boundary, runs of 400,000 records, and a slow model that's compared
+on 15,000 random logs, a third of them with records changed or dropped. That an allowance isn't
+negative is checked at run time, when the `Promises` are made.
