@@ -44,7 +44,8 @@
   within the skew.
 - For order, a message has one acceptance and one first delivery, the earliest by the clocks. So an
   overtaking within the skew is passed over if only a later record, from another clock, shows it.
-- Partitions are audited only if one consumer per partition is promised. Skew is added to `handover`.
+- Partitions are audited only if one consumer per partition is promised. Skew is added to
+  `handover`.
 - An assignment that overlaps earlier ones is reported once, with the longest-lasting of them. An
   assignment with no `until` lasts to `ended`, or to the latest time in a delivery or an assignment
   if that's later.

@@ -107,13 +107,15 @@ no code with the audit.
   when it has that fate. A delivery of a message that nobody sent is a violation.
 - **Overtakings.** One is reported only between messages that share a key, where the first was
   accepted before any send of the second began, refused sends aside, and both arrived, the second
-  before any delivery of the first. Times from different clocks have to differ by more than the skew.
-  Such a message is always reported as overtaken, apart from the exceptions in NOTES.md for phantoms
-  and for retries under at-most-once, and from close calls (below).
+  before any delivery of the first. Times from different clocks have to differ by more than the
+  skew. Such a message is always reported as overtaken, apart from the exceptions in NOTES.md for
+  phantoms and for retries under at-most-once, and from close calls (below).
 - **Partitions,** if one consumer per partition is promised. A `:wrong_consumer` is reported exactly
-  when no assignment covers a delivery. A `:shared_partition` names two consumers whose assignments
-  overlapped by more than a handover, and the later of any two such is reported as a newcomer.
-- **Promises.** A finding is in `violations` if the promises forbid it, and otherwise in `tolerated`.
+  when no assignment covers a delivery. A `:shared_partition` names two consumers' assignments, each
+  of which lasted past the other's start by more than `handover` and the skew. Of any two such, the
+  later one's consumer is reported as a newcomer, or either's if they began together.
+- **Promises.** A finding is in `violations` if the promises forbid it, and otherwise in
+  `tolerated`.
 - **Evidence.** Each entry is the record at its position, and they're in order of time. A message's
   `history` has each of its records once and no others, and so does the evidence of a loss, a
   duplicate or a phantom. An overtaking cites a send and a delivery of each message, among them the
@@ -123,8 +125,8 @@ no code with the audit.
 The proofs assume that memory doesn't run out, and that Stet's library does what it claims.
 
 ## What's only tested
-- **That the rules suit a real queue.** The proofs show that a report follows from the records by the
-  rules above. That those rules never accuse a queue which kept its promises is tested, on a
+- **That the rules suit a real queue.** The proofs show that a report follows from the records by
+  the rules above. That those rules never accuse a queue which kept its promises is tested, on a
   simulated one with several partitions, timeouts, retries, handovers and skewed clocks.
 - **Close calls in order,** where the two sends, or the two deliveries, are within the skew of each
   other, and more than one clock logged those messages' sends, or their deliveries. One that's

@@ -120,12 +120,12 @@ proof fn none_is_missed(
 
   claim rules.reports_every_overtaking(findings, records, promises)
 
-  // An overtaking that the log shows plainly is one that the two passages show.
   prove every first in passages, second in passages {
     if rules.was_plainly_overtaken(records, first.id, second.id, promises) {
       second.overtakes(first, promises)
     }
   } by {
+    // An overtaking that the log shows plainly is one that the two passages show.
     plain_overtaking_is_seen(first, second, records, promises)
   }
 }
