@@ -46,11 +46,30 @@ test "a request that times out after the end doesn't prolong a handover" {
   expect run(records + [late], relaxed).is_clean()
 }
 
-test "a delivery after the end shows that a handover went on" {
+test "a handover isn't prolonged by what goes on elsewhere after the end" {
+  records = [
+    assign("c1", 0, none),
+    assign("c2", 990, none),
+    assign("c3", 0, none, "q1"),
+    assign("c1", 0, none, "q2"),
+    send("a", 1, 2),
+  ]
+
+  late = each(
+    deliver("a", 5000, "c2"),
+    deliver("a", 5000, "c3", partition: "q1"),
+    deliver("a", 5000, "c1", partition: "q2"),
+    assign("c3", 0, 5000, "q3"),
+    assign("c3", 5000, none, "q3"),
+  )
+  expect cited(run(records + [late], relaxed).violations) == []
+}
+
+test "a delivery to the old consumer after the end shows that a handover went on" {
   records = [assign("c1", 0, none), assign("c2", 990, none), send("a", 1, 2)]
   expect run(records + [deliver("a", 1002)], relaxed).is_clean()
   expect cited(run(records + [deliver("a", 1003)], relaxed).violations)
-    == [(:shared_partition("q0", "c1", "c2"), [0, 1])]
+    == [(:shared_partition("q0", "c1", "c2"), [0, 1, 3])]
 }
 
 test "a consumer's own longer assignment doesn't hide a rival" {
