@@ -91,8 +91,9 @@ fn find_shared(
         records[rival.position],
         records[tenure.position],
         finding.anomaly,
-        rules.end_of_listening(records, ended),
+        records,
         promises,
+        ended,
       )
       prove is_sound(finding, records, promises, ended)
       findings.push(finding)

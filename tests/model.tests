@@ -220,18 +220,16 @@ fn World.overtook(self, second: Str, first: Str) -> Bool {
   @precedes_all(accepted, @live_sends(second)) and @precedes_all(arrival, @of(:delivery, first))
 }
 
-fn World.horizon(self) -> Int {
-  var latest = @ended
+fn World.end_of(self, held: Event) -> Int {
+  if not held.is_open { return held.until }
+  var latest = max(@ended, held.from)
   for event in @events {
-    if event.kind is :send | :ack { continue }
-    latest = max(latest, if event.is_open { event.from } else { event.until })
+    if event.kind == :delivery and event.by == held.by and event.partition == held.partition {
+      latest = max(latest, event.from)
+    }
   }
 
   latest
-}
-
-fn World.end_of(self, held: Event) -> Int {
-  if held.is_open { @horizon() } else { held.until }
 }
 
 fn World.clash(self, a: Event, b: Event) -> Bool {
@@ -362,8 +360,7 @@ fn compare(world: World) -> List<Text> {
     has_assignment = shown.any(event => event.kind == :assignment)
     if finding.anomaly is :wrong_consumer(_, _, _) and not has_assignment { continue }
     promises = Promises { ..world.promises, one_consumer_per_partition: has_assignment }
-    ended = if has_assignment { world.horizon() } else { world.ended }
-    alone = run(shown.map(event => event.record()), promises, ended)
+    alone = run(shown.map(event => event.record()), promises, world.ended)
     expect (alone.violations + alone.tolerated).any(again => again.anomaly == finding.anomaly)
   }
 

@@ -114,8 +114,17 @@ fn Queue.hand_over(edit self, index: Int, is_heard: Bool = true) {
   @partitions[index].held_since = @now
 }
 
-// The consumers stop listening, perhaps in the middle of a handover. A producer may wait on for
-// the answer to its last send.
+// A partition's holder stays on after the end, for one more message.
+fn Queue.linger(edit self, index: Int) {
+  Partition { name, holder, .. } = copy @partitions[index]
+  delay = @rng.below(30)
+  @records.push(send("late{index}", @clock("p1"), @clock("p1"), :accepted, none, "p1"))
+  @records.push(deliver("late{index}", @clock(holder) + delay, holder, partition: name))
+  @log_holder(index, if @one_in(3) { @now + delay } else { none })
+}
+
+// The consumers stop listening, perhaps in the middle of a handover, and some later than others. A
+// producer may wait on for the answer to its last send.
 fn Queue.stop(edit self) {
   for index in 0..@partitions.size {
     if @one_in(2) { @hand_over(index, is_heard: false) }
@@ -123,7 +132,11 @@ fn Queue.stop(edit self) {
 
   @now += @rng.below(handover + 1)
   for index in 0..@partitions.size {
-    @log_holder(index, if @one_in(3) { @now } else { none })
+    if @one_in(3) {
+      @linger(index)
+    } else {
+      @log_holder(index, if @one_in(3) { @now } else { none })
+    }
   }
 
   if @one_in(2) {

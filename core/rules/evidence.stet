@@ -67,6 +67,34 @@ pub spec fn shows_overtaking(
     }
 }
 
+// Two assignments that clash on this evidence alone, whatever else is in the log. Any other entry
+// is a delivery to one of the two after the end.
+pub spec fn shows_sharing(
+  entries: [Logged<Record>],
+  anomaly: Anomaly,
+  promises: Promises,
+  ended: Moment,
+) -> Bool {
+  shown = entries.map(entry => entry.record)
+  entries.size <= 4 and any first in entries, second in entries {
+    are_rivals(first.record, second.record, anomaly, shown, promises, ended)
+      and every other in entries {
+        other.position == first.position
+          or other.position == second.position
+          or prolongs(other.record, first.record, ended)
+          or prolongs(other.record, second.record, ended)
+      }
+  }
+}
+
+pub spec fn prolongs(record: Record, assignment: Record, ended: Moment) -> Bool {
+  record is :delivery(delivery)
+    and assignment is :assignment(held)
+    and held.until is none
+    and is_served_by(held, delivery)
+    and delivery.at > ended
+}
+
 pub spec fn is_shown(
   finding: Finding,
   records: [Record],
@@ -78,16 +106,7 @@ pub spec fn is_shown(
     :overtaking(first, second) =>
       shows_overtaking(finding.evidence, records, first, second, promises)
     :shared_partition(_, _, _) => quotes(finding.evidence, records)
-      and finding.evidence.size == 2
-      and any first in finding.evidence, second in finding.evidence {
-        are_rivals(
-          first.record,
-          second.record,
-          finding.anomaly,
-          end_of_listening(records, ended),
-          promises,
-        )
-      }
+      and shows_sharing(finding.evidence, finding.anomaly, promises, ended)
     :wrong_consumer(_, partition, _) => quotes(finding.evidence, records)
       and any entry in finding.evidence {
         is_trespass(entry.record, finding.anomaly, records, promises)

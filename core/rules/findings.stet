@@ -17,7 +17,7 @@ pub spec fn is_justified(
     :overtaking(first, second) => was_overtaken(records, first, second, promises)
     :shared_partition(_, _, _) => promises.one_consumer_per_partition
       and any first in records, second in records {
-        are_rivals(first, second, anomaly, end_of_listening(records, ended), promises)
+        are_rivals(first, second, anomaly, records, promises, ended)
       }
     :wrong_consumer(_, _, _) => promises.one_consumer_per_partition
       and any record in records { is_trespass(record, anomaly, records, promises) }

@@ -20,25 +20,53 @@ pub spec fn outlasts(time: Moment, handed_over: Moment, promises: Promises) -> B
   time.micros() > handed_over.micros() + promises.handover.micros() + promises.clock_skew.micros()
 }
 
+pub spec fn is_served_by(held: Assignment, delivery: Delivery) -> Bool {
+  delivery.consumer == held.consumer and delivery.partition == some(held.partition)
+}
+
+// The consumer kept the partition for longer than a handover allows. If it never gave it up, it
+// stopped when the test ended, unless it went on getting that partition's messages.
+pub spec fn is_kept_past(
+  held: Assignment,
+  handed_over: Moment,
+  records: [Record],
+  promises: Promises,
+  ended: Moment,
+) -> Bool {
+  if held.until is some(until) { return outlasts(until, handed_over, promises) }
+  outlasts(max(ended, held.from), handed_over, promises) or any record in records {
+    record is :delivery(delivery)
+      and is_served_by(held, delivery)
+      and outlasts(delivery.at, handed_over, promises)
+  }
+}
+
 // Two consumers held one partition, and neither gave it up in time for that to be a handover.
-pub spec fn clash(earlier: Assignment, later: Assignment, end: Moment, promises: Promises) -> Bool {
+pub spec fn clash(
+  earlier: Assignment,
+  later: Assignment,
+  records: [Record],
+  promises: Promises,
+  ended: Moment,
+) -> Bool {
   earlier.partition == later.partition
     and earlier.consumer != later.consumer
     and earlier.from <= later.from
-    and outlasts(earlier.until else end, later.from, promises)
-    and outlasts(later.until else end, earlier.from, promises)
+    and is_kept_past(earlier, later.from, records, promises, ended)
+    and is_kept_past(later, earlier.from, records, promises, ended)
 }
 
 pub spec fn are_rivals(
   first: Record,
   second: Record,
   anomaly: Anomaly,
-  end: Moment,
+  records: [Record],
   promises: Promises,
+  ended: Moment,
 ) -> Bool {
   first is :assignment(earlier)
     and second is :assignment(later)
-    and clash(earlier, later, end, promises)
+    and clash(earlier, later, records, promises, ended)
     and anomaly == :shared_partition(later.partition, earlier.consumer, later.consumer)
 }
 
@@ -91,7 +119,7 @@ pub spec fn reports_every_clash(
   every first in records, second in records {
     if first is :assignment(earlier)
         and second is :assignment(later)
-        and clash(earlier, later, end_of_listening(records, ended), promises) {
+        and clash(earlier, later, records, promises, ended) {
       reports_newcomer(findings, later.partition, later.consumer)
         or (earlier.from == later.from
           and reports_newcomer(findings, later.partition, earlier.consumer))
