@@ -7,10 +7,6 @@
   deliveries, even under exactly-once. `Promises.deduplicates_sends` says otherwise.
 - **What of a timed-out send that was delivered, never acknowledged and never seen again?** The
   queue surely had it, but the spec says that an unknown send is never lost. So it's `uncertain`.
-- **When does an assignment with no `until` end, if some records are later than `ended`?** A later
-  delivery or assignment is taken to show that the consumers were still at work, so it can make a
-  handover too long, and isn't in that finding's evidence. A later send or ack isn't counted, since
-  it may just have timed out.
 
 ## Rules that must always hold
 1. A message isn't called lost unless the queue said that it had accepted it. A send with an
@@ -47,6 +43,6 @@
 - Partitions are audited only if one consumer per partition is promised. Skew is added to
   `handover`.
 - An assignment that overlaps earlier ones is reported once, with the longest-lasting of them. An
-  assignment with no `until` lasts to `ended`, or to the latest time in a delivery or an assignment
-  if that's later.
+  assignment with no `until` lasts to `ended`, or to its own consumer's last delivery from that
+  partition if that's later. Such a delivery is in the finding's evidence.
 - A report's messages are in the order that the records first name them.

@@ -120,7 +120,8 @@ no code with the audit.
   `history` has each of its records once and no others, and so does the evidence of a loss, a
   duplicate or a phantom. An overtaking cites a send and a delivery of each message, among them the
   accepted send and the early delivery that prove it. A shared partition cites the two assignments,
-  and a wrong consumer the delivery, with nothing else but assignments of its partition.
+  with any delivery after `ended` that it takes to show the clash. A wrong consumer cites the
+  delivery, with nothing else but assignments of its partition.
 
 The proofs assume that memory doesn't run out, and that Stet's library does what it claims.
 

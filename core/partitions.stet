@@ -7,7 +7,18 @@ import ./rules
 part proofs/partitions
 
 // An assignment, with an end even if it was never given up.
-data Tenure { position: Int, consumer: Text, from: Moment, until: Moment }
+data Tenure {
+  position: Int,
+  consumer: Text,
+  from: Moment,
+  until: Moment,
+  prolonged_by: Int? = none,  // The position of the late delivery that `until` is taken from.
+}
+
+data Arrival { position: Int, at: Moment }
+
+// For each consumer and partition, the last delivery that came after the test ended, if any did.
+type LateDeliveries = Map<(Text, Text), Arrival>
 
 // Of some tenures, the index of the last to end, and of the last to end of another consumer's.
 data Leaders { first: Int, second: Int? }
@@ -84,7 +95,7 @@ fn find_shared(
       rival = partition.everyone.earlier_rival(index, promises) else continue
       finding = Finding {
         anomaly: :shared_partition(name, rival.consumer, tenure.consumer),
-        evidence: cite(records, [rival.position, tenure.position]),
+        evidence: cite(records, rival.shown_by() + tenure.shown_by()),
       }
 
       prove rules.are_rivals(
@@ -156,22 +167,10 @@ fn find_trespasses(
   findings
 }
 
-// A send or an ack may time out long after the consumers have stopped, so it doesn't count.
-fn last_listening(records: [Record], ended: Moment) -> Moment {
-  claim result == rules.end_of_listening(records, ended)
-
-  var latest = ended
-  for record in records {
-    if record is :delivery(_) | :assignment(_) { latest = max(latest, record.end()) }
-  }
-
-  latest
-}
-
 fn gather(records: [Record], ended: Moment) -> Map<Text, Partition> {
   claim describe_all(result, records, ended)
 
-  tenures = tenures_in(records, last_listening(records, ended))
+  tenures = tenures_in(records, ended)
   var partitions = Map<Text, Partition>()
   for name, held in tenures {
     invariant every other: Text {
@@ -179,13 +178,7 @@ fn gather(records: [Record], ended: Moment) -> Map<Text, Partition> {
     }
 
     invariant every other, partition in partitions {
-      are_all_of(
-        partition.everyone.tenures,
-        other,
-        records,
-        records.size,
-        rules.end_of_listening(records, ended),
-      )
+      are_all_of(partition.everyone.tenures, other, records, records.size, ended)
     }
 
     partitions[name] = Partition(held)
@@ -194,24 +187,59 @@ fn gather(records: [Record], ended: Moment) -> Map<Text, Partition> {
   partitions
 }
 
-fn tenures_in(records: [Record], horizon: Moment) -> Map<Text, List<Tenure>> {
+fn tenures_in(records: [Record], ended: Moment) -> Map<Text, List<Tenure>> {
   claim every name: Text { result.has(name) == rules.was_assigned(records, name) }
-  claim every name, held in result { are_all_of(held, name, records, records.size, horizon) }
+  claim every name, held in result { are_all_of(held, name, records, records.size, ended) }
 
+  late = late_deliveries(records, ended)
   var tenures = Map<Text, List<Tenure>>()
   for position, record in records {
     invariant every name: Text {
       tenures.has(name) == rules.was_assigned(records[..position], name)
     }
 
-    invariant every name, held in tenures { are_all_of(held, name, records, position, horizon) }
+    invariant every name, held in tenures { are_all_of(held, name, records, position, ended) }
 
-    :assignment(Assignment { consumer, partition, from, until }) = record else continue
-    tenures.get_or_insert(partition, [])
-      .push(Tenure { position, consumer, from, until: until else horizon })
+    :assignment(held) = record else continue
+    tenure = Tenure(position, held, late, ended)
+    prove tenure.ends_as(held, records, ended)
+    tenures.get_or_insert(held.partition, []).push(tenure)
   }
 
   tenures
+}
+
+fn late_deliveries(records: [Record], ended: Moment) -> LateDeliveries {
+  claim are_latest(result, records, records.size, ended)
+
+  var late: LateDeliveries = Map()
+  for position, record in records {
+    invariant are_latest(late, records, position, ended)
+
+    :delivery(Delivery { consumer, partition, at, .. }) = record else continue
+    if at <= ended { continue }
+    edit latest = late.get_or_insert((consumer, partition else continue), Arrival { position, at })
+    if at > latest.at { latest = Arrival { position, at } }
+  }
+
+  late
+}
+
+// A consumer that never gave a partition up stopped at the end, unless it went on getting that
+// partition's messages. What others did after the end says nothing about it.
+fn Tenure.new(position: Int, held: Assignment, late: LateDeliveries, ended: Moment) -> Tenure {
+  Assignment { consumer, partition, from, until } = held
+  tenure = Tenure { position, consumer, from, until: until else max(ended, from) }
+  if until is none and late.get((consumer, partition)) is some(last) and last.at > tenure.until {
+    return Tenure { ..tenure, until: last.at, prolonged_by: last.position }
+  }
+
+  tenure
+}
+
+// The positions of the records that show how long it lasted.
+fn Tenure.shown_by(self) -> List<Int> {
+  if @prolonged_by is some(delivery) { [@position, delivery] } else { [@position] }
 }
 
 fn Partition.new(held: [Tenure]) -> Partition {

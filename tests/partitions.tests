@@ -53,6 +53,7 @@ test "a handover isn't prolonged by what goes on elsewhere after the end" {
     assign("c3", 0, none, "q1"),
     assign("c1", 0, none, "q2"),
     send("a", 1, 2),
+    deliver("a", 5),
   ]
 
   late = each(
@@ -70,6 +71,13 @@ test "a delivery to the old consumer after the end shows that a handover went on
   expect run(records + [deliver("a", 1002)], relaxed).is_clean()
   expect cited(run(records + [deliver("a", 1003)], relaxed).violations)
     == [(:shared_partition("q0", "c1", "c2"), [0, 1, 3])]
+}
+
+test "two consumers that both go on after the end are shown with the last delivery to each" {
+  records = [assign("c1", 0, none), assign("c2", 995, none), send("a", 1, 2)]
+  late = [deliver("a", 1030), deliver("a", 1020), deliver("a", 1010, "c2")]
+  expect cited(run(records[..] + late, relaxed).violations)
+    == [(:shared_partition("q0", "c1", "c2"), [0, 1, 5, 3])]
 }
 
 test "a consumer's own longer assignment doesn't hide a rival" {

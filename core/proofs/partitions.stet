@@ -50,13 +50,48 @@ spec fn reports_clashes(
   }
 }
 
+// It has the latest of the late deliveries among the first `count` records.
+spec fn are_latest(late: LateDeliveries, records: [Record], count: Int, ended: Moment) -> Bool {
+  0 <= count <= records.size
+    and (every names, last in late {
+      records.get(last.position) is some(:delivery(delivery))
+        and delivery.consumer == names.0
+        and delivery.partition == some(names.1)
+        and delivery.at == last.at
+    })
+    and every position in 0..count {
+      if records[position] is :delivery(delivery)
+          and delivery.partition is some(name)
+          and delivery.at > ended {
+        late.get((delivery.consumer, name)) is some(last) and delivery.at <= last.at
+      }
+    }
+}
+
+spec fn Tenure.ends_as(self, held: Assignment, records: [Record], ended: Moment) -> Bool {
+  if held.until is some(until) { return @until == until and @prolonged_by is none }
+  (every record in records {
+    if record is :delivery(delivery) and rules.is_served_by(held, delivery) {
+      delivery.at <= @until
+    }
+  })
+    and if @prolonged_by is some(position) {
+      records.get(position) is some(:delivery(delivery))
+        and rules.is_served_by(held, delivery)
+        and delivery.at == @until
+        and @until > max(ended, held.from)
+    } else {
+      @until == max(ended, held.from)
+    }
+}
+
 // They're the partition's assignments among the first `count` records.
 spec fn are_all_of(
   tenures: [Tenure],
   name: Str,
   records: [Record],
   count: Int,
-  horizon: Moment,
+  ended: Moment,
 ) -> Bool {
   0 <= count <= records.size
     and (every tenure in tenures {
@@ -65,7 +100,7 @@ spec fn are_all_of(
         and held.partition == name
         and held.consumer == tenure.consumer
         and held.from == tenure.from
-        and (held.until else horizon) == tenure.until
+        and tenure.ends_as(held, records, ended)
     })
     and every position in 0..count {
       if records[position] is :assignment(held) and held.partition == name {
@@ -77,13 +112,7 @@ spec fn are_all_of(
 spec fn describe_all(partitions: Map<Text, Partition>, records: [Record], ended: Moment) -> Bool {
   (every name: Text { partitions.has(name) == rules.was_assigned(records, name) })
     and every name, partition in partitions {
-      are_all_of(
-        partition.everyone.tenures,
-        name,
-        records,
-        records.size,
-        rules.end_of_listening(records, ended),
-      )
+      are_all_of(partition.everyone.tenures, name, records, records.size, ended)
     }
 }
 
@@ -95,7 +124,7 @@ proof fn entitled_alike(
   promises: Promises,
   ended: Moment,
 ) {
-  require are_all_of(tenures, name, records, records.size, rules.end_of_listening(records, ended))
+  require are_all_of(tenures, name, records, records.size, ended)
   require records.has(:delivery(delivery)), delivery.partition == some(name)
   claim (any tenure in tenures { tenure.entitles(delivery, promises) })
     == any record in records { rules.entitles(record, delivery, promises) }

@@ -1,21 +1,6 @@
 // What breaks the promise of one consumer per partition.
 part of rules
 
-// When the consumers stopped listening: at `ended`, unless their own records show a later time.
-pub spec fn end_of_listening(records: [Record], ended: Moment) -> Moment {
-  claim every record in records {
-    if record is :delivery(delivery) { delivery.at <= result }
-  }
-
-  last = records.last() else return ended
-  before = end_of_listening(records[..records.size - 1], ended)
-  match last {
-    :delivery(delivery) => max(before, delivery.at)
-    :assignment(held) => max(before, held.until else held.from)
-    :send(_) | :ack(_) => before
-  }
-}
-
 pub spec fn outlasts(time: Moment, handed_over: Moment, promises: Promises) -> Bool {
   time.micros() > handed_over.micros() + promises.handover.micros() + promises.clock_skew.micros()
 }
