@@ -1,12 +1,32 @@
 # Notes
 
 ## Open questions about the spec
+- **If a consumer gets a message twice, and then has two acks accepted, was it doubled?** An ack
+  doesn't name its delivery, so both are taken to be of the latest, and it's just `delivered`. So
+  under `done_when: :acknowledged`, a queue that puts two copies in one batch passes as
+  exactly-once. Pairing each ack with a delivery of its own would catch that, but would accuse a
+  queue whose consumer repeated an ack after a redelivery. A field in `Ack` could settle it.
+- **Is a delivery judged by when it arrived, or by when it left the queue?** Only its arrival is
+  logged, so that's used. A redelivery that was already on its way when the ack was accepted is a
+  duplicate. A message that reaches the old consumer late, even within `handover`, is overtaken if
+  the new one has had the next. An allowance for transit would excuse both, and hide real faults too.
+- **Is `handover` a limit on each assignment, or on the time that a partition is shared?** On each.
+  So two consumers that both log leases no longer than it can share a partition for ever, and one
+  that holds on right through another's very brief assignment is accused. The alternative is to join
+  each consumer's assignments where they touch, and measure the overlap.
+- **Should every overtaking that the records prove be reported?** Two kinds are passed over: some
+  within the skew, and any of a retried message under at-most-once, even if it was retried only
+  after it had arrived. Their rules are below. Reporting them means comparing more of a message's
+  records than its first.
 - **Is a message consumed when it's delivered, or when it's acknowledged?** The spec doesn't say,
   and queues differ. The caller has to choose, with `Promises.done_when`.
 - **Does a producer's retry make a second copy?** It's assumed to, so two sends excuse two
   deliveries, even under exactly-once. `Promises.deduplicates_sends` says otherwise.
 - **What of a timed-out send that was delivered, never acknowledged and never seen again?** The
   queue surely had it, but the spec says that an unknown send is never lost. So it's `uncertain`.
+- **Does an ack that timed out still count once the message has been redelivered?** It may yet have
+  landed, so the message is `delivered`, even if it was then handed back and never seen again. The
+  alternative is to call that lost.
 
 ## Rules that must always hold
 1. A message isn't called lost unless the queue said that it had accepted it. A send with an
@@ -25,7 +45,8 @@
   its last instant, and clock skew is added to it.
 - A message that arrives after its grace period, or after `ended`, is still delivered.
 - An ack refers to its consumer's latest delivery of that message, at or before the ack's start.
-- Accepted acks of two different deliveries make a duplicate, even if the deliveries overlapped.
+- Accepted acks of two different deliveries make a duplicate, even if the deliveries overlapped. For
+  one consumer, an ack has to start before the second delivery to count for the first.
 - A message has at most one finding of loss, duplicate or phantom, whose evidence is its whole
   history. A phantom isn't judged for order either.
 - A message that nobody sent has a finding, but no fate.

@@ -80,6 +80,14 @@ test "acknowledging one delivery twice is no duplicate" {
   expect fates(run(records, acked_once)) == [:delivered]
 }
 
+// This is an open question in NOTES.md, since it looks just like the case above.
+test "two copies in one batch are a duplicate only if a message is done once delivered" {
+  batch = [deliver("a", 5, "c1", 0), deliver("a", 5, "c1", 1)]
+  records = batch[..] + [send("a", 0, 1), ack("a", 6, 7), ack("a", 8, 9)]
+  expect fates(run(records, acked_once)) == [:delivered]
+  expect fates(run(records, exactly_once)) == [:duplicated]
+}
+
 test "a phantom is reported as that alone" {
   report = run([send("a", 0, 1, :refused), deliver("a", 5), deliver("a", 6)], exactly_once)
   expect cited(report.violations) == [(:phantom("a", :refused), [0, 1, 2])]

@@ -49,6 +49,13 @@ test "a replay after a handover is no overtaking" {
     .is_clean()
 }
 
+// This is an open question in NOTES.md.
+test "the allowance for a handover excuses no overtaking" {
+  records = a_then_b + [deliver("b", 102, "c2"), deliver("a", 105)]
+  expect cited(run(records, Promises { ..ordered, handover: 10ms }).violations)
+    == [(:overtaking("a", "b"), [0, 1, 2, 3])]
+}
+
 test "a message that hasn't arrived isn't overtaken" {
   report = run(a_then_b + [deliver("b", 5)], ordered, ended: 10)
   expect fates(report) == [:pending, :delivered] and report.is_clean()
