@@ -34,7 +34,8 @@ a was lost
 ```
 
 `ended` is when the consumers stopped listening. [demo/main.stet](demo/main.stet) audits a log in
-JSON Lines, with keys, acknowledgments and a handover. 400,000 records take under half a second.
+JSON Lines, with keys, acknowledgments and a handover. 400,000 records take about half a second. But
+the time can grow with the square of one message's deliveries, so 100,000 of those may take minutes.
 
 ## Records
 They may come in any order. An `answer` is `:accepted`, `:refused` or, for a timeout or a crash,
@@ -44,8 +45,8 @@ They may come in any order. An `answer` is `:accepted`, `:refused` or, for a tim
 |-|-|-|
 | `Send` | `message`, `producer`, `key?`, `started`, `ended`, `answer` | A retry is another Send of the same message. |
 | `Delivery` | `message`, `consumer`, `at`, `partition?`, `place_in_batch?` | Equal times show no order, so number the deliveries of a batch. |
-| `Ack` | `message`, `consumer`, `started`, `ended`, `answer` | A negative acknowledgment is `:refused`. |
-| `Assignment` | `consumer`, `partition`, `from`, `until?` | `until` is when it gave the partition up, or crashed. |
+| `Ack` | `message`, `consumer`, `started`, `ended`, `answer` | It's of that consumer's latest delivery of the message. A negative acknowledgment is `:refused`. |
+| `Assignment` | `consumer`, `partition`, `from`, `until?` | `until` is when it gave the partition up, or crashed. Log a renewed lease as one assignment. |
 
 `audit` fails with a `BadRecord`, which has the record's `position` and the `problem`, if a record
 ends before it starts, a message changes its key, or an ack follows no delivery to its consumer. If
@@ -54,18 +55,23 @@ one consumer per partition is promised, each delivery must name a partition that
 ## Promises
 | Field | Default | Meaning |
 |-|-|-|
-| `delivery` | | `:at_least_once` forbids losses, `:at_most_once` duplicates, and `:exactly_once` both. |
+| `delivery` | | `:at_least_once` forbids losses, `:at_most_once` duplicates, and `:exactly_once` both. A duplicate that a retry explains is tolerated, unless `deduplicates_sends` is set. |
 | `done_when` | | `:delivered`, or `:acknowledged` if the queue redelivers until it gets an ack. Then a redelivery before the ack is no duplicate, and a message that's neither acknowledged nor redelivered is lost. |
 | `grace` | | How long a message may go unseen. Allow for the backlog and the redelivery timeout. |
 | `deduplicates_sends` | `false` | A producer's retry makes no second copy, so it excuses no duplicate. |
 | `order_within_key` | `false` | Messages with one key are first delivered in the order that they were sent. |
 | `one_consumer_per_partition` | `false` | One consumer holds a partition at a time, and only that one gets its messages. |
-| `handover` | `0s` | How long two assignments may overlap, and how late the old consumer may get a message. |
+| `handover` | `0s` | How long a consumer may keep a partition once another has taken it, and how long after giving it up it may still get a message. |
 | `clock_skew` | `0s` | The most by which two clocks may differ. Set it if the test ran on several machines. |
 
+Under `done_when: :acknowledged`, two copies that reach one consumer before it acknowledges either,
+as in one batch, aren't a duplicate. To see those, audit again with `done_when: :delivered`, which
+counts every redelivery too.
+
 ## The report
-`report.messages` has each sent message's `id`, `history` and `fate`. `report.message(id)` finds
-one, and `report.count(fate)` counts them. The first fate that fits is the one that's given:
+`report.messages` has each sent message's `id`, `history` and `fate`. `report.message(id)` searches
+that list for one, and `report.count(fate)` counts them. The first fate that fits is the one that's
+given:
 
 | Fate | |
 |-|-|
@@ -102,9 +108,12 @@ no code with the audit.
   and no consumer finished with it. So unknown sends alone never make a loss. Refused messages and
   phantoms aside, one that no consumer finished with is pending exactly while it's within its grace
   period, even if it was delivered. After that, if it was accepted, it's lost.
-- **Losses, duplicates and phantoms** are reported exactly when the records show them, with the
-  right cause or origin, and at most one for each message. A sent message has such a finding exactly
-  when it has that fate. A delivery of a message that nobody sent is a violation.
+- **Duplicates.** A message is duplicated exactly when it's no phantom and arrived twice. If it has
+  to be acknowledged, it must also have arrived again after an ack was accepted, or have accepted
+  acks of two different deliveries.
+- **Findings.** A sent message has a finding of loss, duplicate or phantom exactly when it has that
+  fate, with the right cause or origin, and it has at most one. A delivery of a message that nobody
+  sent is a violation.
 - **Overtakings.** One is reported only between messages that share a key, where the first was
   accepted before any send of the second began, refused sends aside, and both arrived, the second
   before any delivery of the first. Times from different clocks have to differ by more than the
@@ -128,7 +137,8 @@ The proofs assume that memory doesn't run out, and that Stet's library does what
 ## What's only tested
 - **That the rules suit a real queue.** The proofs show that a report follows from the records by
   the rules above. That those rules never accuse a queue which kept its promises is tested, on a
-  simulated one with several partitions, timeouts, retries, handovers and skewed clocks.
+  simulated one with several partitions, timeouts, retries, handovers and skewed clocks. Its
+  deliveries take no time on the way, and NOTES.md has two cases where a slow one is accused.
 - **Close calls in order,** where the two sends, or the two deliveries, are within the skew of each
   other, and more than one clock logged those messages' sends, or their deliveries. One that's
   reported is proved to be real. Which ones are reported is tested, and NOTES.md has the rule.

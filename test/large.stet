@@ -1,4 +1,4 @@
-// Audits runs that are far larger than a usual stress test, in the shapes that would be slowest if
+// Audits runs that are far larger than a usual stress test, in shapes that would be slow if
 // records were compared in pairs.
 import queueaudit { Ack, Assignment, Delivery, Promises, Record, Report, Send }
 
