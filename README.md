@@ -109,8 +109,8 @@ no code with the audit.
   phantoms aside, one that no consumer finished with is pending exactly while it's within its grace
   period, even if it was delivered. After that, if it was accepted, it's lost.
 - **Duplicates.** A message is duplicated exactly when it's no phantom and arrived twice. If it has
-  to be acknowledged, it must also have arrived again after an ack was accepted, or have accepted
-  acks of two different deliveries.
+  to be acknowledged, it must also have arrived again after an ack was accepted, allowing for
+  skew, or have accepted acks of two different deliveries.
 - **Findings.** A sent message has a finding of loss, duplicate or phantom exactly when it has that
   fate, with the right cause or origin, and it has at most one. A delivery of a message that nobody
   sent is a violation.
