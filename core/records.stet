@@ -23,11 +23,19 @@ pub data Delivery {
   at: Moment,
   partition: Text? = none,  // Needed only to audit one consumer per partition.
   place_in_batch: Int = 0,  // Orders the deliveries to one consumer that have the same time.
+  receipt: Text? = none,    // The queue's tag for this delivery, which an ack repeats.
 }
 
 // One attempt to acknowledge the consumer's latest delivery of a message. A negative
 // acknowledgment, which hands the message back, is `refused`.
-pub data Ack { message: Text, consumer: Text, started: Moment, ended: Moment, answer: Answer }
+pub data Ack {
+  message: Text,
+  consumer: Text,
+  started: Moment,
+  ended: Moment,
+  answer: Answer,
+  receipt: Text? = none,
+}
 
 // A consumer held a partition. `until` is when it gave the partition up or crashed, or none if it
 // held it to the end.
@@ -119,27 +127,35 @@ pub Record is Shown {
   fn text(self) -> Text {
     match self {
       :send(send) => {
-        key = if send.key is some(name) { " with key {name}" } else { "" }
+        key = optional_name("with key", send.key)
         "{send.producer} sent {send.message}{key}: {send.answer} after {send.ended - send.started}"
       }
       :delivery(delivery) => {
-        source = if delivery.partition is some(name) { " from {name}" } else { "" }
+        source = optional_name("from", delivery.partition)
+        receipt = optional_name("with receipt", delivery.receipt)
         place = if delivery.place_in_batch != 0 {
           ", at place {delivery.place_in_batch} in its batch"
         } else {
           ""
         }
 
-        "{delivery.consumer} received {delivery.message}{source}{place}"
+        "{delivery.consumer} received {delivery.message}{source}{receipt}{place}"
       }
-      :ack(ack) =>
-        "{ack.consumer} acknowledged {ack.message}: {ack.answer} after {ack.ended - ack.started}"
+      :ack(ack) => {
+        receipt = optional_name("with receipt", ack.receipt)
+        outcome = "{ack.answer} after {ack.ended - ack.started}"
+        "{ack.consumer} acknowledged {ack.message}{receipt}: {outcome}"
+      }
       :assignment(held) => {
         end = if held.until is some(time) { "{time}" } else { "the end" }
         "{held.consumer} held {held.partition} until {end}"
       }
     }
   }
+}
+
+fn optional_name(label: Str, name: Str?) -> Text {
+  if name is some(given) { " {label} {given}" } else { "" }
 }
 
 pub BadRecord is Shown {

@@ -27,8 +27,9 @@ pub fn deliver(
   consumer: Str = "c1",
   place_in_batch: Int = 0,
   partition: Str? = "q0",
+  receipt: Str? = none,
 ) -> Record {
-  :delivery(Delivery { message, consumer, at: ms(at), partition, place_in_batch })
+  :delivery(Delivery { message, consumer, at: ms(at), partition, place_in_batch, receipt })
 }
 
 pub fn ack(
@@ -37,8 +38,9 @@ pub fn ack(
   ended: Int,
   answer: Answer = :accepted,
   consumer: Str = "c1",
+  receipt: Str? = none,
 ) -> Record {
-  :ack(Ack { message, consumer, started: ms(started), ended: ms(ended), answer })
+  :ack(Ack { message, consumer, started: ms(started), ended: ms(ended), answer, receipt })
 }
 
 pub fn assign(consumer: Str, from: Int, until: Int?, partition: Str = "q0") -> Record {

@@ -28,6 +28,11 @@ expect "{BadRecord { position: 3, problem: :ends_before_start }}"
 
 expect "{deliver("a", 0, partition: none)}" == "c1 received a"
 
+expect "{deliver("a", 0, "c1", 2, receipt: "r1")}"
+  == "c1 received a from q0 with receipt r1, at place 2 in its batch"
+
+expect "{ack("a", 0, 1, receipt: "r1")}" == "c1 acknowledged a with receipt r1: accepted after 1ms"
+
 fn describe(anomaly: Anomaly) -> Text { "{anomaly}" }
 
 test describe {
@@ -56,9 +61,17 @@ test "a record reads back from its JSON, with or without its optional fields" {
     send("a", 1, 2, :unknown, key: none),
     deliver("a", 3, "c2", 4),
     deliver("a", 3, partition: none),
+    deliver("a", 3, receipt: "r1"),
     ack("a", 5, 6, :refused),
+    ack("a", 5, 6, receipt: "r1"),
     assign("c1", 7, 8),
     assign("c1", 7, none),
   )
   expect json.decode_strict<Record>(json.encode(record)) == record
+}
+
+test "a receipt is in the JSON as `receipt`, and only if there is one" {
+  record = each(deliver("a", 3, receipt: "r1"), ack("a", 5, 6, receipt: "r1"))
+  expect json.encode(record).contains(`"receipt":"r1"`)
+  expect not json.encode(each(deliver("a", 3), ack("a", 5, 6))).contains("receipt")
 }
