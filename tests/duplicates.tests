@@ -1,9 +1,7 @@
 import queueaudit { Promises }
 import ./helpers {
-  ack, at_least_once, at_most_once, cited, deliver, exactly_once, fates, run, send,
+  ack, acked_once, at_least_once, at_most_once, cited, deliver, exactly_once, fates, run, send,
 }
-
-const acked_once = Promises { ..exactly_once, done_when: :acknowledged }
 
 test "a second delivery breaks at-most-once and exactly-once" {
   report = run(
@@ -80,8 +78,8 @@ test "acknowledging one delivery twice is no duplicate" {
   expect fates(run(records, acked_once)) == [:delivered]
 }
 
-// This is an open question in NOTES.md, since it looks just like the case above.
-test "two copies in one batch are a duplicate only if a message is done once delivered" {
+// It looks just like the case above.
+test "without receipts, two copies in a batch are a duplicate only if done once delivered" {
   batch = [deliver("a", 5, "c1", 0), deliver("a", 5, "c1", 1)]
   records = batch[..] + [send("a", 0, 1), ack("a", 6, 7), ack("a", 8, 9)]
   expect fates(run(records, acked_once)) == [:delivered]

@@ -7,6 +7,7 @@ pub const at_least_once = Promises { delivery: :at_least_once, done_when: :deliv
 pub const at_most_once = Promises { ..at_least_once, delivery: :at_most_once }
 pub const exactly_once = Promises { ..at_least_once, delivery: :exactly_once }
 pub const until_acked = Promises { ..at_least_once, done_when: :acknowledged }
+pub const acked_once = Promises { ..exactly_once, done_when: :acknowledged }
 
 pub fn ms(time: Int) -> Moment { Moment.from_ms(time) }
 
