@@ -130,6 +130,13 @@ pub fn audit(records: [Record], promises: Promises, ended: Moment) -> Report fai
     }
   }
 
+  // Nor is one that was acknowledged under two receipts, however its deliveries were timed.
+  claim if succeeds {
+    every message in result.messages {
+      if rules.has_two_receipts(records, message.id) { message.fate is :duplicated | :phantom }
+    }
+  }
+
   logs.check_times(records)
   lives = life.reconstruct(records)
   proof life.nothing_is_contradicted(lives, records)

@@ -19,6 +19,7 @@ data Event {
   answer: Answer,
   place: Int,
   partition: Text?,
+  receipt: Text?,
   is_open: Bool,  // It's an assignment that was never given up, and `until` is unused.
 }
 
@@ -40,9 +41,10 @@ fn key_of(message: Str) -> Str? {
 }
 
 // Few names and few times, so that records often overlap and tie.
-fn draw_world(edit rng: random.Rng) -> World {
+fn draw_world(edit rng: random.Rng, message_count: Int = 5) -> World {
   var events: List<Event> = []
   partition_count = 1 + rng.below(3)
+  has_receipts = rng.below(2) == 0
   for _ in 0..=rng.below(24) {
     kind: Kind = match rng.below(10) {
       0..=2 => :send
@@ -52,7 +54,7 @@ fn draw_world(edit rng: random.Rng) -> World {
     }
 
     from = if kind == :send { rng.below(12) } else { 6 + rng.below(16) }
-    message = "m{rng.below(5)}"
+    message = "m{rng.below(message_count)}"
     event = Event {
       kind,
       message,
@@ -72,6 +74,7 @@ fn draw_world(edit rng: random.Rng) -> World {
       },
       place: if kind == :delivery { rng.below(2) } else { 0 },
       partition: "q{rng.below(partition_count)}",
+      receipt: if has_receipts and rng.below(4) > 0 { "r{rng.below(2)}" } else { none },
       is_open: kind == :assignment and rng.below(4) == 0,
     }
 
@@ -104,8 +107,8 @@ fn draw_world(edit rng: random.Rng) -> World {
 fn Event.record(self) -> Record {
   match @kind {
     :send => send(@message, @from, @until, @answer, @key, @by)
-    :delivery => deliver(@message, @from, @by, @place, @partition)
-    :ack => ack(@message, @from, @until, @answer, @by)
+    :delivery => deliver(@message, @from, @by, @place, @partition, @receipt)
+    :ack => ack(@message, @from, @until, @answer, @by, @receipt)
     :assignment => assign(
       @by,
       @from,
@@ -118,11 +121,13 @@ fn Event.record(self) -> Record {
 fn acknowledged(events: [Event], reply: Event) -> Int? {
   var latest: Int? = none
   for index, event in events {
+    best = events[latest else index]
     if event.kind == :delivery
         and event.message == reply.message
         and event.by == reply.by
         and event.from <= reply.from
-        and event.from >= events[latest else index].from {
+        and (reply.receipt is none or event.receipt == reply.receipt)
+        and (event.from, event.place) >= (best.from, best.place) {
       latest = index
     }
   }
@@ -377,6 +382,18 @@ test "the audit agrees with the model, on every kind of finding" {
   expect seen.size == 7 and seen.all((_, count) => count > 100)
 }
 
+// Among five messages, two acks seldom have a choice of deliveries.
+test "the audit agrees with the model, on one message's many deliveries and acks" {
+  set_time_limit(120s)
+  var rng = random.new(3)
+  for _ in 0..5000 {
+    var world = draw_world(edit rng, message_count: 1)
+    world.promises.done_when = :acknowledged
+    rng.shuffle(edit world.events)
+    _ = compare(world)
+  }
+}
+
 test "the audit agrees with the model, in whatever order the records come" (seed: u64) {
   var rng = random.new(seed)
   var world = draw_world(edit rng)
@@ -389,11 +406,12 @@ fn World.spoil(edit self, edit rng: random.Rng) {
   if @events.is_empty() { return }
   index = rng.below(@events.size)
   kind = @events[index].kind
-  match rng.below(5) {
+  match rng.below(6) {
     0 if kind != :delivery => @events[index].until = @events[index].from - 1
     1 => @events[index].key = if rng.below(2) == 0 { none } else { "new" }
     2 if kind == :delivery => @events[index].partition = none
     3 => @events[index].partition = "new"
+    4 => @events[index].receipt = if rng.below(2) == 0 { none } else { "new" }
     else => _ = @events.remove(index)
   }
 }

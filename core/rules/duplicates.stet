@@ -5,12 +5,13 @@ pub spec fn delivery_at(records: [Record], position: Int) -> Delivery? {
   if records.get(position) is some(:delivery(delivery)) { delivery } else { none }
 }
 
-// Two deliveries of one message, in order of time. A tie goes by position.
+// Two deliveries of one message, in order of time. A tie goes by their places in a batch, and
+// then by position.
 pub spec fn arrives_before(records: [Record], earlier: Int, later: Int) -> Bool {
   delivery_at(records, earlier) is some(first)
     and delivery_at(records, later) is some(second)
     and first.message == second.message
-    and (first.at < second.at or (first.at == second.at and earlier < later))
+    and (first.at, first.place_in_batch, earlier) < (second.at, second.place_in_batch, later)
 }
 
 pub spec fn could_refer_to(records: [Record], ack: Ack, position: Int) -> Bool {
@@ -18,6 +19,7 @@ pub spec fn could_refer_to(records: [Record], ack: Ack, position: Int) -> Bool {
     and delivery.message == ack.message
     and delivery.consumer == ack.consumer
     and delivery.at <= ack.started
+    and (ack.receipt is none or delivery.receipt == ack.receipt)
 }
 
 // The ack was accepted, and this is the latest delivery that it could refer to.
@@ -87,5 +89,22 @@ pub spec fn is_redelivered(records: [Record], id: Str, promises: Promises) -> Bo
       and delivery.message == id
       and copies_used(records, position, promises)
         >= max(1, copies_sent(records, delivery, promises))
+  }
+}
+
+// The queue accepted acks of it with two different receipts, so its work was done twice.
+pub spec fn has_two_receipts(records: [Record], id: Str) -> Bool {
+  any one in records, other in records {
+    accepted_receipt(one, id) is some(first)
+      and accepted_receipt(other, id) is some(second)
+      and first != second
+  }
+}
+
+pub spec fn accepted_receipt(record: Record, id: Str) -> Text? {
+  if record is :ack(ack) and ack.message == id and ack.answer == :accepted {
+    ack.receipt
+  } else {
+    none
   }
 }

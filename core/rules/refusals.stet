@@ -38,6 +38,7 @@ pub spec fn is_stray_ack(records: [Record], record: Record) -> Bool {
       and delivery.message == ack.message
       and delivery.consumer == ack.consumer
       and delivery.at <= ack.started
+      and (ack.receipt is none or delivery.receipt == ack.receipt)
   }
 }
 
