@@ -1,11 +1,6 @@
 # Notes
 
 ## Open questions about the spec
-- **If a consumer gets a message twice, and then has two acks accepted, was it doubled?** An ack
-  doesn't name its delivery, so both are taken to be of the latest, and it's just `delivered`. So
-  under `done_when: :acknowledged`, a queue that puts two copies in one batch passes as
-  exactly-once. Pairing each ack with a delivery of its own would catch that, but would accuse a
-  queue whose consumer repeated an ack after a redelivery. A field in `Ack` could settle it.
 - **Is a delivery judged by when it arrived, or by when it left the queue?** Only its arrival is
   logged, so that's used. A redelivery that was already on its way when the ack was accepted is a
   duplicate. A message that reaches the old consumer late, even within `handover`, is overtaken if
@@ -38,15 +33,19 @@
    handovers there were.
 6. An accepted message that never arrived, or a delivery that nobody sent, isn't passed over.
 7. Every finding comes with the records that show it.
+8. A message that must be acknowledged, and has accepted acks with different receipts, is never
+   merely delivered.
 
 ## Other rules
 - Sends with one message id are retries of one message, even from different producers.
 - The grace period runs from the end of a message's latest record, refused sends aside. It includes
   its last instant, and clock skew is added to it.
 - A message that arrives after its grace period, or after `ended`, is still delivered.
-- An ack refers to its consumer's latest delivery of that message, at or before the ack's start.
+- Of a consumer's deliveries with one time, the latest is the one with the highest `place_in_batch`,
+  and then the last in the list.
 - Accepted acks of two different deliveries make a duplicate, even if the deliveries overlapped. For
-  one consumer, an ack has to start before the second delivery to count for the first.
+  one consumer, an ack has to start before the second delivery to count for the first, unless it
+  has a receipt that only the first had.
 - A message has at most one finding of loss, duplicate or phantom, whose evidence is its whole
   history. A phantom isn't judged for order either.
 - A message that nobody sent has a finding, but no fate.

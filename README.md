@@ -44,13 +44,14 @@ They may come in any order. An `answer` is `:accepted`, `:refused` or, for a tim
 | Record | Fields | |
 |-|-|-|
 | `Send` | `message`, `producer`, `key?`, `started`, `ended`, `answer` | A retry is another Send of the same message. |
-| `Delivery` | `message`, `consumer`, `at`, `partition?`, `place_in_batch?` | Equal times show no order, so number the deliveries of a batch. |
-| `Ack` | `message`, `consumer`, `started`, `ended`, `answer` | It's of that consumer's latest delivery of the message. A negative acknowledgment is `:refused`. |
+| `Delivery` | `message`, `consumer`, `at`, `partition?`, `place_in_batch?`, `receipt?` | Equal times show no order, so number the deliveries of a batch. `receipt` is the queue's tag for the delivery. |
+| `Ack` | `message`, `consumer`, `started`, `ended`, `answer`, `receipt?` | It's of that consumer's latest delivery of the message, at or before `started`. With a `receipt`, it's of the latest that had that receipt, so receipts may be reused. A negative acknowledgment is `:refused`. |
 | `Assignment` | `consumer`, `partition`, `from`, `until?` | `until` is when it gave the partition up, or crashed. Log a renewed lease as one assignment. |
 
 `audit` fails with a `BadRecord`, which has the record's `position` and the `problem`, if a record
-ends before it starts, a message changes its key, or an ack follows no delivery to its consumer. If
-one consumer per partition is promised, each delivery must name a partition that some assignment does.
+ends before it starts, a message changes its key, or an ack follows no delivery to its consumer
+(with its receipt, if it has one). If one consumer per partition is promised, each delivery must name
+a partition that some assignment does.
 
 ## Promises
 | Field | Default | Meaning |
@@ -64,9 +65,9 @@ one consumer per partition is promised, each delivery must name a partition that
 | `handover` | `0s` | How long a consumer may keep a partition once another has taken it, and how long after giving it up it may still get a message. |
 | `clock_skew` | `0s` | The most by which two clocks may differ. Set it if the test ran on several machines. |
 
-Under `done_when: :acknowledged`, two copies that reach one consumer before it acknowledges either,
-as in one batch, aren't a duplicate. To see those, audit again with `done_when: :delivered`, which
-counts every redelivery too.
+Log receipts if your queue gives them. Under `done_when: :acknowledged`, acks without receipts can't
+show that two copies reached one consumer before it acknowledged either, as in one batch, since both
+acks are taken to be of the latest. Nor can acks of two copies that had the same receipt.
 
 ## The report
 `report.messages` has each sent message's `id`, `history` and `fate`. `report.message(id)` searches
@@ -110,7 +111,8 @@ no code with the audit.
   period, even if it was delivered. After that, if it was accepted, it's lost.
 - **Duplicates.** A message is duplicated exactly when it's no phantom and arrived twice. If it has
   to be acknowledged, it must also have arrived again after an ack was accepted, allowing for
-  skew, or have accepted acks of two different deliveries.
+  skew, or have accepted acks of two different deliveries. A message with accepted acks of two
+  different receipts is always duplicated, or else a phantom.
 - **Findings.** A sent message has a finding of loss, duplicate or phantom exactly when it has that
   fate, with the right cause or origin, and it has at most one. A delivery of a message that nobody
   sent is a violation.
@@ -149,5 +151,5 @@ The proofs assume that memory doesn't run out, and that Stet's library does what
 - A report's methods and text, JSON, and speed.
 
 The tests have examples at each boundary, runs of 400,000 records, and a slow model that's compared
-on 15,000 random logs, a third of them with records changed or dropped. That an allowance isn't
+on 20,000 random logs, a quarter of them with records changed or dropped. That an allowance isn't
 negative is checked at run time, when the `Promises` are made.

@@ -155,5 +155,13 @@ pub fn audit(records: [Record], promises: Promises, ended: Moment) -> Report fai
     rules.fate_matches_findings(message, violations + tolerated, records, promises, ended)
   }
 
+  prove every message in messages {
+    if rules.has_two_receipts(records, message.id) {
+      rules.is_repeated(records, message.id, promises)
+    }
+  } by {
+    rules.two_receipts_are_a_repeat(records, message.id, promises)
+  }
+
   Report { messages, violations, tolerated }
 }

@@ -74,7 +74,11 @@ fn Life.sort_deliveries(edit self) {
   claim is_permutation(@deliveries, old @deliveries)
   claim if (old self).is_in_log_order() { @is_sorted() }
 
-  @deliveries.sort_by(delivery => (delivery.record.at, delivery.position))
+  @deliveries.sort_by(arrival_order)
+}
+
+fn arrival_order(delivery: Logged<Delivery>) -> (Moment, Int, Int) {
+  (delivery.record.at, delivery.record.place_in_batch, delivery.position)
 }
 
 fn Life.check_consistent(self) {
@@ -97,7 +101,12 @@ pub fn Life.delivery_for(self, ack: Ack) -> Int? {
   claim if @is_sorted() and result is some(index) { @is_delivery_for(ack, index) }
 
   earlier = @deliveries.partition_point(delivery => delivery.record.at <= ack.started)
-  @deliveries[..earlier].find_last_where(delivery => delivery.record.consumer == ack.consumer)
+  @deliveries[..earlier].find_last_where(delivery => fits(ack, delivery.record))
+}
+
+// An ack with no receipt fits any of its consumer's deliveries.
+fn fits(ack: Ack, delivery: Delivery) -> Bool {
+  delivery.consumer == ack.consumer and (ack.receipt is none or delivery.receipt == ack.receipt)
 }
 
 pub fn Life.history(self, records: [Record]) -> List<Logged<Record>> {
@@ -156,18 +165,15 @@ pub spec fn Life.has_one_key(self) -> Bool {
 }
 
 pub spec fn Life.has_delivery_for(self, ack: Ack) -> Bool {
-  any logged in @deliveries {
-    logged.record.consumer == ack.consumer and logged.record.at <= ack.started
-  }
+  any logged in @deliveries { fits(ack, logged.record) and logged.record.at <= ack.started }
 }
 
 pub spec fn Life.is_delivery_for(self, ack: Ack, index: Int) -> Bool {
   0 <= index < @deliveries.size
-    and @deliveries[index].record.consumer == ack.consumer
+    and fits(ack, @deliveries[index].record)
     and @deliveries[index].record.at <= ack.started
     and every later in index + 1..@deliveries.size {
-      @deliveries[later].record.consumer != ack.consumer
-        or @deliveries[later].record.at > ack.started
+      not fits(ack, @deliveries[later].record) or @deliveries[later].record.at > ack.started
     }
 }
 
@@ -201,8 +207,7 @@ spec fn Life.is_in_log_order(self) -> Bool {
 
 pub spec fn Life.is_sorted(self) -> Bool {
   every j in 0..@deliveries.size, i in 0..j {
-    (@deliveries[i].record.at, @deliveries[i].position)
-      < (@deliveries[j].record.at, @deliveries[j].position)
+    arrival_order(@deliveries[i]) < arrival_order(@deliveries[j])
   }
 }
 

@@ -26,8 +26,8 @@ pub data Delivery {
   receipt: Text? = none,    // The queue's tag for this delivery, which an ack repeats.
 }
 
-// One attempt to acknowledge the consumer's latest delivery of a message. A negative
-// acknowledgment, which hands the message back, is `refused`.
+// One attempt to acknowledge the consumer's latest delivery of a message, or with a `receipt`, the
+// latest that had it. A negative acknowledgment, which hands the message back, is `refused`.
 pub data Ack {
   message: Text,
   consumer: Text,

@@ -11,6 +11,45 @@ pub proof fn repeats_are_consumed(records: [Record], id: Str, promises: Promises
   claim if is_repeated(records, id, promises) { is_consumed(records, id, promises) }
 }
 
+// Each of the two acks confirms a delivery with its own receipt, and one of those came first.
+pub proof fn two_receipts_are_a_repeat(records: [Record], id: Str, promises: Promises) {
+  require every record in records { not is_stray_ack(records, record) }
+  claim if has_two_receipts(records, id) { is_repeated(records, id, promises) }
+
+  prove every record in records {
+    if record is :ack(ack) and ack.answer == :accepted {
+      any position in 0..records.size { confirms(records, ack, position) }
+    }
+  } by {
+    if record is :ack(ack) { some_delivery_is_latest(records, ack, records.size) }
+  }
+
+  prove every earlier in 0..records.size, later in 0..records.size {
+    if arrives_before(records, earlier, later)
+        and is_finished(records, earlier, promises)
+        and is_finished(records, later, promises) {
+      copies_used(records, later, promises) > 0
+    }
+  } by {
+    prove is_repeat_of(records, earlier, later, promises)
+  }
+}
+
+proof fn some_delivery_is_latest(records: [Record], ack: Ack, count: Int) {
+  require count >= 0
+  claim if any position in 0..count { could_refer_to(records, ack, position) } {
+    any position in 0..count {
+      could_refer_to(records, ack, position) and every other in 0..count {
+        if could_refer_to(records, ack, other) { not arrives_before(records, position, other) }
+      }
+    }
+  }
+
+  decreases count
+
+  if count > 0 { some_delivery_is_latest(records, ack, count - 1) }
+}
+
 pub proof fn fate_matches_findings(
   message: Message,
   findings: [Finding],
