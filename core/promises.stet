@@ -35,6 +35,10 @@ pub data Promises {
 
   // The most by which the clocks of two producers or consumers may differ.
   clock_skew: Allowance = 0s,
+
+  // The longest that a delivery takes from leaving the queue to being logged. It bears on
+  // duplicates and order alone, so allow for it in `handover` and `grace` too.
+  transit: Allowance = 0s,
 }
 
 // Whether one time is earlier than another, whatever the clocks' skew. A tie shows nothing.

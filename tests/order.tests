@@ -49,7 +49,6 @@ test "a replay after a handover is no overtaking" {
     .is_clean()
 }
 
-// This is an open question in NOTES.md.
 test "the allowance for a handover excuses no overtaking" {
   records = a_then_b + [deliver("b", 102, "c2"), deliver("a", 105)]
   expect cited(run(records, Promises { ..ordered, handover: 10ms }).violations)
