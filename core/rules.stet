@@ -74,6 +74,12 @@ pub spec fn is_surely_before(
     < second.micros()
 }
 
+// The delivery left the queue after this time, however long it took on the way.
+pub spec fn left_after(delivery: Delivery, time: Moment, clock: Str, promises: Promises) -> Bool {
+  skew = if clock == delivery.consumer { 0 } else { promises.clock_skew.micros() }
+  time.micros() + skew < delivery.at.micros() - promises.transit.micros()
+}
+
 // This send may have put the message in the queue in time for the delivery.
 pub spec fn could_supply(record: Record, delivery: Delivery, promises: Promises) -> Bool {
   record is :send(send)

@@ -27,6 +27,7 @@ data World {
   events: List<Event>,
   promises: Promises,
   skew: Int,
+  transit: Int,
   grace: Int,
   handover: Int,
   ended: Int,
@@ -88,6 +89,7 @@ fn draw_world(edit rng: random.Rng, message_count: Int = 5) -> World {
   }
 
   skew = rng.below(3)
+  transit = if rng.below(2) == 0 { 0 } else { 1 + rng.below(3) }
   grace = rng.below(16)
   handover = rng.below(3)
   promises = Promises {
@@ -99,9 +101,10 @@ fn draw_world(edit rng: random.Rng, message_count: Int = 5) -> World {
     handover: handover * 1ms,
     grace: grace * 1ms,
     clock_skew: skew * 1ms,
+    transit: transit * 1ms,
   }
 
-  World { events, promises, skew, grace, handover, ended: 15 + rng.below(15) }
+  World { events, promises, skew, transit, grace, handover, ended: 15 + rng.below(15) }
 }
 
 fn Event.record(self) -> Record {
@@ -173,7 +176,7 @@ fn World.duplicate(self, id: Str) -> Cause? {
     var used_up = 0
     for other_index, other in @events {
       if other.kind != :delivery or other.message != id or other_index == index { continue }
-      margin = if other.by == delivery.by { 0 } else { @skew }
+      margin = @transit + (if other.by == delivery.by { 0 } else { @skew })
       if (@is_finished(index) and @is_finished(other_index) and other.from <= delivery.from)
           or @accepted_acks(other_index).any(reply => reply.until + margin < delivery.from) {
         used_up += 1
@@ -198,13 +201,13 @@ fn World.fate(self, id: Str) -> Fate {
   if @of(:send, id).any(event => event.answer == :accepted) { :lost } else { :uncertain }
 }
 
-// Whether `event` ended before all of `later` began. One clock needs no allowance for skew, unless
-// another clock has a record so close that it might be the earliest.
-fn World.precedes_all(self, event: Event, later: [Event]) -> Bool {
+// Whether `event` ended before all of `later` began. One clock needs no `margin`, unless another
+// clock has a record so close that it might be the earliest.
+fn World.precedes_all(self, event: Event, later: [Event], margin: Int) -> Bool {
   first = later.min_by(other => (other.from, other.place)) else return false
-  event.until + @skew < first.from
+  event.until + margin < first.from
     or ((event.until, event.place) < (first.from, first.place)
-      and later.all(other => other.by == event.by or other.from > first.from + @skew))
+      and later.all(other => other.by == event.by or other.from > first.from + margin))
 }
 
 fn World.key(self, id: Str) -> Text? { (try @of(:send, id).first()).key }
@@ -222,7 +225,8 @@ fn World.overtook(self, second: Str, first: Str) -> Bool {
   accepted = accepted_sends.min_by(event => (event.until, event.by[..])) else return false
   deliveries = @of(:delivery, second)
   arrival = deliveries.min_by(event => (event.from, event.by[..], event.place)) else return false
-  @precedes_all(accepted, @live_sends(second)) and @precedes_all(arrival, @of(:delivery, first))
+  @precedes_all(accepted, @live_sends(second), @skew)
+    and @precedes_all(arrival, @of(:delivery, first), @skew + @transit)
 }
 
 fn World.end_of(self, held: Event) -> Int {

@@ -1,5 +1,5 @@
 // Audits a simulated queue whose real behavior is known. Its clients time out, retry, crash and
-// hand over, and their clocks disagree.
+// hand over, their clocks disagree, and their deliveries take time.
 import queueaudit { Answer, Completion, Guarantee, Promises, Record, Report }
 import random
 import ./helpers { ack, assign, deliver, run, send }
@@ -10,14 +10,23 @@ const grace = 50
 
 const key_count = 4
 
-data Partition { name: Text, holder: Text, held_since: Int = 100, waiting: List<Text> = [] }
+// One copy of a message. A retry that lands makes another, with its own `serial`.
+data Entry { id: Text, serial: Int }
+
+data Partition { name: Text, holder: Text, held_since: Int = 100, waiting: List<Entry> = [] }
+
+// A delivery that has left the queue.
+data Flight { entry: Entry, partition: Int, consumer: Text, due: Int, receipt: Text? }
 
 type Queue {
   promises: Promises,
   rng: random.Rng,
   clock_errors: Map<Text, Int>,
+  transit: Int,
+  gives_receipts: Bool,
   now: Int = 100,
   partitions: List<Partition>,
+  on_the_way: List<Flight> = [],
   landed: Set<Text> = Set(),
   promised: Set<Text> = Set(),  // The producer was told that these were accepted.
   consumed: Set<Text> = Set(),
@@ -27,6 +36,9 @@ type Queue {
 
 fn Queue.new(seed: u64) -> Queue {
   var rng = random.new(seed)
+
+  // A consumer has `handover` to give a partition up, and as long again for its last deliveries.
+  transit = if rng.below(4) == 0 { 0 } else { 1 + rng.below(2 * handover) }
   promises = Promises {
     delivery: Guarantee.all[rng.below(3)],
     done_when: Completion.all[rng.below(2)],
@@ -36,13 +48,15 @@ fn Queue.new(seed: u64) -> Queue {
     handover: handover * 1ms,
     grace: grace * 1ms,
     clock_skew: clock_skew * 1ms,
+    transit: transit * 1ms,
   }
 
   var clock_errors = Map<Text, Int>()
   for name in ["p0", "p1", "c0", "c1", "c2"] { clock_errors[name] = rng.below(clock_skew + 1) }
   partitions =
     List.filled_by(1 + rng.below(3), index => Partition { name: "q{index}", holder: "c{index}" })
-  Queue { promises, rng, clock_errors, partitions }
+  gives_receipts = rng.below(2) == 0
+  Queue { promises, rng, clock_errors, transit, gives_receipts, partitions }
 }
 
 fn Queue.clock(self, name: Str) -> Int { @now + @clock_errors[name] }
@@ -72,26 +86,67 @@ fn Queue.produce(edit self) {
   if answer == :accepted { @promised.add(id) }
   if answer == :refused or (answer == :unknown and @one_in(2)) { return }
   if not (@promises.deduplicates_sends and @landed.has(id)) {
-    @partitions[key % @partitions.size].waiting.push(id)
+    @partitions[key % @partitions.size].waiting.push(Entry { id, serial: @records.size })
   }
 
   @landed.add(id)
 }
 
-fn Queue.consume(edit self, index: Int) {
-  Partition { name, holder, waiting, .. } = copy @partitions[index]
-  id = waiting.first() else return
-  at = @clock(holder)
-  @records.push(deliver(id, at, holder, partition: name))
-  if @promises.done_when == :acknowledged {
-    if @one_in(4) { return }  // The consumer crashed.
-    answer = @draw_answer()
-    @records.push(ack(id, at, at + @rng.below(5), answer, holder))
-    if answer != :refused { @consumed.add(id) }
-    if answer == :refused or (answer == :unknown and @one_in(2)) { return }
+// The partition's first message leaves for its holder. Until the queue is done with it, it may
+// leave again, even while it's still on its way.
+fn Queue.dispatch(edit self, index: Int) {
+  Partition { holder, waiting, .. } = copy @partitions[index]
+  entry = waiting.first() else return
+  due = max(@now + @rng.below(@transit + 1), @last_due(holder))
+  receipt: Text? = if @gives_receipts { "r{@rng.below(3)}" } else { none }
+  @on_the_way.push(Flight { entry, partition: index, consumer: holder, due, receipt })
+  if @promises.done_when == :delivered { @finish(index) }
+  @wait(0)
+}
+
+// A consumer gets its deliveries in the order that they left, so a new one can't arrive before
+// this.
+fn Queue.last_due(self, consumer: Str) -> Int {
+  (@on_the_way.last_where(flight => flight.consumer == consumer) else return @now).due
+}
+
+// Lets time pass, and each delivery arrive when it's due.
+fn Queue.wait(edit self, duration: Int) {
+  end = @now + duration
+  while @on_the_way.find_min_by(flight => flight.due) is some(next)
+      and @on_the_way[next].due <= end {
+    flight = @on_the_way.remove(next)
+    @now = flight.due
+    @consume(flight)
   }
 
-  @consumed.add(id)
+  @now = end
+}
+
+fn Queue.consume(edit self, flight: Flight) {
+  Flight { entry, partition, consumer, receipt, .. } = flight
+  at = @clock(consumer)
+  name = copy @partitions[partition].name
+  @records.push(deliver(entry.id, at, consumer, partition: name, receipt: receipt))
+  if @promises.done_when == :delivered {
+    @consumed.add(entry.id)
+    return
+  }
+
+  if @one_in(4) { return }  // The consumer crashed.
+
+  // The queue accepts no ack of a copy that it's already done with.
+  is_owed = @partitions[partition].waiting.first() == entry
+  var answer = @draw_answer()
+  if answer == :accepted and not is_owed { answer = :refused }
+  @records.push(ack(entry.id, at, at + @rng.below(5), answer, consumer, receipt))
+  if answer != :refused { @consumed.add(entry.id) }
+  if answer == :refused or (answer == :unknown and @one_in(2)) { return }
+  if is_owed { @finish(partition) }
+}
+
+// Under at-least-once, the queue may forget that it's done with a message.
+fn Queue.finish(edit self, index: Int) {
   if not (@promises.delivery == :at_least_once and @one_in(5)) { @drop_first(index) }
 }
 
@@ -109,7 +164,8 @@ fn Queue.log_holder(edit self, index: Int, until: Int?) {
 
 // The old consumer is slow to hear of it, and may not have by the end of the test.
 fn Queue.hand_over(edit self, index: Int, is_heard: Bool = true) {
-  @log_holder(index, if is_heard { @now + @rng.below(handover + 1) } else { none })
+  until = max(@now + @rng.below(handover + 1), @last_due(@partitions[index].holder) - handover)
+  @log_holder(index, if is_heard { until } else { none })
   @partitions[index].holder = "c{@rng.below(3)}"
   @partitions[index].held_since = @now
 }
@@ -147,24 +203,24 @@ fn Queue.stop(edit self) {
 // Runs a stress test, lets the consumers catch up and waits out the grace period.
 fn Queue.stress(edit self, drops_messages: Bool) -> Report {
   for _ in 0..400 {
-    @now += @rng.below(3)
+    @wait(@rng.below(3))
     index = @rng.below(@partitions.size)
     match @rng.below(20) {
       0 => @hand_over(index)
       1 => if drops_messages { @drop_first(index) }
       2..=9 => @produce()
-      else => @consume(index)
+      else => @dispatch(index)
     }
   }
 
   for index in 0..@partitions.size {
     while not @partitions[index].waiting.is_empty() {
-      @now += 1
-      @consume(index)
+      @wait(1)
+      @dispatch(index)
     }
   }
 
-  @now += 2 * grace
+  @wait(2 * grace)
   @stop()
   @rng.shuffle(edit @records)
   run(@records, @promises, @now)

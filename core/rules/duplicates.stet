@@ -46,7 +46,7 @@ pub spec fn was_confirmed_before(
   any record in records {
     record is :ack(ack)
       and confirms(records, ack, position)
-      and is_surely_before(ack.ended, ack.consumer, delivery.at, delivery.consumer, promises)
+      and left_after(delivery, ack.ended, ack.consumer, promises)
   }
 }
 

@@ -17,11 +17,13 @@ pub spec fn is_sent_ahead(records: [Record], earlier: Send, id: Str, promises: P
     }
 }
 
+// One consumer gets its deliveries in the order that they left the queue.
 pub spec fn is_received_before(first: Delivery, second: Delivery, promises: Promises) -> Bool {
-  is_surely_before(first.at, first.consumer, second.at, second.consumer, promises)
-    or (first.consumer == second.consumer
-      and first.at == second.at
-      and first.place_in_batch < second.place_in_batch)
+  if first.consumer == second.consumer {
+    first.at < second.at or (first.at == second.at and first.place_in_batch < second.place_in_batch)
+  } else {
+    left_after(second, first.at, first.consumer, promises)
+  }
 }
 
 // The other message arrived too, but each of its deliveries came after this one.
@@ -92,7 +94,8 @@ pub spec fn are_plainly_sent(
     }
 }
 
-// One consumer had every delivery of the two messages, or they were further apart than the skew.
+// One consumer had every delivery of the two messages, or they were further apart than the skew and
+// the transit together.
 pub spec fn are_plainly_received(
   records: [Record],
   first: Str,
@@ -110,7 +113,8 @@ pub spec fn are_plainly_received(
     or any one in records {
       one is :delivery(earlier) and earlier.message == first and every other in records {
         if other is :delivery(later) and later.message == second {
-          earlier.at.micros() + promises.clock_skew.micros() < later.at.micros()
+          earlier.at.micros() + promises.clock_skew.micros() + promises.transit.micros()
+            < later.at.micros()
         }
       }
     }
