@@ -94,10 +94,10 @@ fn Queue.produce(edit self) {
 
 // The partition's first message leaves for its holder. Until the queue is done with it, it may
 // leave again, even while it's still on its way.
-fn Queue.dispatch(edit self, index: Int) {
+fn Queue.dispatch(edit self, index: Int, delay: Int) {
   Partition { holder, waiting, .. } = copy @partitions[index]
   entry = waiting.first() else return
-  due = max(@now + @rng.below(@transit + 1), @last_due(holder))
+  due = max(@now + delay, @last_due(holder))
   receipt: Text? = if @gives_receipts { "r{@rng.below(3)}" } else { none }
   @on_the_way.push(Flight { entry, partition: index, consumer: holder, due, receipt })
   if @promises.done_when == :delivered { @finish(index) }
@@ -170,6 +170,18 @@ fn Queue.hand_over(edit self, index: Int, is_heard: Bool = true) {
   @partitions[index].held_since = @now
 }
 
+// A backlog builds up. The old consumer's last message is slow, and the new one's first are quick.
+fn Queue.hand_over_under_load(edit self, index: Int) {
+  for _ in 0..6 {
+    @wait(3)
+    @produce()
+  }
+
+  @dispatch(index, @transit)
+  @hand_over(index)
+  for _ in 0..3 { @dispatch(index, 0) }
+}
+
 // A partition's holder stays on after the end, for one more message.
 fn Queue.linger(edit self, index: Int) {
   Partition { name, holder, .. } = copy @partitions[index]
@@ -206,17 +218,17 @@ fn Queue.stress(edit self, drops_messages: Bool) -> Report {
     @wait(@rng.below(3))
     index = @rng.below(@partitions.size)
     match @rng.below(20) {
-      0 => @hand_over(index)
+      0 => if @one_in(2) { @hand_over(index) } else { @hand_over_under_load(index) }
       1 => if drops_messages { @drop_first(index) }
       2..=9 => @produce()
-      else => @dispatch(index)
+      else => @dispatch(index, @rng.below(@transit + 1))
     }
   }
 
   for index in 0..@partitions.size {
     while not @partitions[index].waiting.is_empty() {
       @wait(1)
-      @dispatch(index)
+      @dispatch(index, @rng.below(@transit + 1))
     }
   }
 
@@ -236,4 +248,18 @@ test "a queue that drops messages is caught for exactly those that it had accept
   report = queue.stress(drops_messages: true)
   lost = report.messages.filter(message => message.fate == :lost).map(message => message.id)
   expect Set.of(lost) == queue.promised.difference(queue.consumed)
+}
+
+// Otherwise the first test would pass even if the audit ignored `transit`.
+test "the honest queue is slow enough to be accused, if transit isn't allowed for" {
+  var duplicating = 0, overtaking = 0
+  for seed in 0..200 {
+    var queue = Queue(u64(seed))
+    queue.promises.transit = 0s
+    violations = queue.stress(drops_messages: false).violations
+    if violations.any(finding => finding.anomaly is :duplicate(_, _)) { duplicating += 1 }
+    if violations.any(finding => finding.anomaly is :overtaking(_, _)) { overtaking += 1 }
+  }
+
+  expect min(duplicating, overtaking) >= 5
 }
