@@ -1,10 +1,6 @@
 # Notes
 
 ## Open questions about the spec
-- **Is a delivery judged by when it arrived, or by when it left the queue?** Only its arrival is
-  logged, so that's used. A redelivery that was already on its way when the ack was accepted is a
-  duplicate. A message that reaches the old consumer late, even within `handover`, is overtaken if
-  the new one has had the next. An allowance for transit would excuse both, and hide real faults too.
 - **Is `handover` a limit on each assignment, or on the time that a partition is shared?** On each.
   So two consumers that both log leases no longer than it can share a partition for ever, and one
   that holds on right through another's very brief assignment is accused. The alternative is to join
@@ -30,11 +26,13 @@
 3. Every sent message gets exactly one final classification.
 4. Order is judged only between messages that share a key and were sent one after the other.
 5. A queue that kept its promises isn't accused, whatever timeouts, retries, redeliveries and
-   handovers there were.
+   handovers there were, if its deliveries take no longer than `transit`.
 6. An accepted message that never arrived, or a delivery that nobody sent, isn't passed over.
 7. Every finding comes with the records that show it.
 8. A message that must be acknowledged, and has accepted acks with different receipts, is never
    merely delivered.
+9. A log with no receipts, audited with no `transit`, gets the fates and findings that it would if
+   neither existed.
 
 ## Other rules
 - Sends with one message id are retries of one message, even from different producers.
@@ -57,9 +55,10 @@
   since the first copy may have been dropped.
 - Clock skew isn't applied between two sends of one producer, or between one consumer's deliveries
   and acks. For order it's applied even there, if another clock has a record of the later event
-  within the skew.
+  within the skew. For order between deliveries, `transit` is added wherever skew is applied.
 - For order, a message has one acceptance and one first delivery, the earliest by the clocks. So an
-  overtaking within the skew is passed over if only a later record, from another clock, shows it.
+  overtaking within the skew, and for deliveries `transit`, is passed over if it takes a later record
+  to show it.
 - Partitions are audited only if one consumer per partition is promised. Skew is added to
   `handover`.
 - An assignment that overlaps earlier ones is reported once, with the longest-lasting of them. An

@@ -64,6 +64,12 @@ a partition that some assignment does.
 | `one_consumer_per_partition` | `false` | One consumer holds a partition at a time, and only that one gets its messages. |
 | `handover` | `0s` | How long a consumer may keep a partition once another has taken it, and how long after giving it up it may still get a message. |
 | `clock_skew` | `0s` | The most by which two clocks may differ. Set it if the test ran on several machines. |
+| `transit` | `0s` | The longest that a delivery takes from leaving the queue to being logged. |
+
+A redelivery that's logged within `transit` of an accepted ack's end may have left before it, so
+it's no duplicate unless its own ack is accepted too. Two consumers' deliveries show no order unless
+they're more than `transit` apart. Between two consumers, the skew is added to both. `transit` has no
+bearing on grace, phantoms or partitions, so allow for it in `grace` and `handover` too.
 
 Log receipts if your queue gives them. Under `done_when: :acknowledged`, acks without receipts can't
 show that two copies reached one consumer before it acknowledged either, as in one batch, since both
@@ -111,16 +117,17 @@ no code with the audit.
   period, even if it was delivered. After that, if it was accepted, it's lost.
 - **Duplicates.** A message is duplicated exactly when it's no phantom and arrived twice. If it has
   to be acknowledged, it must also have arrived again after an ack was accepted, allowing for
-  skew, or have accepted acks of two different deliveries. A message with accepted acks of two
-  different receipts is always duplicated, or else a phantom.
+  skew and `transit`, or have accepted acks of two different deliveries. A message with accepted acks
+  of two different receipts is always duplicated, or else a phantom.
 - **Findings.** A sent message has a finding of loss, duplicate or phantom exactly when it has that
   fate, with the right cause or origin, and it has at most one. A delivery of a message that nobody
   sent is a violation.
 - **Overtakings.** One is reported only between messages that share a key, where the first was
   accepted before any send of the second began, refused sends aside, and both arrived, the second
   before any delivery of the first. Times from different clocks have to differ by more than the
-  skew. Such a message is always reported as overtaken, apart from the exceptions in NOTES.md for
-  phantoms and for retries under at-most-once, and from close calls (below).
+  skew, and two consumers' deliveries by `transit` on top. Such a message is always reported as
+  overtaken, apart from the exceptions in NOTES.md for phantoms and for retries under at-most-once,
+  and from close calls (below).
 - **Partitions,** if one consumer per partition is promised. A `:wrong_consumer` is reported exactly
   when no assignment covers a delivery. A `:shared_partition` names two consumers' assignments, each
   of which lasted past the other's start by more than `handover` and the skew. Of any two such, the
@@ -139,11 +146,12 @@ The proofs assume that memory doesn't run out, and that Stet's library does what
 ## What's only tested
 - **That the rules suit a real queue.** The proofs show that a report follows from the records by
   the rules above. That those rules never accuse a queue which kept its promises is tested, on a
-  simulated one with several partitions, timeouts, retries, handovers and skewed clocks. Its
-  deliveries take no time on the way, and NOTES.md has two cases where a slow one is accused.
+  simulated one with several partitions, timeouts, retries, handovers, receipts, skewed clocks and
+  deliveries that take up to `transit`.
 - **Close calls in order,** where the two sends, or the two deliveries, are within the skew of each
-  other, and more than one clock logged those messages' sends, or their deliveries. One that's
-  reported is proved to be real. Which ones are reported is tested, and NOTES.md has the rule.
+  other (plus `transit`, for deliveries), and more than one clock logged those messages' sends, or
+  their deliveries. One that's reported is proved to be real. Which ones are reported is tested, and
+  NOTES.md has the rule.
 - **The choice of witnesses:** which rival a shared partition cites, which assignments a wrong
   consumer does, and that an overtaking cites the overtaker's first send and the other's first
   delivery.

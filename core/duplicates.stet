@@ -125,8 +125,13 @@ fn finish_times(life: Life, promises: Promises) -> List<Moment?> {
   times
 }
 
+// Whether it was finished before the delivery left the queue.
 fn Finish.precedes(self, delivery: Delivery, promises: Promises) -> Bool {
-  promises.is_surely_before(@at, delivery.at, is_one_clock: @consumer == delivery.consumer)
+  promises.is_surely_before(
+    @at,
+    delivery.at - promises.transit,
+    is_one_clock: @consumer == delivery.consumer,
+  )
 }
 
 // The claims above are written in these terms. Each is a rule of core/rules/duplicates.stet, for
@@ -149,9 +154,7 @@ spec fn was_confirmed_before(
 ) -> Bool {
   any logged in life.acks {
     confirms(life, logged.record, index)
-      and rules.is_surely_before(
-        logged.record.ended, logged.record.consumer, delivery.at, delivery.consumer, promises,
-      )
+      and rules.left_after(delivery, logged.record.ended, logged.record.consumer, promises)
   }
 }
 

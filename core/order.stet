@@ -11,8 +11,8 @@ import ./rules
 
 part proofs/order
 
-// Which pairs of messages a sweep compares. Two times from one clock need no allowance for skew,
-// so each case needs a sweep of its own.
+// Which pairs of messages a sweep compares. Two times from one clock need no allowance for skew or
+// transit, so each case needs a sweep of its own.
 table Pairs    | share_producer: Bool | share_consumer: Bool {
   unrelated    | false                | false
   one_producer | true                 | false
@@ -159,6 +159,7 @@ fn sweep(
   claim are_real(overtakers, passages, promises) and keeps(overtakers, old overtakers)
   claim are_found(overtakers, passages, arrivals, pairs, promises)
 
+  margin = promises.delivery_margin()
   var last_sent = Map<(Text, Text), Int>(), arrived = 0
   for turn, index in arrivals {
     invariant are_real(overtakers, passages, promises) and keeps(overtakers, old overtakers)
@@ -167,7 +168,7 @@ fn sweep(
       every at in 0..arrived {
         passages[arrivals[at]].received.is_before(
           passages[arrivals[turn]].received,
-          promises,
+          margin,
           pairs.share_consumer,
         )
       }
@@ -184,11 +185,11 @@ fn sweep(
 
     // This stops at `passage` itself, if not before.
     while passages[arrivals[arrived]].received.is_before(
-      passage.received, promises, pairs.share_consumer,
+      passage.received, margin, pairs.share_consumer,
     ) {
       invariant 0 <= arrived <= turn
       invariant every at in 0..arrived {
-        passages[arrivals[at]].received.is_before(passage.received, promises, pairs.share_consumer)
+        passages[arrivals[at]].received.is_before(passage.received, margin, pairs.share_consumer)
       }
 
       invariant are_last_sent(last_sent, passages, arrivals, arrived, pairs)

@@ -1,6 +1,6 @@
 // The moments in a message's life that bear on order, and what it takes to overtake.
 import ./life { Life, phantom_is_right }
-import ./promises { Promises }
+import ./promises { Allowance, Promises }
 import ./records { Delivery, Logged, Record, Send }
 import ./rules
 
@@ -36,8 +36,8 @@ pub fn Passage.of(id: Str, life: Life, promises: Promises) -> Passage? {
   if life.phantom_origin(promises) is not none { return none }
   sends = life.sends.filter(send => send.record.may_have_landed())
   key = try (try sends.first()).record.key
-  offered = try earliest(sends.map(start_mark), promises)
-  received = try earliest(life.deliveries.map(delivery_mark), promises)
+  offered = try earliest(sends.map(start_mark), promises.clock_skew)
+  received = try earliest(life.deliveries.map(delivery_mark), promises.delivery_margin())
 
   // A queue that may lose messages might drop the accepted copy and deliver a later one.
   may_be_later_copy =
@@ -49,29 +49,33 @@ pub fn Passage.of(id: Str, life: Life, promises: Promises) -> Passage? {
 
   prove sends.size == life.sends.count(send => send.record.answer != :refused)
   prove may_be_later_copy == may_drop_first_copy(life, promises)
-  accepted = if may_be_later_copy { none } else { earliest(answers, promises) }
+  accepted = if may_be_later_copy { none } else { earliest(answers, promises.clock_skew) }
   Passage { id, key, offered, accepted, received }
 }
 
 pub fn Passage.overtakes(self, other: Passage, promises: Promises) -> Bool {
   accepted = other.accepted else return false
   @key == other.key
-    and accepted.precedes(@offered, promises)
-    and @received.precedes(other.received, promises)
+    and accepted.precedes(@offered, promises.clock_skew)
+    and @received.precedes(other.received, promises.delivery_margin())
 }
 
-fn Mark.precedes(self, later: Mark, promises: Promises) -> Bool {
-  @is_before(later, promises, is_one_clock: @clock == later.clock and not later.is_contested)
+fn Mark.precedes(self, later: Mark, margin: Allowance) -> Bool {
+  @is_before(later, margin, is_one_clock: @clock == later.clock and not later.is_contested)
 }
 
-pub fn Mark.is_before(self, later: Mark, promises: Promises, is_one_clock: Bool) -> Bool {
-  promises.is_surely_before(@at, later.at, is_one_clock)
-    or (is_one_clock and @at == later.at and @place_in_batch < later.place_in_batch)
+// Times from two clocks have to differ by more than `margin`.
+pub fn Mark.is_before(self, later: Mark, margin: Allowance, is_one_clock: Bool) -> Bool {
+  if is_one_clock {
+    (@at, @place_in_batch) < (later.at, later.place_in_batch)
+  } else {
+    later.at - @at > margin
+  }
 }
 
-fn earliest(marks: [Mark], promises: Promises) -> Mark? {
+fn earliest(marks: [Mark], margin: Allowance) -> Mark? {
   claim if result is some(first) {
-    (every mark in marks { first.leads(mark, promises) })
+    (every mark in marks { first.leads(mark, margin) })
       and any mark in marks { first.is_copy_of(mark) }
   }
 
@@ -81,7 +85,7 @@ fn earliest(marks: [Mark], promises: Promises) -> Mark? {
   }
 
   first = try marks.min_by(mark => (mark.at, mark.clock[..], mark.place_in_batch))
-  is_contested = marks.any(mark => mark.clock != first.clock and not first.precedes(mark, promises))
+  is_contested = marks.any(mark => mark.clock != first.clock and not first.precedes(mark, margin))
   Mark { ..first, is_contested }
 }
 
@@ -107,12 +111,12 @@ pub spec fn Mark.is_copy_of(self, mark: Mark) -> Bool {
 
 // It's no later than the other mark. Unless it's contested, it's surely before one of another
 // clock.
-pub spec fn Mark.leads(self, other: Mark, promises: Promises) -> Bool {
+pub spec fn Mark.leads(self, other: Mark, margin: Allowance) -> Bool {
   @at <= other.at
     and if @clock == other.clock {
       @at < other.at or @place_in_batch <= other.place_in_batch
     } else {
-      @is_contested or rules.is_surely_before(@at, @clock, other.at, other.clock, promises)
+      @is_contested or other.at - @at > margin
     }
 }
 
@@ -135,10 +139,13 @@ pub spec fn Passage.summarizes(self, life: Life, promises: Promises) -> Bool {
     })
     and (every send in life.sends {
       send.record.key == some(@key)
-        and (send.record.answer == :refused or @offered.leads(start_mark(send), promises))
+        and (send.record.answer == :refused
+          or @offered.leads(start_mark(send), promises.clock_skew))
     })
     and (any delivery in life.deliveries { @received.is_copy_of(delivery_mark(delivery)) })
-    and (every delivery in life.deliveries { @received.leads(delivery_mark(delivery), promises) })
+    and (every delivery in life.deliveries {
+      @received.leads(delivery_mark(delivery), promises.delivery_margin())
+    })
     and if @accepted is some(mark) {
       not may_drop_first_copy(life, promises) and any send in life.sends {
         send.record.answer == :accepted and mark.is_copy_of(end_mark(send))
@@ -175,12 +182,15 @@ pub spec fn Passage.is_drawn_from(self, records: [Record], promises: Promises) -
       if record is :send(send) and send.message == @id {
         send.key == some(@key)
           and (send.answer == :refused
-            or @offered.leads(start_mark(Logged { position, record: send }), promises))
+            or @offered.leads(start_mark(Logged { position, record: send }), promises.clock_skew))
       }
     })
     and (every position, record in records {
       if record is :delivery(delivery) and delivery.message == @id {
-        @received.leads(delivery_mark(Logged { position, record: delivery }), promises)
+        @received.leads(
+          delivery_mark(Logged { position, record: delivery }),
+          promises.delivery_margin(),
+        )
       }
     })
     and if @accepted is some(mark) {

@@ -45,3 +45,6 @@ pub data Promises {
 pub fn Promises.is_surely_before(self, first: Moment, second: Moment, is_one_clock: Bool) -> Bool {
   second - first > (if is_one_clock { 0s } else { @clock_skew })
 }
+
+// How far apart two consumers' deliveries have to be to show which left the queue first.
+pub fn Promises.delivery_margin(self) -> Allowance { @clock_skew + @transit }

@@ -48,8 +48,8 @@ spec fn Pairs.catches(self, first: Passage, second: Passage, promises: Promises)
     and (if @share_consumer {
       first.received.clock == second.received.clock and not first.received.is_contested
     })
-    and accepted.is_before(second.offered, promises, @share_producer)
-    and second.received.is_before(first.received, promises, @share_consumer)
+    and accepted.is_before(second.offered, promises.clock_skew, @share_producer)
+    and second.received.is_before(first.received, promises.delivery_margin(), @share_consumer)
 }
 
 spec fn are_found(
