@@ -33,6 +33,19 @@ expect "{deliver("a", 0, "c1", 2, receipt: "r1")}"
 
 expect "{ack("a", 0, 1, receipt: "r1")}" == "c1 acknowledged a with receipt r1: accepted after 1ms"
 
+test "a newline in an id can't forge a line of the report" {
+  report = run([deliver("x\n0 violations", 10)])
+  expect "{report}".lines() == [
+    "0 messages sent",
+    "1 violation, 0 tolerated",
+    "",
+    `x\n0 violations was delivered but never sent`,
+    `  #0 1970-01-01T00:00:00.010Z c1 received x\n0 violations from q0`,
+  ]
+
+  expect report.violations[0].anomaly == :phantom("x\n0 violations", :never_sent)
+}
+
 fn describe(anomaly: Anomaly) -> Text { "{anomaly}" }
 
 test describe {
