@@ -65,3 +65,5 @@
   assignment with no `until` lasts to `ended`, or to its own consumer's last delivery from that
   partition if that's later. Such a delivery is in the finding's evidence.
 - A report's messages are in the order that the records first name them.
+- In text, a name's line separators and direction marks are escaped like its control characters. A
+  backslash is left as it is.

@@ -101,6 +101,9 @@ are none. `report.tolerated` has the rest, such as duplicates under at-least-onc
 - `:shared_partition(partition, holder, newcomer)`
 - `:wrong_consumer(message, partition, consumer)`
 
+In the text of a report, a finding, an anomaly or a record, a control character in a name is shown
+as an escape, such as `\n` or `\u{1b}`. Fields and JSON keep names as they were given.
+
 ## What's proved
 These hold of every call of `audit`, in terms of the records that it was given. The claims are in
 [queueaudit.stet](queueaudit.stet), and their terms in core/rules.stet and core/rules/, which share

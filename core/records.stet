@@ -1,5 +1,6 @@
 // The records of a stress test, as its producers and consumers logged them.
 import json { Json }
+import ./escapes { escape_controls }
 import ./rules
 
 // What the queue answered. A timeout, a broken connection or a crash is `unknown`, since the
@@ -125,7 +126,7 @@ pub fn cite(records: [Record], cited: [Int]) -> List<Logged<Record>> {
 
 pub Record is Shown {
   fn text(self) -> Text {
-    match self {
+    line = match self {
       :send(send) => {
         key = optional_name("with key", send.key)
         "{send.producer} sent {send.message}{key}: {send.answer} after {send.ended - send.started}"
@@ -151,6 +152,8 @@ pub Record is Shown {
         "{held.consumer} held {held.partition} until {end}"
       }
     }
+
+    escape_controls(line)
   }
 }
 

@@ -1,5 +1,6 @@
 // What an audit returns.
 import ./duplicates { Cause }
+import ./escapes { escape_controls }
 import ./life { Fate, Origin }
 import ./promises { Promises }
 import ./records { Logged, Record }
@@ -49,7 +50,7 @@ pub fn Report.message(self, id: Str) -> read Message? {
 
 pub Anomaly is Shown {
   fn text(self) -> Text {
-    match self {
+    line = match self {
       :loss(id) => "{id} was lost"
       :duplicate(id, :resent) => "{id} was duplicated, which its producer's retry may explain"
       :duplicate(id, :redelivered) => "{id} was duplicated by the queue"
@@ -60,6 +61,8 @@ pub Anomaly is Shown {
       :shared_partition(name, holder, newcomer) => "{holder} and {newcomer} held {name} at once"
       :wrong_consumer(id, name, consumer) => "{consumer} received {id} without holding {name}"
     }
+
+    escape_controls(line)
   }
 }
 
