@@ -1,6 +1,6 @@
 import json
 import queueaudit { Anomaly, BadRecord, Problem, Record }
-import ./helpers { ack, assign, deliver, run, send, until_acked }
+import ./helpers { ack, assign, deliver, exactly_once, run, send, until_acked }
 
 test "a report prints its totals, and each violation with its evidence" {
   records = [send("a", 0, 1), deliver("a", 5), ack("a", 6, 8, :refused), send("b", 2, 3, :unknown)]
@@ -13,6 +13,17 @@ test "a report prints its totals, and each violation with its evidence" {
       #1 1970-01-01T00:00:00.005Z c1 received a from q0
       #2 1970-01-01T00:00:00.006Z c1 acknowledged a: refused after 2ms
     """
+}
+
+test "each count in the totals has its digits grouped" {
+  var records = List<Record>()
+  for number in 0..1000 {
+    id = "m{number}"
+    records.append([send(id, 0, 1), deliver(id, 5), deliver(id, 6)])
+  }
+
+  expect "{run(records)}" == "1,000 messages sent, 1,000 duplicated\n0 violations, 1,000 tolerated"
+  expect "{run(records, exactly_once)}".lines()[1] == "1,000 violations, 0 tolerated"
 }
 
 expect "{run([])}" == "0 messages sent\n0 violations, 0 tolerated"
