@@ -83,12 +83,11 @@ pub Report is Shown {
   fn text(self) -> Text {
     var text = "{@messages.size.with_noun("message", "messages")} sent"
     for fate in Fate.all {
-      if @count(fate) > 0 { text.add(", {@count(fate)} {fate}") }
+      if @count(fate) > 0 { text.add(", {@count(fate).with_commas()} {fate}") }
     }
 
-    text.add(
-      "\n{@violations.size.with_noun("violation", "violations")}, {@tolerated.size} tolerated"
-    )
+    text.add("\n{@violations.size.with_noun("violation", "violations")}")
+    text.add(", {@tolerated.size.with_commas()} tolerated")
     for finding in @violations { text.add("\n\n{finding}") }
     text
   }
