@@ -1,6 +1,6 @@
 // Audits runs that are far larger than a usual stress test, in shapes that would be slow if
 // records were compared in pairs.
-import queueaudit { Ack, Assignment, Delivery, Promises, Record, Report, Send }
+import queueaudit { Ack, Allowance, Assignment, Delivery, Promises, Record, Report, Send }
 
 const size = 100_000
 
@@ -38,9 +38,27 @@ fn traffic(id_of: fn(Int) -> Text, turn_of: fn(Int) -> Int) -> List<Record> {
   records
 }
 
-fn timed_audit(name: Str, records: [Record]) -> Report {
+// One consumer gets every message twice in a batch, and has both copies acknowledged.
+fn doubles() -> List<Record> {
+  var records = List<Record>()
+  records.push(:assignment(Assignment { consumer: "c", partition: "q", from: Moment.epoch() }))
+  for number in 0..size {
+    message = "m{number}"
+    at = Moment.from_ms(number)
+    records.push(:send(Send { message, producer: "p", started: at, ended: at, answer: :accepted }))
+    for receipt in ["r1", "r2"] {
+      records.push(:delivery(Delivery { message, consumer: "c", partition: "q", at, receipt }))
+      ack = Ack { message, consumer: "c", started: at, ended: at, answer: :accepted, receipt }
+      records.push(:ack(ack))
+    }
+  }
+
+  records
+}
+
+fn timed_audit(name: Str, records: [Record], transit: Allowance = 0s) -> Report {
   start = Clock.monotonic()
-  report = queueaudit.audit(records, promises, Moment.from_ms(3 * size))
+  report = queueaudit.audit(records, Promises { ..promises, transit }, Moment.from_ms(3 * size))
   Console.print("{name}: {records.size} records in {Clock.monotonic() - start}")
   report
 }
@@ -54,6 +72,14 @@ fn main() {
   // The last six arrive too close to the first delivery for the clocks to tell.
   reversed = timed_audit("reversed", traffic(number => "m{number}", number => size - number))
   if reversed.violations.size != size - 6 { panic("overtakings were miscounted") }
+
+  slow = timed_audit("slow", traffic(number => "m{number}", number => size - number), 20ms)
+  if slow.violations.size != size - 26 { panic("transit was misjudged") }
+
+  doubled = timed_audit("doubled", doubles())
+  if doubled.violations.size != size or doubled.count(:duplicated) != size {
+    panic("doubles were miscounted")
+  }
 
   retried = timed_audit("one message", traffic(_ => "m", number => number))
   if not retried.is_clean() or retried.count(:duplicated) != 1 { panic("retries were misjudged") }
