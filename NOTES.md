@@ -1,23 +1,7 @@
 # Notes
 
 ## Open questions about the spec
-- **Is `handover` a limit on each assignment, or on the time that a partition is shared?** On each.
-  So two consumers that both log leases no longer than it can share a partition for ever, and one
-  that holds on right through another's very brief assignment is accused. The alternative is to join
-  each consumer's assignments where they touch, and measure the overlap.
-- **Should every overtaking that the records prove be reported?** Two kinds are passed over: some
-  within the skew, and any of a retried message under at-most-once, even if it was retried only
-  after it had arrived. Their rules are below. Reporting them means comparing more of a message's
-  records than its first.
-- **Is a message consumed when it's delivered, or when it's acknowledged?** The spec doesn't say,
-  and queues differ. The caller has to choose, with `Promises.done_when`.
-- **Does a producer's retry make a second copy?** It's assumed to, so two sends excuse two
-  deliveries, even under exactly-once. `Promises.deduplicates_sends` says otherwise.
-- **What of a timed-out send that was delivered, never acknowledged and never seen again?** The
-  queue surely had it, but the spec says that an unknown send is never lost. So it's `uncertain`.
-- **Does an ack that timed out still count once the message has been redelivered?** It may yet have
-  landed, so the message is `delivered`, even if it was then handed back and never seen again. The
-  alternative is to call that lost.
+None.
 
 ## Rules that must always hold
 1. A message isn't called lost unless the queue said that it had accepted it. A send with an
@@ -31,11 +15,14 @@
 7. Every finding comes with the records that show it.
 8. A message that must be acknowledged, and has accepted acks with different receipts, is never
    merely delivered.
-9. A log with no receipts, audited with no `transit`, gets the fates and findings that it would if
-   neither existed.
 
 ## Other rules
-- Sends with one message id are retries of one message, even from different producers.
+- The caller chooses whether a message is consumed once delivered or once acknowledged, with
+  `done_when`. It has no default.
+- Sends with one message id are retries of one message, even from different producers. Each may make
+  a copy, so a retry excuses a duplicate, even under exactly-once, unless `deduplicates_sends` is set.
+- A timed-out send that's delivered, never acknowledged and never seen again is `uncertain`.
+- An ack that timed out counts, even after a redelivery that's handed back.
 - The grace period runs from the end of a message's latest record, refused sends aside. It includes
   its last instant, and clock skew is added to it.
 - A message that arrives after its grace period, or after `ended`, is still delivered.
@@ -52,15 +39,16 @@
 - A message isn't overtaken if it has no key, hasn't arrived, or was never accepted, since a
   timed-out send may land at any later time.
 - Under at-most-once without deduplication, a message that may have landed twice isn't overtaken,
-  since the first copy may have been dropped.
+  since the first copy may have been dropped. That holds even if it was retried after it arrived.
 - Clock skew isn't applied between two sends of one producer, or between one consumer's deliveries
   and acks. For order it's applied even there, if another clock has a record of the later event
   within the skew. For order between deliveries, `transit` is added wherever skew is applied.
 - For order, a message has one acceptance and one first delivery, the earliest by the clocks. So an
-  overtaking within the skew, and for deliveries `transit`, is passed over if it takes a later record
-  to show it.
+  overtaking within the skew (plus `transit`, for deliveries) is passed over if it takes a later
+  record to show it.
 - Partitions are audited only if one consumer per partition is promised. Skew is added to
   `handover`.
+- `handover` limits each assignment, and not the total time that a partition is shared.
 - An assignment that overlaps earlier ones is reported once, with the longest-lasting of them. An
   assignment with no `until` lasts to `ended`, or to its own consumer's last delivery from that
   partition if that's later. Such a delivery is in the finding's evidence.

@@ -71,10 +71,6 @@ it's no duplicate unless its own ack is accepted too. Two consumers' deliveries 
 they're more than `transit` apart. Between two consumers, the skew is added to both. `transit` has no
 bearing on grace, phantoms or partitions, so allow for it in `grace` and `handover` too.
 
-Log receipts if your queue gives them. Under `done_when: :acknowledged`, acks without receipts can't
-show that two copies reached one consumer before it acknowledged either, as in one batch, since both
-acks are taken to be of the latest. Nor can acks of two copies that had the same receipt.
-
 ## The report
 `report.messages` has each sent message's `id`, `history` and `fate`. `report.message(id)` searches
 that list for one, and `report.count(fate)` counts them. The first fate that fits is the one that's
@@ -104,6 +100,27 @@ are none. `report.tolerated` has the rest, such as duplicates under at-least-onc
 In the text of a report, a finding, an anomaly or a record, a control character in a name is shown
 as an escape, such as `\n` or `\u{1b}`. Fields and JSON keep names as they were given.
 
+## What it won't find
+- **Two copies in one batch, without receipts.** Under `done_when: :acknowledged`, acks without
+  receipts can't show that two copies reached one consumer before it acknowledged either, since both
+  are taken to be of the latest. Nor can acks of two copies that had the same receipt. If your queue
+  gives none, audit again with `done_when: :delivered`, which counts every redelivery too.
+- **What your `done_when` doesn't ask for.** Under `:delivered`, a message that's never acknowledged
+  isn't lost. Under `:acknowledged`, a redelivery before the ack isn't a duplicate.
+- **A duplicate that a producer's retry may explain** is only tolerated, even under exactly-once,
+  unless `deduplicates_sends` is set.
+- **The loss of a timed-out send.** It's `uncertain`, even if it was delivered and then never
+  acknowledged.
+- **A loss after an ack that timed out.** That ack counts, even if the message was then redelivered,
+  handed back and never seen again.
+- **Two kinds of overtaking.** One is a close call, within the skew (plus `transit`, for deliveries),
+  where several clocks logged a message's sends or its deliveries. The other is any of a retried
+  message under at-most-once, unless `deduplicates_sends` is set.
+- **A partition that's shared in short leases.** `handover` limits each assignment, so two consumers
+  that both log leases no longer than it can share a partition unreported.
+- **Sharing after the end, by a consumer that gets nothing more.** An assignment with no `until`
+  lasts to `ended`, or to its own consumer's last delivery from that partition if that's later.
+
 ## What's proved
 These hold of every call of `audit`, in terms of the records that it was given. The claims are in
 [queueaudit.stet](queueaudit.stet), and their terms in core/rules.stet and core/rules/, which share
@@ -129,8 +146,8 @@ no code with the audit.
   accepted before any send of the second began, refused sends aside, and both arrived, the second
   before any delivery of the first. Times from different clocks have to differ by more than the
   skew, and two consumers' deliveries by `transit` on top. Such a message is always reported as
-  overtaken, apart from the exceptions in NOTES.md for phantoms and for retries under at-most-once,
-  and from close calls (below).
+  overtaken, unless either is a phantom, it was retried under at-most-once without deduplication, or
+  it's a close call (below).
 - **Partitions,** if one consumer per partition is promised. A `:wrong_consumer` is reported exactly
   when no assignment covers a delivery. A `:shared_partition` names two consumers' assignments, each
   of which lasted past the other's start by more than `handover` and the skew. Of any two such, the
@@ -161,6 +178,6 @@ The proofs assume that memory doesn't run out, and that Stet's library does what
 - That an overtaking or a partition finding isn't repeated, and the order of a report's messages.
 - A report's methods and text, JSON, and speed.
 
-The tests have examples at each boundary, runs of 400,000 records, and a slow model that's compared
+The tests have examples at each boundary, runs of 400,000 records or more, and a slow model that's compared
 on 20,000 random logs, a quarter of them with records changed or dropped. That an allowance isn't
 negative is checked at run time, when the `Promises` are made.
