@@ -30,8 +30,6 @@ pub proof fn two_receipts_are_a_repeat(records: [Record], id: Str, promises: Pro
         and is_finished(records, later, promises) {
       copies_used(records, later, promises) > 0
     }
-  } by {
-    prove is_repeat_of(records, earlier, later, promises)
   }
 }
 
