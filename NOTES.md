@@ -15,6 +15,9 @@ None.
 7. Every finding comes with the records that show it.
 8. A message that must be acknowledged, and has accepted acks with different receipts, is never
    merely delivered.
+9. A commit never finishes a message that its own consumer hadn't received. An accepted message that
+   the consumers skipped is lost once its grace is over, however far they committed.
+10. A queue that kept its promises isn't accused for replaying what wasn't yet committed.
 
 ## Other rules
 - The caller chooses whether a message is consumed once delivered or once acknowledged, with
@@ -31,6 +34,16 @@ None.
 - Accepted acks of two different deliveries make a duplicate, even if the deliveries overlapped. For
   one consumer, an ack has to start before the second delivery to count for the first, unless it
   has a receipt that only the first had.
+- Once a list has a commit, even a refused one, each delivery needs a partition and an offset. One
+  that lacks either is refused with `:no_offset`, even if `:no_partition` would fit it too.
+- An offset may be any Int. Offsets are only compared, so they may have gaps or be negative.
+- A commit covers each copy (one message at one partition and offset) in its partition and below its
+  offset that its own consumer received at or before its start. A refused commit covers nothing.
+- One commit counts for a copy: the accepted one that ended first, or else the timed-out one that
+  did, and in a tie the first in the list. None counts if an accepted ack of a delivery of that copy
+  ended no later. Those ends are compared as they were logged, with no allowance for skew.
+- A commit that counts is an ack of its consumer's latest delivery of that copy, at or before its
+  start. It's in that message's history once, under either `done_when`, and in no other history.
 - A message has at most one finding of loss, duplicate or phantom, whose evidence is its whole
   history. A phantom isn't judged for order either.
 - A message that nobody sent has a finding, but no fate.
