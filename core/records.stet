@@ -25,6 +25,7 @@ pub data Delivery {
   partition: Text? = none,  // Needed only to audit one consumer per partition.
   place_in_batch: Int = 0,  // Orders the deliveries to one consumer that have the same time.
   receipt: Text? = none,    // The queue's tag for this delivery, which an ack repeats.
+  offset: Int? = none,      // The message's place in its partition.
 }
 
 // One attempt to acknowledge the consumer's latest delivery of a message, or with a `receipt`, the
@@ -133,6 +134,7 @@ pub Record is Shown {
       }
       :delivery(delivery) => {
         source = optional_name("from", delivery.partition)
+        offset = if delivery.offset is some(given) { " at offset {given}" } else { "" }
         receipt = optional_name("with receipt", delivery.receipt)
         place = if delivery.place_in_batch != 0 {
           ", at place {delivery.place_in_batch} in its batch"
@@ -140,7 +142,7 @@ pub Record is Shown {
           ""
         }
 
-        "{delivery.consumer} received {delivery.message}{source}{receipt}{place}"
+        "{delivery.consumer} received {delivery.message}{source}{offset}{receipt}{place}"
       }
       :ack(ack) => {
         receipt = optional_name("with receipt", ack.receipt)

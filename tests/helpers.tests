@@ -29,8 +29,9 @@ pub fn deliver(
   place_in_batch: Int = 0,
   partition: Str? = "q0",
   receipt: Str? = none,
+  offset: Int? = none,
 ) -> Record {
-  :delivery(Delivery { message, consumer, at: ms(at), partition, place_in_batch, receipt })
+  :delivery(Delivery { message, consumer, at: ms(at), partition, place_in_batch, receipt, offset })
 }
 
 pub fn ack(

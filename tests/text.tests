@@ -42,6 +42,11 @@ expect "{deliver("a", 0, partition: none)}" == "c1 received a"
 expect "{deliver("a", 0, "c1", 2, receipt: "r1")}"
   == "c1 received a from q0 with receipt r1, at place 2 in its batch"
 
+expect "{deliver("a", 10, "c", partition: "x", offset: 0)}" == "c received a from x at offset 0"
+
+expect "{deliver("a", 0, "c1", 2, receipt: "r1", offset: 1234)}"
+  == "c1 received a from q0 at offset 1234 with receipt r1, at place 2 in its batch"
+
 expect "{ack("a", 0, 1, receipt: "r1")}" == "c1 acknowledged a with receipt r1: accepted after 1ms"
 
 test "a newline in an id can't forge a line of the report" {
@@ -86,6 +91,7 @@ test "a record reads back from its JSON, with or without its optional fields" {
     deliver("a", 3, "c2", 4),
     deliver("a", 3, partition: none),
     deliver("a", 3, receipt: "r1"),
+    deliver("a", 3, offset: Int.max_value()),
     ack("a", 5, 6, :refused),
     ack("a", 5, 6, receipt: "r1"),
     assign("c1", 7, 8),
@@ -98,4 +104,9 @@ test "a receipt is in the JSON as `receipt`, and only if there is one" {
   record = each(deliver("a", 3, receipt: "r1"), ack("a", 5, 6, receipt: "r1"))
   expect json.encode(record).contains(`"receipt":"r1"`)
   expect not json.encode(each(deliver("a", 3), ack("a", 5, 6))).contains("receipt")
+}
+
+test "a delivery's offset is in the JSON as `offset`, and only if there is one" {
+  expect json.encode(deliver("a", 3, offset: 0)).contains(`"offset":0`)
+  expect not json.encode(deliver("a", 3)).contains("offset")
 }
