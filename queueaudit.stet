@@ -17,6 +17,7 @@ pub type Record = logs.Record
 pub type Send = logs.Send
 pub type Delivery = logs.Delivery
 pub type Ack = logs.Ack
+pub type Commit = logs.Commit
 pub type Assignment = logs.Assignment
 pub type Answer = logs.Answer
 pub type Promises = promised.Promises
@@ -138,6 +139,7 @@ pub fn audit(records: [Record], promises: Promises, ended: Moment) -> Report fai
   }
 
   logs.check_times(records)
+  logs.check_offsets(records)
   lives = life.reconstruct(records)
   proof life.nothing_is_contradicted(lives, records)
   var findings = verdicts.find(lives, records, promises, ended)

@@ -65,7 +65,7 @@ fn Life.add(edit self, position: Int, record: Record) {
     :send(send) => @sends.push(Logged { position, record: send })
     :delivery(delivery) => @deliveries.push(Logged { position, record: delivery })
     :ack(ack) => @acks.push(Logged { position, record: ack })
-    :assignment(_) => {}
+    :assignment(_) | :commit(_) => {}
   }
 }
 
@@ -237,7 +237,7 @@ pub spec fn Life.collects(self, id: Str, records: [Record], count: Int) -> Bool 
         :delivery(delivery) => delivery.message != id
           or any logged in @deliveries { logged.position == position }
         :ack(ack) => ack.message != id or any logged in @acks { logged.position == position }
-        :assignment(_) => true
+        :assignment(_) | :commit(_) => true
       }
     }
 }

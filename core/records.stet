@@ -22,10 +22,10 @@ pub data Delivery {
   message: Text,
   consumer: Text,
   at: Moment,
-  partition: Text? = none,  // Needed only to audit one consumer per partition.
+  partition: Text? = none,  // Needed with commits, and to audit one consumer per partition.
   place_in_batch: Int = 0,  // Orders the deliveries to one consumer that have the same time.
   receipt: Text? = none,    // The queue's tag for this delivery, which an ack repeats.
-  offset: Int? = none,      // The message's place in its partition.
+  offset: Int? = none,      // The message's place in its partition. Needed with commits.
 }
 
 // One attempt to acknowledge the consumer's latest delivery of a message, or with a `receipt`, the
@@ -39,11 +39,27 @@ pub data Ack {
   receipt: Text? = none,
 }
 
+// One attempt to commit an offset, which covers all that the consumer has read before it in that
+// partition.
+pub data Commit {
+  consumer: Text,
+  partition: Text,
+  offset: Int,  // That of the next message to read.
+  started: Moment,
+  ended: Moment,
+  answer: Answer,
+}
+
 // A consumer held a partition. `until` is when it gave the partition up or crashed, or none if it
 // held it to the end.
 pub data Assignment { consumer: Text, partition: Text, from: Moment, until: Moment? = none }
 
-pub type Record = send(Send) | delivery(Delivery) | ack(Ack) | assignment(Assignment)
+pub type Record =
+  | send(Send)
+  | delivery(Delivery)
+  | ack(Ack)
+  | assignment(Assignment)
+  | commit(Commit)
 
 // In JSON, "type" names the case, and times are in RFC 3339.
 pub Record is Json { tag = :member("type") }
@@ -61,6 +77,7 @@ pub type Problem =
   | no_partition  // One consumer per partition was promised, and this delivery names no partition.
   // The same promise, and no assignment names this delivery's partition.
   | partition_never_assigned
+  | no_offset  // The list has a commit, and this delivery lacks a partition or an offset.
 
 pub fn Send.may_have_landed(self) -> Bool { @answer != :refused }
 
@@ -69,7 +86,7 @@ pub fn Record.message(self) -> Str? {
     :send(send) => send.message
     :delivery(delivery) => delivery.message
     :ack(ack) => ack.message
-    :assignment(_) => none
+    :assignment(_) | :commit(_) => none
   }
 }
 
@@ -79,6 +96,7 @@ pub fn Record.start(self) -> Moment {
     :delivery(delivery) => delivery.at
     :ack(ack) => ack.started
     :assignment(assignment) => assignment.from
+    :commit(commit) => commit.started
   }
 }
 
@@ -88,6 +106,7 @@ pub fn Record.end(self) -> Moment {
     :delivery(delivery) => delivery.at
     :ack(ack) => ack.ended
     :assignment(assignment) => assignment.until else assignment.from
+    :commit(commit) => commit.ended
   }
 }
 
@@ -104,6 +123,25 @@ pub fn check_times(records: [Record]) {
 
   for position, record in records {
     if record.end() < record.start() { fail BadRecord { position, problem: :ends_before_start } }
+  }
+}
+
+pub fn check_offsets(records: [Record]) {
+  claim if fails BadRecord { position, problem } {
+    problem == :no_offset
+      and 0 <= position < records.size
+      and rules.needs_offset(records, records[position])
+  }
+
+  claim if succeeds {
+    every record in records { not rules.needs_offset(records, record) }
+  }
+
+  if not records.any(record => record is :commit(_)) { return }
+  for position, record in records {
+    if record is :delivery(delivery) and (delivery.partition is none or delivery.offset is none) {
+      fail BadRecord { position, problem: :no_offset }
+    }
   }
 }
 
@@ -153,6 +191,10 @@ pub Record is Shown {
         end = if held.until is some(time) { "{time}" } else { "the end" }
         "{held.consumer} held {held.partition} until {end}"
       }
+      :commit(commit) => {
+        outcome = "{commit.answer} after {commit.ended - commit.started}"
+        "{commit.consumer} committed {commit.partition} up to offset {commit.offset}: {outcome}"
+      }
     }
 
     escape_controls(line)
@@ -171,6 +213,7 @@ pub BadRecord is Shown {
       :ack_without_delivery => "its message hadn't been delivered to that consumer"
       :no_partition => "it names no partition, and one consumer per partition is promised"
       :partition_never_assigned => "no assignment names its partition"
+      :no_offset => "it lacks a partition or an offset, and the records include a commit"
     }
 
     "can't audit record #{@position}: {reason}"

@@ -42,7 +42,7 @@ pub spec fn is_in_grace(records: [Record], id: Str, promises: Promises, ended: M
       :send(send) => send.message == id and send.answer != :refused and send.ended.micros() >= since
       :delivery(delivery) => delivery.message == id and delivery.at.micros() >= since
       :ack(ack) => ack.message == id and ack.ended.micros() >= since
-      :assignment(_) => false
+      :assignment(_) | :commit(_) => false
     }
   }
 }

@@ -1,6 +1,7 @@
 // Short ways to write records and read findings. Times are in milliseconds.
 import queueaudit {
-  Ack, Anomaly, Answer, Assignment, Delivery, Fate, Finding, Promises, Record, Report, Send, audit,
+  Ack, Anomaly, Answer, Assignment, Commit, Delivery, Fate, Finding, Promises, Record, Report, Send,
+  audit,
 }
 
 pub const at_least_once = Promises { delivery: :at_least_once, done_when: :delivered, grace: 100ms }
@@ -43,6 +44,17 @@ pub fn ack(
   receipt: Str? = none,
 ) -> Record {
   :ack(Ack { message, consumer, started: ms(started), ended: ms(ended), answer, receipt })
+}
+
+pub fn commit(
+  offset: Int,
+  started: Int,
+  ended: Int,
+  answer: Answer = :accepted,
+  consumer: Str = "c1",
+  partition: Str = "q0",
+) -> Record {
+  :commit(Commit { consumer, partition, offset, started: ms(started), ended: ms(ended), answer })
 }
 
 pub fn assign(consumer: Str, from: Int, until: Int?, partition: Str = "q0") -> Record {

@@ -4,9 +4,9 @@ import queueaudit {
   Report,
 }
 import random
-import ./helpers { ack, assign, deliver, run, send }
+import ./helpers { ack, assign, commit, deliver, run, send }
 
-type Kind = send | delivery | ack | assignment
+type Kind = send | delivery | ack | assignment | commit
 
 // Any record. A delivery's `from` and `until` are the same.
 data Event {
@@ -20,6 +20,7 @@ data Event {
   place: Int,
   partition: Text?,
   receipt: Text?,
+  offset: Int? = none,
   is_open: Bool,  // It's an assignment that was never given up, and `until` is unused.
 }
 
@@ -38,6 +39,14 @@ fn key_of(message: Str) -> Str? {
     "m0" => none
     "m1" => "other"
     else => "k"
+  }
+}
+
+fn draw_answer(edit rng: random.Rng) -> Answer {
+  match rng.below(5) {
+    0 => :refused
+    1 => :unknown
+    else => :accepted
   }
 }
 
@@ -68,11 +77,7 @@ fn draw_world(edit rng: random.Rng, message_count: Int = 5) -> World {
         } else {
           rng.below(if kind == :assignment { 12 } else { 3 })
         }),
-      answer: match rng.below(5) {
-        0 => :refused
-        1 => :unknown
-        else => :accepted
-      },
+      answer: draw_answer(edit rng),
       place: if kind == :delivery { rng.below(2) } else { 0 },
       partition: "q{rng.below(partition_count)}",
       receipt: if has_receipts and rng.below(4) > 0 { "r{rng.below(2)}" } else { none },
@@ -107,15 +112,49 @@ fn draw_world(edit rng: random.Rng, message_count: Int = 5) -> World {
   World { events, promises, skew, transit, grace, handover, ended: 15 + rng.below(15) }
 }
 
+// Gives each delivery an offset, and adds a few commits. A message is usually at the offset in its
+// name, and otherwise it's another copy.
+fn World.add_commits(edit self, edit rng: random.Rng) {
+  for edit event in @events {
+    if event.kind != :delivery { continue }
+    usual = event.message.trim_prefix("m").to_int() else panic("its name has a number")
+    event.offset = if rng.below(4) > 0 { usual } else { rng.below(3) - 1 }
+  }
+
+  deliveries = @events.filter(event => event.kind == :delivery)
+  for _ in 0..=rng.below(8) {
+    like = rng.choice(deliveries) else return
+    from = 6 + rng.below(18)
+    @events.push(Event {
+      ..like,
+      kind: :commit,
+      message: "",
+      by: "c{rng.below(2)}",
+      from,
+      until: from + rng.below(6),
+      answer: draw_answer(edit rng),
+      offset: rng.below(6),
+    })
+  }
+}
+
 fn Event.record(self) -> Record {
   match @kind {
     :send => send(@message, @from, @until, @answer, @key, @by)
-    :delivery => deliver(@message, @from, @by, @place, @partition, @receipt)
+    :delivery => deliver(@message, @from, @by, @place, @partition, @receipt, @offset)
     :ack => ack(@message, @from, @until, @answer, @by, @receipt)
     :assignment => assign(
       @by,
       @from,
       if @is_open { none } else { @until },
+      @partition else panic("it was drawn with one"),
+    )
+    :commit => commit(
+      @offset else panic("it was drawn with one"),
+      @from,
+      @until,
+      @answer,
+      @by,
       @partition else panic("it was drawn with one"),
     )
   }
@@ -349,7 +388,8 @@ fn actual(report: Report) -> List<(Text, Bool)> {
 fn compare(world: World) -> List<Text> {
   records = world.events.map(event => event.record())
   report = run(records, world.promises, world.ended)
-  named = world.events.filter(event => event.kind != :assignment).map(event => event.message)
+  named =
+    world.events.filter(event => event.kind is :send | :delivery | :ack).map(event => event.message)
   sent = Set.of(named).keys().filter(id => not world.of(:send, id).is_empty())
   expect report.messages.map(message => message.id) == sent
   for message in report.messages { expect message.fate == world.fate(message.id) }
@@ -410,12 +450,13 @@ fn World.spoil(edit self, edit rng: random.Rng) {
   if @events.is_empty() { return }
   index = rng.below(@events.size)
   kind = @events[index].kind
-  match rng.below(6) {
+  match rng.below(7) {
     0 if kind != :delivery => @events[index].until = @events[index].from - 1
     1 => @events[index].key = if rng.below(2) == 0 { none } else { "new" }
     2 if kind == :delivery => @events[index].partition = none
     3 => @events[index].partition = "new"
     4 => @events[index].receipt = if rng.below(2) == 0 { none } else { "new" }
+    5 if kind == :delivery => @events[index].offset = none
     else => _ = @events.remove(index)
   }
 }
@@ -429,6 +470,12 @@ fn World.bad_records(self) -> List<BadRecord> {
     if event.kind == :send and event.key != @key(event.message) { problems.push(:key_changed) }
     if event.kind == :ack and acknowledged(@events, event) is none {
       problems.push(:ack_without_delivery)
+    }
+
+    if event.kind == :delivery
+        and (event.partition is none or event.offset is none)
+        and @events.any(other => other.kind == :commit) {
+      problems.push(:no_offset)
     }
 
     if event.kind == :delivery and @promises.one_consumer_per_partition {
@@ -450,8 +497,9 @@ fn World.bad_records(self) -> List<BadRecord> {
 test "a log is refused exactly when a record is bad, and the refusal names such a record" {
   set_time_limit(120s)
   var rng = random.new(2), seen = Map<Text, Int>()
-  for _ in 0..5000 {
+  for turn in 0..7500 {
     var world = draw_world(edit rng)
+    if turn % 3 == 0 { world.add_commits(edit rng) }
     for _ in 0..=rng.below(3) { world.spoil(edit rng) }
     rng.shuffle(edit world.events)
 

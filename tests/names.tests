@@ -1,15 +1,16 @@
 // A name comes from the queue under test, so it may be anything.
 import json
 import queueaudit { Anomaly, Cause, Finding, LoggedRecord, Origin, Record, Report }
-import ./helpers { ack, assign, deliver, run, send }
+import ./helpers { ack, assign, commit, deliver, run, send }
 
 // Each kind of record, with this name in every field that takes one.
 fn records_naming(name: Str) -> List<Record> {
   [
     send(name, 0, 1, key: name, producer: name),
-    deliver(name, 2, name, 1, name, name),
+    deliver(name, 2, name, 1, name, name, offset: 0),
     ack(name, 3, 4, :accepted, name, name),
     assign(name, 0, 5, name),
+    commit(0, 6, 7, :accepted, name, name),
   ]
 }
 

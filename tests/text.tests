@@ -1,6 +1,6 @@
 import json
 import queueaudit { Anomaly, BadRecord, Problem, Record }
-import ./helpers { ack, assign, deliver, exactly_once, run, send, until_acked }
+import ./helpers { ack, assign, commit, deliver, exactly_once, run, send, until_acked }
 
 test "a report prints its totals, and each violation with its evidence" {
   records = [send("a", 0, 1), deliver("a", 5), ack("a", 6, 8, :refused), send("b", 2, 3, :unknown)]
@@ -49,6 +49,9 @@ expect "{deliver("a", 0, "c1", 2, receipt: "r1", offset: 1234)}"
 
 expect "{ack("a", 0, 1, receipt: "r1")}" == "c1 acknowledged a with receipt r1: accepted after 1ms"
 
+expect "{commit(2, 20, 21, :accepted, "c", "x")}"
+  == "c committed x up to offset 2: accepted after 1ms"
+
 test "a newline in an id can't forge a line of the report" {
   report = run([deliver("x\n0 violations", 10)])
   expect "{report}".lines() == [
@@ -82,6 +85,7 @@ test reason {
   :ack_without_delivery     => "its message hadn't been delivered to that consumer"
   :no_partition             => "it names no partition, and one consumer per partition is promised"
   :partition_never_assigned => "no assignment names its partition"
+  :no_offset                => "it lacks a partition or an offset, and the records include a commit"
 }
 
 test "a record reads back from its JSON, with or without its optional fields" {
@@ -96,6 +100,7 @@ test "a record reads back from its JSON, with or without its optional fields" {
     ack("a", 5, 6, receipt: "r1"),
     assign("c1", 7, 8),
     assign("c1", 7, none),
+    commit(2, 9, 10, :unknown),
   )
   expect json.decode_strict<Record>(json.encode(record)) == record
 }
@@ -109,4 +114,12 @@ test "a receipt is in the JSON as `receipt`, and only if there is one" {
 test "a delivery's offset is in the JSON as `offset`, and only if there is one" {
   expect json.encode(deliver("a", 3, offset: 0)).contains(`"offset":0`)
   expect not json.encode(deliver("a", 3)).contains("offset")
+}
+
+test "a commit's type in JSON is `commit`" {
+  line = """
+    \{"type": "commit", "consumer": "c1", "partition": "q0", "offset": 2, "answer": "accepted",
+    "started": "1970-01-01T00:00:00.020Z", "ended": "1970-01-01T00:00:00.021Z"}
+    """
+  expect json.decode_strict<Record>(line) == commit(2, 20, 21)
 }

@@ -6,7 +6,7 @@ pub spec fn names(record: Record, id: Str) -> Bool {
     :send(send) => send.message == id
     :delivery(delivery) => delivery.message == id
     :ack(ack) => ack.message == id
-    :assignment(_) => false
+    :assignment(_) | :commit(_) => false
   }
 }
 
@@ -16,6 +16,7 @@ pub spec fn start_of(record: Record) -> Moment {
     :delivery(delivery) => delivery.at
     :ack(ack) => ack.started
     :assignment(held) => held.from
+    :commit(commit) => commit.started
   }
 }
 

@@ -14,6 +14,7 @@ pub spec fn has_problem(
     :no_partition => promises.one_consumer_per_partition and lacks_partition(records[position])
     :partition_never_assigned =>
       promises.one_consumer_per_partition and has_unknown_partition(records, records[position])
+    :no_offset => needs_offset(records, records[position])
   }
 }
 
@@ -23,6 +24,7 @@ pub spec fn runs_backward(record: Record) -> Bool {
     :delivery(_) => false
     :ack(ack) => ack.ended < ack.started
     :assignment(held) => held.until is some(until) and until < held.from
+    :commit(commit) => commit.ended < commit.started
   }
 }
 
@@ -40,6 +42,12 @@ pub spec fn is_stray_ack(records: [Record], record: Record) -> Bool {
       and delivery.at <= ack.started
       and (ack.receipt is none or delivery.receipt == ack.receipt)
   }
+}
+
+pub spec fn needs_offset(records: [Record], record: Record) -> Bool {
+  record is :delivery(delivery)
+    and (delivery.partition is none or delivery.offset is none)
+    and any other in records { other is :commit(_) }
 }
 
 pub spec fn lacks_partition(record: Record) -> Bool {
