@@ -3,6 +3,7 @@
 // Each send that may have landed puts up to one copy of a message in the queue, and each finished
 // delivery uses one up. A delivery that comes after a finished one is a duplicate, and it's the
 // queue's own doing if no copy was left for it.
+import ./commits { Counted }
 import ./life { Life, could_cause }
 import ./promises { Promises }
 import ./records { Ack, Delivery, Record, Send }
@@ -120,6 +121,13 @@ fn finish_times(life: Life, promises: Promises) -> List<Moment?> {
     if ack.answer != :accepted { continue }
     index = life.delivery_for(ack) else panic("reconstruct refuses an ack that has no delivery")
     times[index] = min(times[index] else ack.ended, ack.ended)
+  }
+
+  for counted in life.commits {
+    Counted { cover, delivery } = counted
+    if not cover.timed_out {
+      times[delivery] = min(times[delivery] else cover.ended, cover.ended)
+    }
   }
 
   times

@@ -1,7 +1,11 @@
 // Gathers each message's records, and decides what became of it.
+import ./commits { Counted }
+import ./covers
 import ./duplicates
 import ./promises { Promises }
-import ./records { Ack, BadRecord, Delivery, Logged, Problem, Record, Send, cite, positions }
+import ./records {
+  Ack, BadRecord, Delivery, Logged, Problem, Record, Send, cite, has_commits, positions,
+}
 import ./rules
 
 part proofs/life
@@ -19,11 +23,12 @@ pub type Fate =
 // Why no send can account for a delivery.
 pub type Origin = never_sent | refused | not_yet_sent
 
-// The records that name one message.
+// The records that name one message, and the commits that count for it.
 pub data Life {
   sends: List<Logged<Send>> = [],
   deliveries: List<Logged<Delivery>> = [],  // The earliest is first.
   acks: List<Logged<Ack>> = [],
+  commits: List<Counted> = [],  // One commit may be here for several copies.
 }
 
 pub fn reconstruct(records: [Record]) -> Map<Text, Life> {
@@ -33,8 +38,12 @@ pub fn reconstruct(records: [Record]) -> Map<Text, Life> {
     every _, life in result { life.is_consistent() }
   }
 
-  lives = gather(records)
+  var lives = gather(records)
   for _, life in lives { life.check_consistent() }
+  if has_commits(records) {
+    least = covers.find(records)
+    for _, edit life in lives { life.commits = commits.count(life, least) }
+  }
 
   lives
 }
@@ -114,7 +123,14 @@ pub fn Life.history(self, records: [Record]) -> List<Logged<Record>> {
     if @describes(id, records) { rules.is_history(result, records, id) }
   }
 
-  cite(records, positions(@sends) + positions(@deliveries) + positions(@acks))
+  cite(records, positions(@sends) + positions(@deliveries) + positions(@acks) + @commit_positions())
+}
+
+fn Life.commit_positions(self) -> List<Int> {
+  var cited = @commits.map(counted => counted.cover.position)
+  cited.sort()
+  cited.dedup()
+  cited
 }
 
 pub fn Life.fate(self, promises: Promises, ended: Moment) -> Fate {
@@ -142,15 +158,16 @@ pub fn could_cause(send: Send, delivery: Delivery, promises: Promises) -> Bool {
   send.may_have_landed() and send.started - delivery.at <= promises.clock_skew
 }
 
-// An ack that timed out may have counted, so the queue doesn't owe another delivery.
+// An ack or a commit that timed out may have counted, so the queue doesn't owe another delivery.
 fn Life.may_be_done(self, promises: Promises) -> Bool {
   match promises.done_when {
     :delivered => not @deliveries.is_empty()
-    :acknowledged => @acks.any(ack => ack.record.answer != :refused)
+    :acknowledged => @acks.any(ack => ack.record.answer != :refused) or not @commits.is_empty()
   }
 }
 
-// The grace period starts again with each of the message's records, apart from a refused send.
+// The grace period starts again with each of the message's records, apart from a refused send. A
+// message that a commit counts for is done, and needs no grace.
 fn Life.is_within_grace(self, promises: Promises, ended: Moment) -> Bool {
   wait = promises.grace + promises.clock_skew
   @sends.any(send => send.record.may_have_landed() and ended - send.record.ended <= wait)

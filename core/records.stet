@@ -126,6 +126,8 @@ pub fn check_times(records: [Record]) {
   }
 }
 
+pub fn has_commits(records: [Record]) -> Bool { records.any(record => record is :commit(_)) }
+
 pub fn check_offsets(records: [Record]) {
   claim if fails BadRecord { position, problem } {
     problem == :no_offset
@@ -137,7 +139,7 @@ pub fn check_offsets(records: [Record]) {
     every record in records { not rules.needs_offset(records, record) }
   }
 
-  if not records.any(record => record is :commit(_)) { return }
+  if not has_commits(records) { return }
   for position, record in records {
     if record is :delivery(delivery) and (delivery.partition is none or delivery.offset is none) {
       fail BadRecord { position, problem: :no_offset }

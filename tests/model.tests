@@ -204,8 +204,73 @@ fn World.accepted_acks(self, index: Int) -> List<Event> {
   )
 }
 
+fn is_same_copy(a: Event, b: Event) -> Bool {
+  a.kind == :delivery
+    and b.kind == :delivery
+    and (a.message, a.partition, a.offset) == (b.message, b.partition, b.offset)
+}
+
+// If the commit covers this delivery's copy, returns its consumer's latest delivery of that copy.
+fn World.covered(self, reply: Event, delivery: Event) -> Int? {
+  if reply.kind != :commit or reply.answer == :refused { return none }
+  if reply.partition != delivery.partition or (try delivery.offset) >= (try reply.offset) {
+    return none
+  }
+
+  received = @indexes().filter(index => {
+    other = @events[index]
+    is_same_copy(other, delivery) and other.by == reply.by and other.from <= reply.from
+  })
+
+  received.max_by(index => (@events[index].from, @events[index].place, index))
+}
+
+fn World.indexes(self) -> List<Int> { List.filled_by(@events.size, index => index) }
+
+// The commit that counts for this delivery's copy.
+fn World.counting_commit(self, delivery: Event) -> Int? {
+  covering = @indexes().filter(index => @covered(@events[index], delivery) is not none)
+  accepted = covering.filter(index => @events[index].answer == :accepted)
+  candidates = if accepted.is_empty() { covering } else { accepted }
+  first = try candidates.min_by(index => (@events[index].until, index))
+  for index, other in @events {
+    if is_same_copy(other, delivery)
+        and @accepted_acks(index).any(reply => reply.until <= @events[first].until) {
+      return none
+    }
+  }
+
+  first
+}
+
+// The commits that count for a message, once for each delivery of the copy.
+fn World.commits_for(self, id: Str) -> List<Int> {
+  @of(:delivery, id).filter_map(delivery => @counting_commit(delivery))
+}
+
+// The accepted acks of a delivery, and an accepted commit that's as good as one.
+fn World.confirmations(self, index: Int) -> List<Event> {
+  var replies = @accepted_acks(index)
+  if @counting_commit(@events[index]) is some(counting)
+      and @events[counting].answer == :accepted
+      and @covered(@events[counting], @events[index]) == index {
+    replies.push(@events[counting])
+  }
+
+  replies
+}
+
+fn World.history(self, id: Str) -> List<Int> {
+  commits = @commits_for(id)
+  own = @indexes().filter(
+    index => commits.has(index)
+      or (@events[index].kind is :send | :delivery | :ack and @events[index].message == id)
+  )
+  own.sorted_by(index => @events[index].from)
+}
+
 fn World.is_finished(self, index: Int) -> Bool {
-  @promises.done_when == :delivered or not @accepted_acks(index).is_empty()
+  @promises.done_when == :delivered or not @confirmations(index).is_empty()
 }
 
 fn World.duplicate(self, id: Str) -> Cause? {
@@ -217,7 +282,7 @@ fn World.duplicate(self, id: Str) -> Cause? {
       if other.kind != :delivery or other.message != id or other_index == index { continue }
       margin = @transit + (if other.by == delivery.by { 0 } else { @skew })
       if (@is_finished(index) and @is_finished(other_index) and other.from <= delivery.from)
-          or @accepted_acks(other_index).any(reply => reply.until + margin < delivery.from) {
+          or @confirmations(other_index).any(reply => reply.until + margin < delivery.from) {
         used_up += 1
       }
     }
@@ -234,6 +299,7 @@ fn World.fate(self, id: Str) -> Fate {
   if @duplicate(id) is not none { return :duplicated }
   if @promises.done_when == :delivered and not @of(:delivery, id).is_empty() { return :delivered }
   if @of(:ack, id).any(event => event.answer != :refused) { return :delivered }
+  if not @commits_for(id).is_empty() { return :delivered }
   activity = @live_sends(id) + @of(:delivery, id) + @of(:ack, id)
   last_seen = activity.map(event => event.until).max() else return :refused
   if last_seen + @grace + @skew >= @ended { return :pending }
@@ -392,7 +458,11 @@ fn compare(world: World) -> List<Text> {
     world.events.filter(event => event.kind is :send | :delivery | :ack).map(event => event.message)
   sent = Set.of(named).keys().filter(id => not world.of(:send, id).is_empty())
   expect report.messages.map(message => message.id) == sent
-  for message in report.messages { expect message.fate == world.fate(message.id) }
+  for message in report.messages {
+    expect message.fate == world.fate(message.id)
+    expect message.history.map(entry => entry.position) == world.history(message.id)
+  }
+
   expect actual(report) == world.expected()
 
   for finding in report.violations + report.tolerated {
@@ -436,6 +506,23 @@ test "the audit agrees with the model, on one message's many deliveries and acks
     rng.shuffle(edit world.events)
     _ = compare(world)
   }
+}
+
+// The fewer the messages, the more often commits and acks compete for one copy.
+test "the audit agrees with the model, on logs with commits" {
+  set_time_limit(120s)
+  var rng = random.new(4), changed = 0
+  for _ in 0..10_000 {
+    var world = draw_world(edit rng, message_count: 1 + rng.below(5))
+    if rng.below(2) == 0 { world.promises.done_when = :acknowledged }
+    before = world.expected()
+    world.add_commits(edit rng)
+    rng.shuffle(edit world.events)
+    _ = compare(world)
+    if world.expected() != before { changed += 1 }
+  }
+
+  expect changed > 500
 }
 
 test "the audit agrees with the model, in whatever order the records come" (seed: u64) {
