@@ -1,6 +1,8 @@
 // Audits runs that are far larger than a usual stress test, in shapes that would be slow if
 // records were compared in pairs.
-import queueaudit { Ack, Allowance, Assignment, Delivery, Promises, Record, Report, Send }
+import queueaudit {
+  Ack, Allowance, Answer, Assignment, Commit, Delivery, Promises, Record, Report, Send,
+}
 
 const size = 100_000
 
@@ -56,6 +58,79 @@ fn doubles() -> List<Record> {
   records
 }
 
+// One consumer reads a partition, with a message at each offset, and commits nothing.
+fn read_log(id_of: fn(Int) -> Text) -> List<Record> {
+  var records = List<Record>()
+  records.push(:assignment(Assignment { consumer: "c", partition: "q", from: Moment.epoch() }))
+  for offset in 0..size {
+    message = id_of(offset)
+    at = Moment.from_ms(offset)
+    records.push(:send(Send { message, producer: "p", started: at, ended: at, answer: :accepted }))
+    records.push(:delivery(Delivery { message, consumer: "c", partition: "q", at, offset }))
+  }
+
+  records
+}
+
+fn commit(offset: Int, started: Int, ended: Int, answer: Answer = :accepted) -> Record {
+  :commit(Commit {
+    consumer: "c",
+    partition: "q",
+    offset,
+    started: Moment.from_ms(started),
+    ended: Moment.from_ms(ended),
+    answer,
+  })
+}
+
+fn audit_commits() {
+  log = read_log(offset => "m{offset}")
+  acks = List.filled_by(size, offset => {
+    at = Moment.from_ms(offset)
+    Record.ack(Ack {
+      message: "m{offset}",
+      consumer: "c",
+      started: at,
+      ended: at,
+      answer: :accepted,
+    })
+  })
+
+  each_message = List.filled_by(size, offset => commit(offset + 1, offset, offset))
+
+  // Every commit is under way at once, and the first to start is the last to end.
+  nested = List.filled_by(size, offset => commit(size, offset, 2 * size - offset))
+
+  // The commits go back down, and those that went furthest timed out.
+  rewound = List.filled_by(size, turn => {
+    commit(
+      size - turn,
+      size + turn,
+      3 * size - turn,
+      if turn < size / 2 { :unknown } else { :accepted },
+    )
+  })
+
+  expect_delivered("an ack each", log + acks)
+  expect_delivered("a commit each", log + each_message)
+  expect_delivered("one commit", log + [commit(size, size, size)])
+  expect_delivered("nested commits", log + nested)
+  expect_delivered("falling commits", log + rewound)
+
+  retried = timed_audit("one message, a commit each", read_log(_ => "m") + each_message)
+  if not retried.is_clean() or retried.count(:duplicated) != 1 { panic("copies were misjudged") }
+}
+
+// Each history should be a send, a delivery and one ack or commit.
+fn expect_delivered(name: Str, records: [Record]) {
+  report = timed_audit(name, records)
+  if not report.is_clean()
+      or report.count(:delivered) != size
+      or report.messages.any(message => message.history.size != 3) {
+    panic("a healthy run was misjudged")
+  }
+}
+
 fn timed_audit(name: Str, records: [Record], transit: Allowance = 0s) -> Report {
   start = Clock.monotonic()
   report = queueaudit.audit(records, Promises { ..promises, transit }, Moment.from_ms(3 * size))
@@ -83,4 +158,6 @@ fn main() {
 
   retried = timed_audit("one message", traffic(_ => "m", number => number))
   if not retried.is_clean() or retried.count(:duplicated) != 1 { panic("retries were misjudged") }
+
+  audit_commits()
 }
