@@ -19,7 +19,7 @@ pub type Cause =
 type Finish { consumer: Str, at: Moment }
 
 pub fn find(life: Life, promises: Promises) -> Cause? {
-  proved require life.is_sorted()
+  proved require life.is_well_formed()
   claim if result is not none { life.deliveries.size >= 2 }
   claim (result is not none) == is_repeated(life, promises)
   claim (result == :redelivered) == is_redelivered(life, promises)
@@ -103,10 +103,12 @@ fn copies_for(delivery: Delivery, sends: [Send], promises: Promises) -> Int {
 
 // For each delivery, when it was first known to be finished, if it ever was.
 fn finish_times(life: Life, promises: Promises) -> List<Moment?> {
-  proved require life.is_sorted()
+  proved require life.is_well_formed()
   claim result.size == life.deliveries.size
   claim every index, time in result { (time is not none) == is_finished(life, index, promises) }
-  claim if promises.done_when == :acknowledged { are_first_confirmed(result, life, life.acks.size) }
+  claim if promises.done_when == :acknowledged {
+    are_first_confirmed(result, life, life.acks.size, life.commits.size)
+  }
 
   if promises.done_when == :delivered {
     return life.deliveries.map(delivery => some(delivery.record.at))
@@ -115,7 +117,7 @@ fn finish_times(life: Life, promises: Promises) -> List<Moment?> {
   var times = List<Moment?>.filled(life.deliveries.size, none)
   for done, logged in life.acks {
     invariant times.size == life.deliveries.size
-    invariant are_first_confirmed(times, life, done)
+    invariant are_first_confirmed(times, life, done, 0)
 
     ack = logged.record
     if ack.answer != :accepted { continue }
@@ -123,7 +125,10 @@ fn finish_times(life: Life, promises: Promises) -> List<Moment?> {
     times[index] = min(times[index] else ack.ended, ack.ended)
   }
 
-  for counted in life.commits {
+  for done, counted in life.commits {
+    invariant times.size == life.deliveries.size
+    invariant are_first_confirmed(times, life, life.acks.size, done)
+
     Counted { cover, delivery } = counted
     if not cover.timed_out {
       times[delivery] = min(times[delivery] else cover.ended, cover.ended)
@@ -149,9 +154,14 @@ spec fn confirms(life: Life, ack: Ack, index: Int) -> Bool {
   ack.answer == :accepted and life.is_delivery_for(ack, index)
 }
 
+spec fn commits_to(counted: Counted, index: Int) -> Bool {
+  not counted.cover.timed_out and counted.delivery == index
+}
+
 spec fn is_finished(life: Life, index: Int, promises: Promises) -> Bool {
   promises.done_when == :delivered
-    or any logged in life.acks { confirms(life, logged.record, index) }
+    or (any logged in life.acks { confirms(life, logged.record, index) })
+    or any counted in life.commits { commits_to(counted, index) }
 }
 
 spec fn was_confirmed_before(
@@ -160,10 +170,15 @@ spec fn was_confirmed_before(
   delivery: Delivery,
   promises: Promises,
 ) -> Bool {
-  any logged in life.acks {
+  (any logged in life.acks {
     confirms(life, logged.record, index)
       and rules.left_after(delivery, logged.record.ended, logged.record.consumer, promises)
-  }
+  })
+    or any counted in life.commits {
+      commits_to(counted, index)
+        and life.deliveries.get(index) is some(own)
+        and rules.left_after(delivery, counted.cover.ended, own.record.consumer, promises)
+    }
 }
 
 spec fn is_repeat_of(life: Life, earlier: Int, later: Int, promises: Promises) -> Bool {
@@ -198,18 +213,27 @@ pub spec fn is_redelivered(life: Life, promises: Promises) -> Bool {
   any index in 0..life.deliveries.size { is_redelivery(life, index, promises) }
 }
 
-// Each time is the earliest at which one of the first `count` acks confirmed its delivery.
-spec fn are_first_confirmed(times: [Moment?], life: Life, count: Int) -> Bool {
-  0 <= count <= life.acks.size and every index, time in times {
-    (every at in 0..count {
+// Each time is the earliest at which one of the first so many acks and commits confirmed its
+// delivery.
+spec fn are_first_confirmed(times: [Moment?], life: Life, acks: Int, commits: Int) -> Bool {
+  0 <= acks <= life.acks.size and 0 <= commits <= life.commits.size and every index, time in times {
+    (every at in 0..acks {
       if confirms(life, life.acks[at].record, index) {
         time is some(first) and first <= life.acks[at].record.ended
       }
     })
-      and if time is some(first) {
-        any at in 0..count {
-          confirms(life, life.acks[at].record, index) and life.acks[at].record.ended == first
+      and (every at in 0..commits {
+        if commits_to(life.commits[at], index) {
+          time is some(first) and first <= life.commits[at].cover.ended
         }
+      })
+      and if time is some(first) {
+        (any at in 0..acks {
+          confirms(life, life.acks[at].record, index) and life.acks[at].record.ended == first
+        })
+          or any at in 0..commits {
+            commits_to(life.commits[at], index) and life.commits[at].cover.ended == first
+          }
       }
   }
 }

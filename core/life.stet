@@ -32,6 +32,7 @@ pub data Life {
 }
 
 pub fn reconstruct(records: [Record]) -> Map<Text, Life> {
+  proved require every record in records { not rules.needs_offset(records, record) }
   claim if fails BadRecord { position, problem } { is_contradicted(records, position, problem) }
   claim if succeeds { describe_all(result, records) }
   claim if succeeds {
@@ -42,19 +43,22 @@ pub fn reconstruct(records: [Record]) -> Map<Text, Life> {
   for _, life in lives { life.check_consistent() }
   if has_commits(records) {
     least = covers.find(records)
-    for _, edit life in lives { life.commits = commits.count(life, least) }
+    for _, edit life in lives { life.count_commits(least) }
   }
 
   lives
 }
 
 fn gather(records: [Record]) -> Map<Text, Life> {
-  claim describe_all(result, records)
+  claim name_all(result, records)
+  claim every id, life in result {
+    life.is_gathered_from(id, records) and life.commits.is_empty()
+  }
 
   var lives = Map<Text, Life>()
   for position, record in records {
     invariant every id, life in lives {
-      life.collects(id, records, position) and life.is_in_log_order()
+      life.collects(id, records, position) and life.is_in_log_order() and life.commits.is_empty()
     }
 
     invariant every earlier in 0..position {
@@ -79,7 +83,7 @@ fn Life.add(edit self, position: Int, record: Record) {
 }
 
 fn Life.sort_deliveries(edit self) {
-  claim @sends == old @sends and @acks == old @acks
+  claim @sends == old @sends and @acks == old @acks and @commits == old @commits
   claim is_permutation(@deliveries, old @deliveries)
   claim if (old self).is_in_log_order() { @is_sorted() }
 
@@ -102,6 +106,21 @@ fn Life.check_consistent(self) {
   if @acks.first_where(ack => @delivery_for(ack.record) is none) is some(stray) {
     fail BadRecord { position: stray.position, problem: :ack_without_delivery }
   }
+}
+
+fn Life.count_commits(edit self, least: [covers.Cover?]) {
+  proved require @is_sorted() and @is_consistent()
+  proved require every logged in @deliveries { 0 <= logged.position < least.size }
+  claim @sends == old @sends and @deliveries == old @deliveries and @acks == old @acks
+  claim every id: Text, records: List<Record> {
+    if (old self).is_gathered_from(id, records) and covers.are_least(least, records) {
+      @has_its_commits(records)
+    }
+  } by {
+    commits.holds_of_log(@commits, old self, id, records, least)
+  }
+
+  @commits = commits.count(self, least)
 }
 
 // The index in `deliveries` of the one that an ack refers to.
@@ -127,6 +146,12 @@ pub fn Life.history(self, records: [Record]) -> List<Logged<Record>> {
 }
 
 fn Life.commit_positions(self) -> List<Int> {
+  claim every j in 0..result.size, i in 0..j { result[i] < result[j] }
+  claim every counted in @commits { result.has(counted.cover.position) }
+  claim every position in result {
+    any counted in @commits { counted.cover.position == position }
+  }
+
   var cited = @commits.map(counted => counted.cover.position)
   cited.sort()
   cited.dedup()
@@ -134,7 +159,7 @@ fn Life.commit_positions(self) -> List<Int> {
 }
 
 pub fn Life.fate(self, promises: Promises, ended: Moment) -> Fate {
-  proved require @is_sorted()
+  proved require @is_well_formed()
 
   if @phantom_origin(promises) is not none { return :phantom }
   if duplicates.find(self, promises) is not none { return :duplicated }
@@ -259,12 +284,29 @@ pub spec fn Life.collects(self, id: Str, records: [Record], count: Int) -> Bool 
     }
 }
 
-pub spec fn Life.describes(self, id: Str, records: [Record]) -> Bool {
+pub spec fn Life.is_gathered_from(self, id: Str, records: [Record]) -> Bool {
   @collects(id, records, records.size) and @is_sorted()
 }
 
-pub spec fn describe_all(lives: Map<Text, Life>, records: [Record]) -> Bool {
-  (every id, life in lives { life.describes(id, records) }) and every record in records {
+pub spec fn Life.has_its_commits(self, records: [Record]) -> Bool {
+  opaque
+  commits.are_all_of(@commits, self, records)
+}
+
+pub spec fn Life.is_well_formed(self) -> Bool {
+  @is_sorted() and every counted in @commits { 0 <= counted.delivery < @deliveries.size }
+}
+
+pub spec fn Life.describes(self, id: Str, records: [Record]) -> Bool {
+  @is_gathered_from(id, records) and @is_well_formed() and @has_its_commits(records)
+}
+
+spec fn name_all(lives: Map<Text, Life>, records: [Record]) -> Bool {
+  every record in records {
     if record.message() is some(id) { lives.has(id) }
   }
+}
+
+pub spec fn describe_all(lives: Map<Text, Life>, records: [Record]) -> Bool {
+  (every id, life in lives { life.describes(id, records) }) and name_all(lives, records)
 }

@@ -6,7 +6,8 @@ import ./promises { Promises }
 import ./records { Ack, Assignment, Delivery, Logged, Problem, Record, Send }
 import ./report { Anomaly, Finding, Message }
 
-part rules/duplicates, rules/evidence, rules/findings, rules/order, rules/partitions, rules/refusals
+part rules/commits, rules/duplicates, rules/evidence, rules/findings, rules/order
+part rules/partitions, rules/refusals
 part proofs/rules
 
 pub spec fn was_sent(records: [Record], id: Str) -> Bool {
@@ -30,8 +31,9 @@ pub spec fn was_delivered(records: [Record], id: Str) -> Bool {
 }
 
 pub spec fn may_be_acknowledged(records: [Record], id: Str) -> Bool {
-  any record in records {
-    record is :ack(ack) and ack.message == id and ack.answer != :refused
+  any position, record in records {
+    (record is :ack(ack) and ack.message == id and ack.answer != :refused)
+      or counts_for(records, position, id)
   }
 }
 

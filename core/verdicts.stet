@@ -86,7 +86,7 @@ pub fn find(
 }
 
 fn anomaly_in(id: Str, life: Life, promises: Promises, ended: Moment) -> Anomaly? {
-  proved require life.is_sorted()
+  proved require life.is_well_formed()
 
   match life.fate(promises, ended) {
     :lost => :loss(id)

@@ -33,7 +33,12 @@ pub spec fn confirms(records: [Record], ack: Ack, position: Int) -> Bool {
 
 pub spec fn is_finished(records: [Record], position: Int, promises: Promises) -> Bool {
   promises.done_when == :delivered
-    or any record in records { record is :ack(ack) and confirms(records, ack, position) }
+    or (any record in records { record is :ack(ack) and confirms(records, ack, position) })
+    or any at, record in records {
+      record is :commit(commit)
+        and commit.answer == :accepted
+        and acknowledges(records, at, position)
+    }
 }
 
 // The queue had confirmed the delivery at `position` before it made this one.
@@ -43,11 +48,17 @@ pub spec fn was_confirmed_before(
   delivery: Delivery,
   promises: Promises,
 ) -> Bool {
-  any record in records {
+  (any record in records {
     record is :ack(ack)
       and confirms(records, ack, position)
       and left_after(delivery, ack.ended, ack.consumer, promises)
-  }
+  })
+    or any at, record in records {
+      record is :commit(commit)
+        and commit.answer == :accepted
+        and acknowledges(records, at, position)
+        and left_after(delivery, commit.ended, commit.consumer, promises)
+    }
 }
 
 // The earlier delivery used up a copy of the message, so the later one needed another.

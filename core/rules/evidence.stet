@@ -33,11 +33,14 @@ pub spec fn cites(entries: [Logged<Record>], position: Int) -> Bool {
   any entry in entries { entry.position == position }
 }
 
-// It has each record that names the message once, and no others.
+// It has each record that names the message and each commit that counts for it, once, and no
+// others.
 pub spec fn is_history(entries: [Logged<Record>], records: [Record], id: Str) -> Bool {
   opaque
   quotes(entries, records)
-    and (every position, record in records { cites(entries, position) == names(record, id) })
+    and (every position, record in records {
+      cites(entries, position) == (names(record, id) or counts_for(records, position, id))
+    })
     and every j in 0..entries.size, i in 0..j { entries[i].position != entries[j].position }
 }
 
