@@ -138,6 +138,21 @@ pub fn audit(records: [Record], promises: Promises, ended: Moment) -> Report fai
     }
   }
 
+  // A commit finishes what its own consumer had read, and nothing else. A replay is a duplicate if
+  // it came after an accepted commit, and not if it came before.
+  claim if succeeds {
+    every message in result.messages {
+      rules.is_fair_to_commits(message.fate, records, message.id, promises)
+    }
+  }
+
+  // A message that the consumers skipped is lost, however far they committed.
+  claim if succeeds {
+    every message in result.messages {
+      if rules.was_skipped(records, message.id, promises, ended) { message.fate == :lost }
+    }
+  }
+
   logs.check_times(records)
   logs.check_offsets(records)
   lives = life.reconstruct(records)
@@ -163,6 +178,18 @@ pub fn audit(records: [Record], promises: Promises, ended: Moment) -> Report fai
     }
   } by {
     rules.two_receipts_are_a_repeat(records, message.id, promises)
+  }
+
+  prove every message in messages {
+    rules.is_fair_to_commits(message.fate, records, message.id, promises)
+  } by {
+    rules.table_is_fair_to_commits(records, message.id, promises, ended)
+  }
+
+  prove every message in messages {
+    if rules.was_skipped(records, message.id, promises, ended) { message.fate == :lost }
+  } by {
+    rules.skipped_is_lost(records, message.id, promises, ended)
   }
 
   Report { messages, violations, tolerated }

@@ -84,3 +84,69 @@ pub spec fn counts_for(records: [Record], position: Int, id: Str) -> Bool {
       and acknowledges(records, position, target)
   }
 }
+
+// What commits must never get wrong, whichever of them counts.
+
+// Some consumer received the message, and then committed past it, or may have.
+pub spec fn was_read_and_committed(records: [Record], id: Str) -> Bool {
+  any one in records, other in records {
+    one is :delivery(delivery)
+      and delivery.message == id
+      and other is :commit(commit)
+      and commit.answer != :refused
+      and commit.consumer == delivery.consumer
+      and some(commit.partition) == delivery.partition
+      and commit.started >= delivery.at
+      and delivery.offset is some(offset)
+      and commit.offset > offset
+  }
+}
+
+pub spec fn has_ack(records: [Record], id: Str) -> Bool {
+  any record in records {
+    record is :ack(ack) and ack.message == id and ack.answer != :refused
+  }
+}
+
+// The queue accepted it, it never arrived, and its time is up.
+pub spec fn was_skipped(records: [Record], id: Str, promises: Promises, ended: Moment) -> Bool {
+  was_accepted(records, id)
+    and not was_delivered(records, id)
+    and not is_in_grace(records, id, promises, ended)
+}
+
+pub spec fn has_one_copy(records: [Record], id: Str) -> Bool {
+  every one in records, other in records {
+    if one is :delivery(a) and other is :delivery(b) and a.message == id and b.message == id {
+      is_same_copy(a, b)
+    }
+  }
+}
+
+// A copy was delivered more than `margin` microseconds after a commit that covers it was accepted.
+pub spec fn is_replayed_after_commit(records: [Record], id: Str, margin: Int) -> Bool {
+  any record in records, position in 0..records.size {
+    record is :delivery(delivery)
+      and delivery.message == id
+      and records[position] is :commit(commit)
+      and commit.answer == :accepted
+      and covers(records, position, delivery)
+      and delivery.at.micros() > commit.ended.micros() + margin
+  }
+}
+
+pub spec fn is_fair_to_commits(fate: Fate, records: [Record], id: Str, promises: Promises) -> Bool {
+  opaque
+  transit = promises.transit.micros()
+  relies_on_commits = promises.done_when == :acknowledged and not has_ack(records, id)
+  (if was_read_and_committed(records, id) { fate is :delivered | :duplicated | :phantom })
+    and (if relies_on_commits and fate is :delivered | :duplicated {
+      was_read_and_committed(records, id)
+    })
+    and (if is_replayed_after_commit(records, id, transit + promises.clock_skew.micros()) {
+      fate is :duplicated | :phantom
+    })
+    and if relies_on_commits and has_one_copy(records, id) and fate == :duplicated {
+      is_replayed_after_commit(records, id, transit)
+    }
+}
