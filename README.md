@@ -34,8 +34,9 @@ a was lost
 ```
 
 `ended` is when the consumers stopped listening. [demo/main.stet](demo/main.stet) audits a log in
-JSON Lines, with keys, acknowledgments and a handover. 400,000 records take about half a second. But
-the time can grow with the square of one message's deliveries, so 100,000 of those may take minutes.
+JSON Lines, with keys, acknowledgments and a handover. 400,000 records take about half a second,
+with acks or with commits. But the time can grow with the square of one message's deliveries, so
+100,000 of those may take minutes.
 
 ## Records
 They may come in any order. An `answer` is `:accepted`, `:refused` or, for a timeout or a crash,
@@ -44,14 +45,60 @@ They may come in any order. An `answer` is `:accepted`, `:refused` or, for a tim
 | Record | Fields | |
 |-|-|-|
 | `Send` | `message`, `producer`, `key?`, `started`, `ended`, `answer` | A retry is another Send of the same message. |
-| `Delivery` | `message`, `consumer`, `at`, `partition?`, `place_in_batch?`, `receipt?` | Equal times show no order, so number the deliveries of a batch. `receipt` is the queue's tag for the delivery. |
+| `Delivery` | `message`, `consumer`, `at`, `partition?`, `place_in_batch?`, `receipt?`, `offset?` | Equal times show no order, so number the deliveries of a batch. `receipt` is the queue's tag for the delivery, and `offset` is the message's place in its partition. |
 | `Ack` | `message`, `consumer`, `started`, `ended`, `answer`, `receipt?` | It's of that consumer's latest delivery of the message, at or before `started`. With a `receipt`, it's of the latest that had that receipt, so receipts may be reused. A negative acknowledgment is `:refused`. |
+| `Commit` | `consumer`, `partition`, `offset`, `started`, `ended`, `answer` | `offset` is that of the next message to read. See Commits, below. |
 | `Assignment` | `consumer`, `partition`, `from`, `until?` | `until` is when it gave the partition up, or crashed. Log a renewed lease as one assignment. |
 
 `audit` fails with a `BadRecord`, which has the record's `position` and the `problem`, if a record
 ends before it starts, a message changes its key, or an ack follows no delivery to its consumer
-(with its receipt, if it has one). If one consumer per partition is promised, each delivery must name
-a partition that some assignment does.
+(with its receipt, if it has one). If one consumer per partition is promised, each delivery must
+name a partition that some assignment does. Once the list has a commit, each delivery must have a
+partition and an offset, or the problem is `:no_offset`.
+
+## Commits
+If your consumers commit offsets, give each delivery its partition and offset, log each commit as it
+happens, and audit with `done_when: :acknowledged`. A commit that covers nothing is no error.
+
+```stet
+records: List<Record> = [
+  :send(Send { message: "a", producer: "p", started: at(0), ended: at(1), answer: :accepted }),
+  :send(Send { message: "b", producer: "p", started: at(2), ended: at(3), answer: :accepted }),
+  :delivery(Delivery { message: "a", consumer: "c", at: at(10), partition: "x", offset: 0 }),
+  :delivery(Delivery { message: "b", consumer: "c", at: at(10), partition: "x", offset: 1 }),
+  :commit(Commit {
+    consumer: "c",
+    partition: "x",
+    offset: 2,  // The next to read, so this covers both.
+    started: at(20),
+    ended: at(21),
+    answer: :accepted,
+  }),
+]
+
+promises = Promises { delivery: :exactly_once, done_when: :acknowledged, grace: 1s }
+```
+
+In JSON, its `type` is `commit`. A *copy* is one message at one partition and offset. A replay
+delivers the same copy again, and a producer's retry may make another.
+
+1. A commit *covers* each copy in its partition, with a lower offset than its own, that its own
+   consumer received at or before its start. A refused commit covers nothing.
+2. Only one commit *counts* for a copy: the accepted one that ended first or, if none was accepted,
+   the timed-out one that did. A tie goes to the first in the list. Even that one doesn't count if an
+   accepted ack of a delivery of that copy ended no later.
+3. A commit that counts is as good as an ack, with its answer and times, of its consumer's latest
+   delivery of that copy at or before its start. What's said of acks below goes for it too. So a
+   replay after an accepted commit is a duplicate, and so are two copies with accepted commits.
+4. It's in the history of each message that it counts for, once. It's in no other history, and
+   prolongs no other message's grace.
+5. Offsets and commits have no bearing on order, or on who holds a partition.
+
+There are two limits:
+
+- **A lower commit takes nothing back,** so a replay after a deliberate rewind is a duplicate.
+- **Two consumers that both commit one copy** don't make a duplicate by that alone. It looks just
+  like a consumer that got its partition back.
 
 ## Promises
 | Field | Default | Meaning |
@@ -139,6 +186,15 @@ no code with the audit.
   to be acknowledged, it must also have arrived again after an ack was accepted, allowing for
   skew and `transit`, or have accepted acks of two different deliveries. A message with accepted acks
   of two different receipts is always duplicated, or else a phantom.
+- **Commits.** Fates, duplicates and histories follow rules 1 to 4 under Commits. A message that a
+  consumer received and then committed past is never pending, lost, uncertain or refused, unless the
+  commit was refused. A message that has to be acknowledged, and has no ack, is finished in no other
+  way. An accepted message that never arrived is lost once its grace period is over, whatever was
+  committed.
+- **Replays.** A copy that's delivered after an accepted commit of it, by more than the skew and
+  `transit`, makes its message duplicated, or else a phantom. A message that has to be acknowledged,
+  and has one copy and no acks, is duplicated only if it was delivered more than `transit` after
+  such a commit.
 - **Findings.** A sent message has a finding of loss, duplicate or phantom exactly when it has that
   fate, with the right cause or origin, and it has at most one. A delivery of a message that nobody
   sent is a violation.
@@ -155,11 +211,11 @@ no code with the audit.
 - **Promises.** A finding is in `violations` if the promises forbid it, and otherwise in
   `tolerated`.
 - **Evidence.** Each entry is the record at its position, and they're in order of time. A message's
-  `history` has each of its records once and no others, and so does the evidence of a loss, a
-  duplicate or a phantom. An overtaking cites a send and a delivery of each message, among them the
-  accepted send and the early delivery that prove it. A shared partition cites the two assignments,
-  with any delivery after `ended` that it takes to show the clash. A wrong consumer cites the
-  delivery, with nothing else but assignments of its partition.
+  `history` has each of its records and each commit that counts for it, once, and no others. So does
+  the evidence of a loss, a duplicate or a phantom. An overtaking cites a send and a delivery of
+  each message, among them the accepted send and the early delivery that prove it. A shared
+  partition cites the two assignments, with any delivery after `ended` that it takes to show the
+  clash. A wrong consumer cites the delivery, with nothing else but assignments of its partition.
 
 The proofs assume that memory doesn't run out, and that Stet's library does what it claims.
 
@@ -167,7 +223,8 @@ The proofs assume that memory doesn't run out, and that Stet's library does what
 - **That the rules suit a real queue.** The proofs show that a report follows from the records by
   the rules above. That those rules never accuse a queue which kept its promises is tested, on a
   simulated one with several partitions, timeouts, retries, handovers, receipts, skewed clocks and
-  deliveries that take up to `transit`.
+  deliveries that take up to `transit`. It also runs with commits, where it replays what wasn't
+  committed and gives partitions back to earlier consumers.
 - **Close calls in order,** where the two sends, or the two deliveries, are within the skew of each
   other (plus `transit`, for deliveries), and more than one clock logged those messages' sends, or
   their deliveries. One that's reported is proved to be real. Which ones are reported is tested, and
@@ -178,6 +235,6 @@ The proofs assume that memory doesn't run out, and that Stet's library does what
 - That an overtaking or a partition finding isn't repeated, and the order of a report's messages.
 - A report's methods and text, JSON, and speed.
 
-The tests have examples at each boundary, runs of 400,000 records or more, and a slow model that's compared
-on 20,000 random logs, a quarter of them with records changed or dropped. That an allowance isn't
-negative is checked at run time, when the `Promises` are made.
+The tests have examples at each boundary, runs of 400,000 records or more, and a slow model that's
+compared on over 30,000 random logs, some with commits, and some with records changed or dropped.
+That an allowance isn't negative is checked at run time, when the `Promises` are made.
