@@ -59,8 +59,6 @@ proof fn late_replay_is_a_repeat(records: [Record], id: Str, promises: Promises)
         arrives_before(records, earlier, later)
           and was_confirmed_before(records, earlier, delivery, promises)
       }
-
-      prove any earlier in 0..records.size { is_repeat_of(records, earlier, later, promises) }
     }
   }
 }

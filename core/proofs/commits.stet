@@ -28,10 +28,6 @@ proof fn leader_is_first(
   claim counted.cover.is_drawn_from(records)
   claim rules.is_first_to_cover(records, counted.cover.position, own.record)
   claim rules.is_latest_reached(records, records[counted.cover.position], own.position)
-
-  prove every logged in life.deliveries {
-    is_least(covers[logged.position], logged.record, records)
-  }
 }
 
 proof fn first_is_leader(
@@ -50,10 +46,6 @@ proof fn first_is_leader(
     and cover.position == position
     and cover.is_drawn_from(records)
     and Counted { cover, delivery: index }.leads(life, covers, life.deliveries.size)
-
-  prove every logged in life.deliveries {
-    is_least(covers[logged.position], logged.record, records)
-  }
 }
 
 pub proof fn holds_of_log(
@@ -87,9 +79,5 @@ pub proof fn holds_of_log(
     }
   } by {
     first_is_leader(position, index, life, id, records, covers)
-    if covers[life.deliveries[index].position] is some(cover) {
-      acked_alike(life, id, records, life.deliveries[index].record, cover.ended)
-      prove Counted { cover, delivery: index }.counts(life, covers)
-    }
   }
 }
