@@ -1,7 +1,10 @@
 # Notes
 
 ## Open questions about the spec
-None.
+- Should a `Send` be able to carry its producer's sequence number? By the words of the ticket for
+  `producers_wait`, two sends that both run from 5 to 5 each count as sent after the other, so a
+  queue would be accused whichever it delivered first. Rules 4 and 5 outrank that, and such a pair
+  shows no order. A swap of the two can't be found unless the records say which was sent first.
 
 ## Rules that must always hold
 1. A message isn't called lost unless the queue said that it had accepted it. A send with an
@@ -18,6 +21,9 @@ None.
 9. A commit never finishes a message that its own consumer hadn't received. An accepted message that
    the consumers skipped is lost once its grace is over, however far they committed.
 10. A queue that kept its promises isn't accused for replaying what wasn't yet committed.
+11. `producers_wait` changes no fate, and no finding other than an overtaking.
+12. A message that's reported as overtaken without `producers_wait` is reported as overtaken with it
+    too, though perhaps by another message.
 
 ## Other rules
 - The caller chooses whether a message is consumed once delivered or once acknowledged, with
@@ -53,12 +59,16 @@ None.
   timed-out send may land at any later time.
 - Under at-most-once without deduplication, a message that may have landed twice isn't overtaken,
   since the first copy may have been dropped. That holds even if it was retried after it arrived.
+- With `producers_wait`, a send that starts at the very time that an accepted send by the same
+  producer ended was sent after it, unless both took no time. That has to hold, or the send has to
+  start later, for every send of a retried message, refused ones aside.
 - Clock skew isn't applied between two sends of one producer, or between one consumer's deliveries
   and acks. For order it's applied even there, if another clock has a record of the later event
   within the skew. For order between deliveries, `transit` is added wherever skew is applied.
 - For order, a message has one acceptance and one first delivery, the earliest by the clocks. So an
   overtaking within the skew (plus `transit`, for deliveries) is passed over if it takes a later
-  record to show it.
+  record to show it. If two producers' acceptances tie, each counts with `producers_wait`, and
+  without it only that of the first producer by name.
 - Partitions are audited only if one consumer per partition is promised. Skew is added to
   `handover`.
 - `handover` limits each assignment, and not the total time that a partition is shared.
