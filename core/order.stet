@@ -71,7 +71,6 @@ fn passages_of(lives: Map<Text, Life>, records: [Record], promises: Promises) ->
 
 // For each passage, the index of one that overtook it, if any did.
 fn overtakers_of(passages: [Passage], promises: Promises) -> List<Int?> {
-  proved require every passage in passages { passage.offered.place_in_batch == 0 }
   claim are_real(result, passages, promises)
   claim every index, first in passages {
     every second in passages {
@@ -141,7 +140,7 @@ fn sort_arrivals(passages: [Passage], edit arrivals: List<Int>) {
 
   arrivals.sort_by(index => {
     passage = passages[index]
-    (passage.received.at, passage.received.place_in_batch, passage.id[..])
+    (passage.received.at, passage.received.place, passage.id[..])
   })
 }
 
@@ -155,7 +154,6 @@ fn sweep(
 ) {
   proved require are_real(overtakers, passages, promises) and are_in_order(passages, arrivals)
   proved require every i in arrivals, j in arrivals { passages[i].key == passages[j].key }
-  proved require every passage in passages { passage.offered.place_in_batch == 0 }
   claim are_real(overtakers, passages, promises) and keeps(overtakers, old overtakers)
   claim are_found(overtakers, passages, arrivals, pairs, promises)
 
@@ -199,7 +197,9 @@ fn sweep(
       Passage { offered, received, .. } = passages[next]
       if pairs.share_producer and offered.is_contested { continue }
       edit last = last_sent.get_or_insert(pairs.group(offered.clock, received.clock), next)
-      if offered.at > passages[last].offered.at { last = next }
+      if (offered.at, offered.place) > (passages[last].offered.at, passages[last].offered.place) {
+        last = next
+      }
     }
 
     prove every at in 0..arrivals.size {

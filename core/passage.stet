@@ -11,7 +11,7 @@ pub data Mark {
   position: Int,
   clock: Text,  // The producer or consumer that logged it.
   at: Moment,
-  place_in_batch: Int = 0,
+  place: Int,  // Orders the marks that one clock gave the same time.
 
   // This is the earliest of its kind by the clocks, but one from another clock may really be.
   is_contested: Bool = false,
@@ -36,15 +36,16 @@ pub fn Passage.of(id: Str, life: Life, promises: Promises) -> Passage? {
   if life.phantom_origin(promises) is not none { return none }
   sends = life.sends.filter(send => send.record.may_have_landed())
   key = try (try sends.first()).record.key
-  offered = try earliest(sends.map(start_mark), promises.clock_skew)
+  offered = try earliest(sends.map(send => start_mark(send, promises)), promises.clock_skew)
   received = try earliest(life.deliveries.map(delivery_mark), promises.delivery_margin())
 
   // A queue that may lose messages might drop the accepted copy and deliver a later one.
   may_be_later_copy =
     sends.size > 1 and promises.delivery.may_lose and not promises.deduplicates_sends
-  answers = sends.filter(send => send.record.answer == :accepted).map(end_mark)
+  answers =
+    sends.filter(send => send.record.answer == :accepted).map(send => end_mark(send, promises))
   prove every send in life.sends {
-    if send.record.answer == :accepted { sends.has(send) and answers.has(end_mark(send)) }
+    if send.record.answer == :accepted { sends.has(send) and answers.has(end_mark(send, promises)) }
   }
 
   prove sends.size == life.sends.count(send => send.record.answer != :refused)
@@ -66,11 +67,7 @@ fn Mark.precedes(self, later: Mark, margin: Allowance) -> Bool {
 
 // Times from two clocks have to differ by more than `margin`.
 pub fn Mark.is_before(self, later: Mark, margin: Allowance, is_one_clock: Bool) -> Bool {
-  if is_one_clock {
-    (@at, @place_in_batch) < (later.at, later.place_in_batch)
-  } else {
-    later.at - @at > margin
-  }
+  if is_one_clock { (@at, @place) < (later.at, later.place) } else { later.at - @at > margin }
 }
 
 fn earliest(marks: [Mark], margin: Allowance) -> Mark? {
@@ -84,29 +81,34 @@ fn earliest(marks: [Mark], margin: Allowance) -> Mark? {
     any mark in marks { mark.clock != first.clock }
   }
 
-  first = try marks.min_by(mark => (mark.at, mark.clock[..], mark.place_in_batch))
+  first = try marks.min_by(mark => (mark.at, mark.clock[..], mark.place))
   is_contested = marks.any(mark => mark.clock != first.clock and not first.precedes(mark, margin))
   Mark { ..first, is_contested }
 }
 
-fn start_mark(send: Logged<Send>) -> Mark {
-  Mark { position: send.position, clock: send.record.producer, at: send.record.started }
+// In one tick of its clock, a producer that waits first ends a send that began earlier, then makes
+// any that take no time, and last starts one that ends later. Those are places -1, 0 and 1. Nothing
+// shows the order of the sends in the middle.
+fn start_mark(send: Logged<Send>, promises: Promises) -> Mark {
+  Send { producer, started, ended, .. } = send.record
+  place = if promises.producers_wait and started < ended { 1 } else { 0 }
+  Mark { position: send.position, clock: producer, at: started, place }
 }
 
-fn end_mark(send: Logged<Send>) -> Mark { Mark { ..start_mark(send), at: send.record.ended } }
+fn end_mark(send: Logged<Send>, promises: Promises) -> Mark {
+  start = start_mark(send, promises)
+  Mark { ..start, at: send.record.ended, place: -start.place }
+}
 
 fn delivery_mark(logged: Logged<Delivery>) -> Mark {
   Delivery { consumer, at, place_in_batch, .. } = logged.record
-  Mark { position: logged.position, clock: consumer, at, place_in_batch }
+  Mark { position: logged.position, clock: consumer, at, place: place_in_batch }
 }
 
 // The claims above are written in these terms.
 
 pub spec fn Mark.is_copy_of(self, mark: Mark) -> Bool {
-  @position == mark.position
-    and @clock == mark.clock
-    and @at == mark.at
-    and @place_in_batch == mark.place_in_batch
+  @position == mark.position and @clock == mark.clock and @at == mark.at and @place == mark.place
 }
 
 // It's no later than the other mark. Unless it's contested, it's surely before one of another
@@ -114,7 +116,7 @@ pub spec fn Mark.is_copy_of(self, mark: Mark) -> Bool {
 pub spec fn Mark.leads(self, other: Mark, margin: Allowance) -> Bool {
   @at <= other.at
     and if @clock == other.clock {
-      @at < other.at or @place_in_batch <= other.place_in_batch
+      @at < other.at or @place <= other.place
     } else {
       @is_contested or other.at - @at > margin
     }
@@ -135,12 +137,12 @@ pub spec fn Passage.summarizes(self, life: Life, promises: Promises) -> Bool {
       }
     })
     and (any send in life.sends {
-      send.record.answer != :refused and @offered.is_copy_of(start_mark(send))
+      send.record.answer != :refused and @offered.is_copy_of(start_mark(send, promises))
     })
     and (every send in life.sends {
       send.record.key == some(@key)
         and (send.record.answer == :refused
-          or @offered.leads(start_mark(send), promises.clock_skew))
+          or @offered.leads(start_mark(send, promises), promises.clock_skew))
     })
     and (any delivery in life.deliveries { @received.is_copy_of(delivery_mark(delivery)) })
     and (every delivery in life.deliveries {
@@ -148,7 +150,7 @@ pub spec fn Passage.summarizes(self, life: Life, promises: Promises) -> Bool {
     })
     and if @accepted is some(mark) {
       not may_drop_first_copy(life, promises) and any send in life.sends {
-        send.record.answer == :accepted and mark.is_copy_of(end_mark(send))
+        send.record.answer == :accepted and mark.is_copy_of(end_mark(send, promises))
       }
     }
 }
@@ -171,7 +173,9 @@ pub spec fn Passage.is_drawn_from(self, records: [Record], promises: Promises) -
   not rules.is_phantom(records, @id, promises)
     and records.get(@offered.position) is some(:send(offer))
     and rules.may_land(:send(offer), @id)
-    and @offered.is_copy_of(start_mark(Logged { position: @offered.position, record: offer }))
+    and @offered.is_copy_of(
+      start_mark(Logged { position: @offered.position, record: offer }, promises)
+    )
     and records.get(@received.position) is some(:delivery(arrival))
     and arrival.message == @id
     and @received.is_copy_of(delivery_mark(Logged {
@@ -182,7 +186,10 @@ pub spec fn Passage.is_drawn_from(self, records: [Record], promises: Promises) -
       if record is :send(send) and send.message == @id {
         send.key == some(@key)
           and (send.answer == :refused
-            or @offered.leads(start_mark(Logged { position, record: send }), promises.clock_skew))
+            or @offered.leads(
+              start_mark(Logged { position, record: send }, promises),
+              promises.clock_skew,
+            ))
       }
     })
     and (every position, record in records {
@@ -198,7 +205,7 @@ pub spec fn Passage.is_drawn_from(self, records: [Record], promises: Promises) -
         and records.get(mark.position) is some(:send(send))
         and send.message == @id
         and send.answer == :accepted
-        and mark.is_copy_of(end_mark(Logged { position: mark.position, record: send }))
+        and mark.is_copy_of(end_mark(Logged { position: mark.position, record: send }, promises))
     }
 }
 

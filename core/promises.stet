@@ -22,6 +22,10 @@ pub data Promises {
   // Messages that share a key are first delivered in the order that they were sent.
   order_within_key: Bool = false,
 
+  // Each producer waits for the answer to one send before it starts another. So a send that starts
+  // just as the same producer's accepted send ends came after it, unless both took no time.
+  producers_wait: Bool = false,
+
   // A partition is assigned to one consumer at a time, and only that one gets its messages.
   one_consumer_per_partition: Bool = false,
 

@@ -315,6 +315,23 @@ fn World.precedes_all(self, event: Event, later: [Event], margin: Int) -> Bool {
       and later.all(other => other.by == event.by or other.from > first.from + margin))
 }
 
+// With `producers_wait`, whether `later` began just as `accepted` ended, and can't have come first.
+fn World.follows_at_once(self, accepted: Event, later: Event) -> Bool {
+  @promises.producers_wait
+    and later.by == accepted.by
+    and later.from == accepted.until
+    and later.until != accepted.from
+}
+
+// Whether some of the sends began just as `accepted` ended, and the rest surely after.
+fn World.are_back_to_back(self, accepted: Event, sends: [Event]) -> Bool {
+  sends.any(later => @follows_at_once(accepted, later))
+    and sends.all(
+      later => @follows_at_once(accepted, later)
+        or later.from > accepted.until + (if later.by == accepted.by { 0 } else { @skew })
+    )
+}
+
 fn World.key(self, id: Str) -> Text? { (try @of(:send, id).first()).key }
 
 fn World.overtook(self, second: Str, first: Str) -> Bool {
@@ -327,10 +344,12 @@ fn World.overtook(self, second: Str, first: Str) -> Bool {
   }
 
   accepted_sends = @of(:send, first).filter(event => event.answer == :accepted)
-  accepted = accepted_sends.min_by(event => (event.until, event.by[..])) else return false
+  accepted =
+    accepted_sends.min_by(event => (event.until, event.by[..], event.from)) else return false
   deliveries = @of(:delivery, second)
   arrival = deliveries.min_by(event => (event.from, event.by[..], event.place)) else return false
-  @precedes_all(accepted, @live_sends(second), @skew)
+  sends = @live_sends(second)
+  (@precedes_all(accepted, sends, @skew) or @are_back_to_back(accepted, sends))
     and @precedes_all(arrival, @of(:delivery, first), @skew + @transit)
 }
 
@@ -523,6 +542,31 @@ test "the audit agrees with the model, on logs with commits" {
   }
 
   expect changed > 500
+}
+
+// Moves the sends into a few milliseconds, where one often starts just as another ends.
+fn World.crowd_sends(edit self, edit rng: random.Rng) {
+  for edit event in @events {
+    if event.kind != :send { continue }
+    event.from = rng.below(3)
+    event.until = event.from + rng.below(2)
+  }
+}
+
+test "the audit agrees with the model, when producers wait" {
+  set_time_limit(120s)
+  var rng = random.new(5), changed = 0
+  for _ in 0..10_000 {
+    var world = draw_world(edit rng)
+    world.crowd_sends(edit rng)
+    rng.shuffle(edit world.events)
+    before = world.expected()
+    world.promises.producers_wait = true
+    _ = compare(world)
+    if world.expected() != before { changed += 1 }
+  }
+
+  expect changed > 100
 }
 
 test "the audit agrees with the model, in whatever order the records come" (seed: u64) {

@@ -11,9 +11,7 @@ spec fn are_real(overtakers: [Int?], passages: [Passage], promises: Promises) ->
 
 spec fn cover(passages: [Passage], records: [Record], promises: Promises) -> Bool {
   (every passage in passages {
-    passage.is_drawn_from(records, promises)
-      and passage.is_exact(records, promises)
-      and passage.offered.place_in_batch == 0
+    passage.is_drawn_from(records, promises) and passage.is_exact(records, promises)
   })
     and every id: Text {
       if is_judged_for_order(records, id, promises) {
@@ -34,8 +32,8 @@ spec fn share_key(passages: [Passage], arrivals: [Int], key: Str) -> Bool {
 spec fn are_in_order(passages: [Passage], arrivals: [Int]) -> Bool {
   (every index in arrivals { 0 <= index < passages.size })
     and every j in 0..arrivals.size, i in 0..j {
-      (passages[arrivals[i]].received.at, passages[arrivals[i]].received.place_in_batch)
-        <= (passages[arrivals[j]].received.at, passages[arrivals[j]].received.place_in_batch)
+      (passages[arrivals[i]].received.at, passages[arrivals[i]].received.place)
+        <= (passages[arrivals[j]].received.at, passages[arrivals[j]].received.place)
     }
 }
 
@@ -94,7 +92,8 @@ spec fn are_last_sent(
     and every at in 0..count {
       if pairs.group_of(passages[arrivals[at]]) is some(group) {
         last_sent.get(group) is some(last)
-          and passages[arrivals[at]].offered.at <= passages[last].offered.at
+          and (passages[arrivals[at]].offered.at, passages[arrivals[at]].offered.place)
+            <= (passages[last].offered.at, passages[last].offered.place)
       }
     }
 }

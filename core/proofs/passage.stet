@@ -15,7 +15,6 @@ pub proof fn summary_holds_of_log(
   require life.describes(passage.id, records), passage.summarizes(life, promises)
   claim passage.is_drawn_from(records, promises)
   claim passage.is_exact(records, promises)
-  claim passage.offered.place_in_batch == 0
 
   phantom_is_right(life, passage.id, records, promises)
   later_copy_alike(life, passage.id, records, promises)
