@@ -37,6 +37,7 @@ pub fn find(lives: Map<Text, Life>, records: [Record], promises: Promises) -> Li
   for index, overtaker in overtakers {
     first = passages[index]
     second = passages[overtaker else continue]
+    if findings.last()?.anomaly is some(:overtaking(last, _)) and last == first.id { continue }
     accepted = first.accepted else panic("only an accepted message can be overtaken")
     marks = [accepted, second.offered, second.received, first.received]
     evidence = cite(records, marks.map(mark => mark.position))
@@ -48,6 +49,7 @@ pub fn find(lives: Map<Text, Life>, records: [Record], promises: Promises) -> Li
   findings
 }
 
+// A message has one passage, or several in a row if its earliest acceptances tie.
 fn passages_of(lives: Map<Text, Life>, records: [Record], promises: Promises) -> List<Passage> {
   proved require describe_all(lives, records) and every _, life in lives { life.has_one_key() }
   claim cover(result, records, promises)
@@ -63,7 +65,9 @@ fn passages_of(lives: Map<Text, Life>, records: [Record], promises: Promises) ->
     proof overtaking_has_order(life, id, records, promises)
     passage = Passage.of(id, life, promises) else continue
     proof summary_holds_of_log(passage, life, records, promises)
+    twins = passage.twins(life, promises)
     passages.push(passage)
+    passages.append(twins)
   }
 
   passages

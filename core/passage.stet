@@ -54,6 +54,20 @@ pub fn Passage.of(id: Str, life: Life, promises: Promises) -> Passage? {
   Passage { id, key, offered, accepted, received }
 }
 
+// Another producer may have had the message accepted at the very same time. If it waits, it may
+// have started its next send then too, which only its own acceptance shows. So each such acceptance
+// gets a copy of the passage.
+pub fn Passage.twins(self, life: Life, promises: Promises) -> List<Passage> {
+  if not promises.producers_wait { return [] }
+  first = @accepted else return []
+  tied = life.sends.filter(send => {
+    Send { answer, ended, producer, .. } = send.record
+    answer == :accepted and ended == first.at and producer != first.clock
+  })
+
+  tied.map(send => Passage { ..self, accepted: end_mark(send, promises) })
+}
+
 pub fn Passage.overtakes(self, other: Passage, promises: Promises) -> Bool {
   accepted = other.accepted else return false
   @key == other.key

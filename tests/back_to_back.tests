@@ -98,6 +98,20 @@ test "a send that shows no order doesn't hide one that does" {
     == [:overtaking("a", "c")]
 }
 
+test "if two producers had a message accepted at one time, either's next send comes after it" {
+  both: List<Record> = [send("a", 0, 5), send("a", 0, 5, producer: "p2")]
+  promises = each(waiting, skewed)
+  by_p1 = run(both + [send("b", 5, 9)] + b_arrives_first, promises, ended)
+  expect cited(by_p1.violations) == [(:overtaking("a", "b"), [0, 2, 3, 4])]
+  by_p2 = run(both + [send("b", 5, 9, producer: "p2")] + b_arrives_first, promises, ended)
+  expect cited(by_p2.violations) == [(:overtaking("a", "b"), [1, 2, 3, 4])]
+
+  // Where both acceptances show it, it's reported once, just as it is without the setting.
+  later = both + [send("b", 10, 11)] + b_arrives_first
+  expect found(later, promises) == a_by_b
+  expect run(later, promises, ended) == run(later, not_waiting, ended)
+}
+
 test "each of 100 swaps is found among 2,000 messages" {
   var records = List.filled_by(2000, i => send("m{i}", 2 * i, 2 * i + 2))
   for turn in 0..2000 {

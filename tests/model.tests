@@ -344,12 +344,17 @@ fn World.overtook(self, second: Str, first: Str) -> Bool {
   }
 
   accepted_sends = @of(:send, first).filter(event => event.answer == :accepted)
-  accepted =
-    accepted_sends.min_by(event => (event.until, event.by[..], event.from)) else return false
+  accepted = accepted_sends.min_by(event => (event.until, event.by[..])) else return false
   deliveries = @of(:delivery, second)
   arrival = deliveries.min_by(event => (event.from, event.by[..], event.place)) else return false
   sends = @live_sends(second)
-  (@precedes_all(accepted, sends, @skew) or @are_back_to_back(accepted, sends))
+  answers = if @promises.producers_wait {
+    accepted_sends.filter(event => event.until == accepted.until)
+  } else {
+    [accepted]
+  }
+
+  answers.any(event => @precedes_all(event, sends, @skew) or @are_back_to_back(event, sends))
     and @precedes_all(arrival, @of(:delivery, first), @skew + @transit)
 }
 
