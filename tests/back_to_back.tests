@@ -1,6 +1,7 @@
 // Producers that wait for each answer, and start the next send at once.
-import queueaudit { Anomaly, Promises, Record }
-import ./helpers { at_least_once, cited, deliver, fates, run, send }
+import queueaudit { Anomaly, Answer, Promises, Record }
+import random
+import ./helpers { at_least_once, cited, deliver, fates, ms, run, send }
 
 const waiting = Promises {
   ..at_least_once,
@@ -129,4 +130,50 @@ test "each of 100 swaps is found among 2,000 messages" {
   expect report.violations.map(finding => finding.anomaly)
     == List.filled_by(100, i => Anomaly.overtaking("m{20 * i}", "m{20 * i + 1}"))
   expect found(records, not_waiting) == []
+}
+
+// Two producers send five messages between them, with retries, to a queue that keeps them in order.
+// Times are in tenths of a millisecond until they're logged, so many sends seem to take no time.
+fn honest_run(edit rng: random.Rng) -> List<Record> {
+  var records = List<Record>(), landings = List<(Int, Text)>()
+  for producer in ["p1", "p2"] {
+    clock_error = rng.below(30)
+    var now = 0
+    for _ in 0..6 {
+      id = "m{rng.below(5)}"
+      answer = Answer.all[rng.below(3)]
+      started = now + clock_error
+      took = 2 + rng.below(10)
+      records.push(send(id, started / 10, (started + took) / 10, answer, producer: producer))
+
+      // A send that timed out may land much later.
+      delay = 1 + rng.below(if answer == :unknown { 50 } else { took - 1 })
+      if answer != :refused { landings.push((now + delay, id)) }
+      now += took
+    }
+  }
+
+  for turn, (_, id) in landings.sorted() { records.push(deliver(id, 100 + turn)) }
+  rng.shuffle(edit records)
+  records
+}
+
+test "a queue that keeps order isn't accused, however coarse its producers' clocks" {
+  var rng = random.new(1), caught = 0
+  for _ in 0..5000 {
+    var records = honest_run(edit rng)
+    expect run(records, skewed, ended).violations == []
+
+    // The ties do count: if the queue delivers backward, the setting finds more.
+    for edit record in records {
+      if edit record is :delivery(delivery) { delivery.at = ms(1000 - delivery.at.ms()) }
+    }
+
+    if found(records, skewed).size
+        > found(records, Promises { ..skewed, producers_wait: false }).size {
+      caught += 1
+    }
+  }
+
+  expect caught > 500
 }

@@ -1,7 +1,7 @@
 // Compares the audit with a slow model that looks at every pair of records.
 import queueaudit {
-  Anomaly, Answer, BadRecord, Cause, Completion, Fate, Guarantee, Origin, Problem, Promises, Record,
-  Report,
+  Anomaly, Answer, BadRecord, Cause, Completion, Fate, Finding, Guarantee, Origin, Problem,
+  Promises, Record, Report,
 }
 import random
 import ./helpers { ack, assign, commit, deliver, run, send }
@@ -572,6 +572,27 @@ test "the audit agrees with the model, when producers wait" {
   }
 
   expect changed > 100
+}
+
+fn other_findings(findings: [Finding]) -> List<Finding> {
+  findings.filter(finding => finding.anomaly is not :overtaking(_, _))
+}
+
+test "`producers_wait` changes nothing but overtakings, and clears no overtaken message" {
+  set_time_limit(120s)
+  var rng = random.new(6)
+  for turn in 0..10_000 {
+    var world = draw_world(edit rng)
+    world.crowd_sends(edit rng)
+    if turn % 3 == 0 { world.add_commits(edit rng) }
+    records = world.events.map(event => event.record())
+    before = run(records, world.promises, world.ended)
+    after = run(records, Promises { ..world.promises, producers_wait: true }, world.ended)
+    expect after.messages == before.messages
+    expect other_findings(after.violations) == other_findings(before.violations)
+    expect other_findings(after.tolerated) == other_findings(before.tolerated)
+    expect Set.of(actual(after)).has_all(Set.of(actual(before)))
+  }
 }
 
 test "the audit agrees with the model, in whatever order the records come" (seed: u64) {
