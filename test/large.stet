@@ -121,6 +121,53 @@ fn audit_commits() {
   if not retried.is_clean() or retried.count(:duplicated) != 1 { panic("copies were misjudged") }
 }
 
+// One producer starts each send as the last one ends, and the queue swaps each pair.
+fn back_to_back() -> List<Record> {
+  var records = List<Record>()
+  records.push(:assignment(Assignment { consumer: "c", partition: "q", from: Moment.epoch() }))
+  for number in 0..size {
+    message = "m{number}"
+    started = Moment.from_ms(number)
+    ended = started + 1ms
+    at = Moment.from_ms(size + (number ^ 1))
+    records.push(:send(Send {
+      message,
+      producer: "p",
+      key: "k",
+      started,
+      ended,
+      answer: :accepted,
+    }))
+
+    records.push(:delivery(Delivery { message, consumer: "c", partition: "q", at }))
+    records.push(:ack(Ack { message, consumer: "c", started: at, ended: at, answer: :accepted }))
+  }
+
+  records
+}
+
+fn audit_waiting_producers() {
+  var records = back_to_back()
+  if not timed_audit("back to back", records).is_clean() { panic("a tie showed order") }
+  swapped = timed_audit("back to back, waiting", records, producers_wait: true)
+  if swapped.violations.size != size / 2 { panic("swaps were miscounted") }
+
+  // As many producers again have m0 accepted just when p does.
+  for number in 0..size {
+    records.push(:send(Send {
+      message: "m0",
+      producer: "p{number}",
+      key: "k",
+      started: Moment.epoch(),
+      ended: Moment.from_ms(1),
+      answer: :accepted,
+    }))
+  }
+
+  tied = timed_audit("tied acceptances, waiting", records, producers_wait: true)
+  if tied.violations.size != size / 2 { panic("tied acceptances were miscounted") }
+}
+
 // Each history should be a send, a delivery and one ack or commit.
 fn expect_delivered(name: Str, records: [Record]) {
   report = timed_audit(name, records)
@@ -131,9 +178,18 @@ fn expect_delivered(name: Str, records: [Record]) {
   }
 }
 
-fn timed_audit(name: Str, records: [Record], transit: Allowance = 0s) -> Report {
+fn timed_audit(
+  name: Str,
+  records: [Record],
+  transit: Allowance = 0s,
+  producers_wait: Bool = false,
+) -> Report {
   start = Clock.monotonic()
-  report = queueaudit.audit(records, Promises { ..promises, transit }, Moment.from_ms(3 * size))
+  report = queueaudit.audit(
+    records,
+    Promises { ..promises, transit, producers_wait },
+    Moment.from_ms(3 * size),
+  )
   Console.print("{name}: {records.size} records in {Clock.monotonic() - start}")
   report
 }
@@ -160,4 +216,5 @@ fn main() {
   if not retried.is_clean() or retried.count(:duplicated) != 1 { panic("retries were misjudged") }
 
   audit_commits()
+  audit_waiting_producers()
 }
