@@ -2,7 +2,7 @@
 import ./life { Life, describe_all }
 import ./passage {
   Passage, is_judged_for_order, overtaking_has_order, overtaking_is_real, plain_overtaking_is_seen,
-  summary_holds_of_log,
+  summary_holds_of_log, twin_holds_of_log,
 }
 import ./promises { Promises }
 import ./records { Record, cite }
@@ -58,7 +58,7 @@ fn passages_of(lives: Map<Text, Life>, records: [Record], promises: Promises) ->
   for id, life in lives {
     invariant every other: Text {
       if is_judged_for_order(records, other, promises) and not _rest.has(other) {
-        any passage in passages { passage.id == other }
+        any passage in passages { passage.id == other and passage.is_exact(records, promises) }
       }
     }
 
@@ -66,6 +66,10 @@ fn passages_of(lives: Map<Text, Life>, records: [Record], promises: Promises) ->
     passage = Passage.of(id, life, promises) else continue
     proof summary_holds_of_log(passage, life, records, promises)
     twins = passage.twins(life, promises)
+    prove every twin in twins { twin.is_drawn_from(records, promises) } by {
+      twin_holds_of_log(twin, passage, life, records, promises)
+    }
+
     passages.push(passage)
     passages.append(twins)
   }

@@ -58,6 +58,8 @@ pub fn Passage.of(id: Str, life: Life, promises: Promises) -> Passage? {
 // have started its next send then too, which only its own acceptance shows. So each such acceptance
 // gets a copy of the passage.
 pub fn Passage.twins(self, life: Life, promises: Promises) -> List<Passage> {
+  claim every twin in result { twin.is_twin_of(self, life, promises) }
+
   if not promises.producers_wait { return [] }
   first = @accepted else return []
   tied = life.sends.filter(send => {
@@ -147,7 +149,7 @@ pub spec fn Passage.summarizes(self, life: Life, promises: Promises) -> Bool {
     })
     and (every send in life.sends {
       if send.record.answer == :accepted and not may_drop_first_copy(life, promises) {
-        @accepted is some(mark) and mark.at <= send.record.ended
+        @accepted is some(mark) and mark.leads(end_mark(send, promises), promises.clock_skew)
       }
     })
     and (any send in life.sends {
@@ -167,6 +169,14 @@ pub spec fn Passage.summarizes(self, life: Life, promises: Promises) -> Bool {
         send.record.answer == :accepted and mark.is_copy_of(end_mark(send, promises))
       }
     }
+}
+
+// It's the same passage, but for which of the message's accepted sends it has.
+pub spec fn Passage.is_twin_of(self, other: Passage, life: Life, promises: Promises) -> Bool {
+  other.accepted is not none and any send in life.sends {
+    send.record.answer == :accepted
+      and self == Passage { ..other, accepted: end_mark(send, promises) }
+  }
 }
 
 pub spec fn has_order(life: Life, promises: Promises) -> Bool {
@@ -238,12 +248,13 @@ pub spec fn Passage.is_exact(self, records: [Record], promises: Promises) -> Boo
           and delivery.consumer != @received.clock
       }
     })
-    and every record in records {
+    and every position, record in records {
       if record is :send(send)
           and send.message == @id
           and send.answer == :accepted
           and not rules.may_be_later_copy(records, @id, promises) {
-        @accepted is some(mark) and mark.at <= send.ended
+        @accepted is some(mark)
+          and mark.leads(end_mark(Logged { position, record: send }, promises), promises.clock_skew)
       }
     }
 }

@@ -10,14 +10,11 @@ spec fn are_real(overtakers: [Int?], passages: [Passage], promises: Promises) ->
 }
 
 spec fn cover(passages: [Passage], records: [Record], promises: Promises) -> Bool {
-  (every passage in passages {
-    passage.is_drawn_from(records, promises) and passage.is_exact(records, promises)
-  })
-    and every id: Text {
-      if is_judged_for_order(records, id, promises) {
-        any passage in passages { passage.id == id }
-      }
+  (every passage in passages { passage.is_drawn_from(records, promises) }) and every id: Text {
+    if is_judged_for_order(records, id, promises) {
+      any passage in passages { passage.id == id and passage.is_exact(records, promises) }
     }
+  }
 }
 
 spec fn keeps(overtakers: [Int?], before: [Int?]) -> Bool {
@@ -120,7 +117,9 @@ proof fn none_is_missed(
   claim rules.reports_every_overtaking(findings, records, promises)
 
   prove every first in passages, second in passages {
-    if rules.was_plainly_overtaken(records, first.id, second.id, promises) {
+    if first.is_exact(records, promises)
+        and second.is_exact(records, promises)
+        and rules.was_plainly_overtaken(records, first.id, second.id, promises) {
       second.overtakes(first, promises)
     }
   } by {

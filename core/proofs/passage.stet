@@ -20,6 +20,18 @@ pub proof fn summary_holds_of_log(
   later_copy_alike(life, passage.id, records, promises)
 }
 
+pub proof fn twin_holds_of_log(
+  twin: Passage,
+  passage: Passage,
+  life: Life,
+  records: [Record],
+  promises: Promises,
+) {
+  require life.describes(passage.id, records), passage.is_drawn_from(records, promises)
+  require twin.is_twin_of(passage, life, promises)
+  claim twin.is_drawn_from(records, promises)
+}
+
 pub proof fn overtaking_is_real(
   first: Passage,
   second: Passage,

@@ -1,6 +1,16 @@
 // What makes an overtaking.
 part of rules
 
+// A producer that waits may start a send just as another ends. But if neither took any time, either
+// may have been first.
+pub spec fn is_sent_before(earlier: Send, later: Send, promises: Promises) -> Bool {
+  is_surely_before(earlier.ended, earlier.producer, later.started, later.producer, promises)
+    or (promises.producers_wait
+      and earlier.producer == later.producer
+      and earlier.ended == later.started
+      and (earlier.started < earlier.ended or later.started < later.ended))
+}
+
 // This send was accepted before any send that could land the other message began, and they share a
 // key.
 pub spec fn is_sent_ahead(records: [Record], earlier: Send, id: Str, promises: Promises) -> Bool {
@@ -9,10 +19,7 @@ pub spec fn is_sent_ahead(records: [Record], earlier: Send, id: Str, promises: P
     and may_have_landed(records, id)
     and every record in records {
       if record is :send(later) and later.message == id and later.answer != :refused {
-        later.key == earlier.key
-          and is_surely_before(
-            earlier.ended, earlier.producer, later.started, later.producer, promises,
-          )
+        later.key == earlier.key and is_sent_before(earlier, later, promises)
       }
     }
 }
