@@ -103,6 +103,15 @@ pub fn audit(records: [Record], promises: Promises, ended: Moment) -> Report fai
       and rules.reports_every_clash(result.violations, records, promises, ended)
   }
 
+  // The queue is never blamed for an order that the producer itself may have used.
+  claim if succeeds {
+    every finding in result.violations + result.tolerated {
+      if finding.anomaly is :overtaking(first, second) {
+        not rules.may_be_sent_in_reverse(records, first, second)
+      }
+    }
+  }
+
   // Every finding comes with the records that show it, and every message with all of its own.
   claim if succeeds {
     every finding in result.violations + result.tolerated {
@@ -190,6 +199,16 @@ pub fn audit(records: [Record], promises: Promises, ended: Moment) -> Report fai
     if rules.was_skipped(records, message.id, promises, ended) { message.fate == :lost }
   } by {
     rules.skipped_is_lost(records, message.id, promises, ended)
+  }
+
+  prove every finding in violations + tolerated {
+    if finding.anomaly is :overtaking(first, second) {
+      not rules.may_be_sent_in_reverse(records, first, second)
+    }
+  } by {
+    if finding.anomaly is :overtaking(first, second) {
+      rules.overtaken_was_sent_first(records, first, second, promises)
+    }
   }
 
   Report { messages, violations, tolerated }

@@ -69,3 +69,57 @@ pub proof fn verdicts_stay_single(verdicts: [Finding], others: [Finding], all: [
   require is_permutation(all, verdicts + others)
   claim repeats_no_verdict(all)
 }
+
+pub proof fn overtaken_was_sent_first(
+  records: [Record],
+  first: Str,
+  second: Str,
+  promises: Promises,
+) {
+  require every record in records { not runs_backward(record) }
+  require was_overtaken(records, first, second, promises)
+  claim not may_be_sent_in_reverse(records, first, second)
+}
+
+// `producers_wait` changes no fate, and the grounds for no finding but an overtaking. Those it only
+// adds to.
+pub proof fn waiting_only_adds_overtakings(
+  records: [Record],
+  id: Str,
+  anomaly: Anomaly,
+  promises: Promises,
+  ended: Moment,
+) {
+  spec waiting = Promises { ..promises, producers_wait: true }
+
+  claim fate_of(records, id, waiting, ended) == fate_of(records, id, promises, ended)
+  claim if is_justified(anomaly, records, promises, ended) {
+    is_justified(anomaly, records, waiting, ended)
+  }
+
+  claim if is_justified(anomaly, records, waiting, ended) and anomaly is not :overtaking(_, _) {
+    is_justified(anomaly, records, promises, ended)
+  }
+
+  prove every position in 0..records.size {
+    copies_used(records, position, waiting) == copies_used(records, position, promises)
+  } by {
+    waiting_uses_no_copy(records, position, promises)
+  }
+
+  prove every delivery: Delivery {
+    copies_sent(records, delivery, waiting) == copies_sent(records, delivery, promises)
+  } by {
+    waiting_sends_no_copy(records, delivery, promises)
+  }
+}
+
+proof fn waiting_uses_no_copy(records: [Record], position: Int, promises: Promises) {
+  claim copies_used(records, position, Promises { ..promises, producers_wait: true })
+    == copies_used(records, position, promises)
+}
+
+proof fn waiting_sends_no_copy(records: [Record], delivery: Delivery, promises: Promises) {
+  claim copies_sent(records, delivery, Promises { ..promises, producers_wait: true })
+    == copies_sent(records, delivery, promises)
+}

@@ -140,6 +140,18 @@ pub spec fn was_plainly_overtaken(
     and are_plainly_received(records, second, first, promises)
 }
 
+// For all that the log shows, the producer may have finished a send of the second message before it
+// began any accepted send of the first.
+pub spec fn may_be_sent_in_reverse(records: [Record], first: Str, second: Str) -> Bool {
+  any one in records {
+    one is :send(early) and may_land(one, second) and every other in records {
+      if other is :send(late) and late.message == first and late.answer == :accepted {
+        late.producer == early.producer and early.ended <= late.started
+      }
+    }
+  }
+}
+
 pub spec fn reports_overtaken(findings: [Finding], id: Str) -> Bool {
   any finding in findings {
     finding.anomaly is :overtaking(overtaken, _) and overtaken == id
