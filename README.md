@@ -108,6 +108,7 @@ There are two limits:
 | `grace` | | How long a message may go unseen. Allow for the backlog and the redelivery timeout. |
 | `deduplicates_sends` | `false` | A producer's retry makes no second copy, so it excuses no duplicate. |
 | `order_within_key` | `false` | Messages with one key are first delivered in the order that they were sent. |
+| `producers_wait` | `false` | Each producer waits for the answer to one send before it starts another. Set it if yours send back to back. |
 | `one_consumer_per_partition` | `false` | One consumer holds a partition at a time, and only that one gets its messages. |
 | `handover` | `0s` | How long a consumer may keep a partition once another has taken it, and how long after giving it up it may still get a message. |
 | `clock_skew` | `0s` | The most by which two clocks may differ. Set it if the test ran on several machines. |
@@ -117,6 +118,11 @@ A redelivery that's logged within `transit` of an accepted ack's end may have le
 it's no duplicate unless its own ack is accepted too. Two consumers' deliveries show no order unless
 they're more than `transit` apart. Between two consumers, the skew is added to both. `transit` has no
 bearing on grace, phantoms or partitions, so allow for it in `grace` and `handover` too.
+
+A send that starts at the very time that another ended usually shows no order. With `producers_wait`,
+it counts as sent after an accepted send by the same producer, so 0 to 5 ms comes before 5 to 9 ms.
+Between two producers, a tie still shows nothing. A retried message has to have all of its sends,
+refused ones aside, come after the other was accepted. The setting bears only on overtakings.
 
 ## The report
 `report.messages` has each sent message's `id`, `history` and `fate`. `report.message(id)` searches
@@ -160,7 +166,11 @@ as an escape, such as `\n` or `\u{1b}`. Fields and JSON keep names as they were 
   acknowledged.
 - **A loss after an ack that timed out.** That ack counts, even if the message was then redelivered,
   handed back and never seen again.
-- **Two kinds of overtaking.** One is a close call, within the skew (plus `transit`, for deliveries),
+- **The order of a producer's overlapping sends.** It isn't judged, and they're no error, even with
+  `producers_wait`.
+- **The order of two sends that both take no time,** at one instant, such as two from 5 to 5 ms. Even
+  a producer that waits may have made either first. If many of yours do, log finer times.
+- **Two other kinds of overtaking.** One is a close call, within the skew (plus `transit`, for deliveries),
   where several clocks logged a message's sends or its deliveries. The other is any of a retried
   message under at-most-once, unless `deduplicates_sends` is set.
 - **A partition that's shared in short leases.** `handover` limits each assignment, so two consumers
@@ -201,9 +211,13 @@ no code with the audit.
 - **Overtakings.** One is reported only between messages that share a key, where the first was
   accepted before any send of the second began, refused sends aside, and both arrived, the second
   before any delivery of the first. Times from different clocks have to differ by more than the
-  skew, and two consumers' deliveries by `transit` on top. Such a message is always reported as
-  overtaken, unless either is a phantom, it was retried under at-most-once without deduplication, or
-  it's a close call (below).
+  skew, and two consumers' deliveries by `transit` on top. With `producers_wait`, one producer's send
+  may also begin just as its accepted one ended, unless both took no time. Such a message is always
+  reported as overtaken, unless either is a phantom, it was retried under at-most-once without
+  deduplication, or it's a close call (below). None is reported if one producer made every accepted
+  send of the first, and had by then ended a send of the second that wasn't refused.
+- **`producers_wait`** changes no fate, and the grounds for no finding but an overtaking. It takes
+  away the grounds for none of those.
 - **Partitions,** if one consumer per partition is promised. A `:wrong_consumer` is reported exactly
   when no assignment covers a delivery. A `:shared_partition` names two consumers' assignments, each
   of which lasted past the other's start by more than `handover` and the skew. Of any two such, the
@@ -224,7 +238,10 @@ The proofs assume that memory doesn't run out, and that Stet's library does what
   the rules above. That those rules never accuse a queue which kept its promises is tested, on a
   simulated one with several partitions, timeouts, retries, handovers, receipts, skewed clocks and
   deliveries that take up to `transit`. It also runs with commits, where it replays what wasn't
-  committed and gives partitions back to earlier consumers.
+  committed and gives partitions back to earlier consumers. A smaller simulation has producers that
+  wait, with clocks so coarse that many sends seem to take no time.
+- **That `producers_wait` leaves the rest of a report exactly as it was,** with the same evidence in
+  the same order, and that a close call that's reported without it is reported with it too.
 - **Close calls in order,** where the two sends, or the two deliveries, are within the skew of each
   other (plus `transit`, for deliveries), and more than one clock logged those messages' sends, or
   their deliveries. One that's reported is proved to be real. Which ones are reported is tested, and
@@ -236,5 +253,6 @@ The proofs assume that memory doesn't run out, and that Stet's library does what
 - A report's methods and text, JSON, and speed.
 
 The tests have examples at each boundary, runs of 400,000 records or more, and a slow model that's
-compared on over 30,000 random logs, some with commits, and some with records changed or dropped.
-That an allowance isn't negative is checked at run time, when the `Promises` are made.
+compared on over 40,000 random logs, some with commits or producers that wait, and some with records
+changed or dropped. That an allowance isn't negative is checked at run time, when the `Promises` are
+made.
