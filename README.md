@@ -119,10 +119,11 @@ it's no duplicate unless its own ack is accepted too. Two consumers' deliveries 
 they're more than `transit` apart. Between two consumers, the skew is added to both. `transit` has no
 bearing on grace, phantoms or partitions, so allow for it in `grace` and `handover` too.
 
-A send that starts at the very time that another ended usually shows no order. With `producers_wait`,
-it counts as sent after an accepted send by the same producer, so 0 to 5 ms comes before 5 to 9 ms.
-Between two producers, a tie still shows nothing. A retried message has to have all of its sends,
-refused ones aside, come after the other was accepted. The setting bears only on overtakings.
+A send that starts at the very time that another ended usually shows no order. With
+`producers_wait`, it counts as sent after an accepted send by the same producer, so 0 to 5 ms comes
+before 5 to 9 ms. Between two producers, a tie still shows nothing. A retried message has to have
+all of its sends, refused ones aside, come after the other was accepted. The setting bears only on
+overtakings.
 
 ## The report
 `report.messages` has each sent message's `id`, `history` and `fate`. `report.message(id)` searches
@@ -168,11 +169,11 @@ as an escape, such as `\n` or `\u{1b}`. Fields and JSON keep names as they were 
   handed back and never seen again.
 - **The order of a producer's overlapping sends.** It isn't judged, and they're no error, even with
   `producers_wait`.
-- **The order of two sends that both take no time,** at one instant, such as two from 5 to 5 ms. Even
-  a producer that waits may have made either first. If many of yours do, log finer times.
-- **Two other kinds of overtaking.** One is a close call, within the skew (plus `transit`, for deliveries),
-  where several clocks logged a message's sends or its deliveries. The other is any of a retried
-  message under at-most-once, unless `deduplicates_sends` is set.
+- **The order of two sends that both take no time,** at one instant, such as two from 5 to 5 ms.
+  Even a producer that waits may have made either first. If many of yours do, log finer times.
+- **Two other kinds of overtaking.** One is a close call, within the skew (plus `transit`, for
+  deliveries), where several clocks logged a message's sends or its deliveries. The other is any of
+  a retried message under at-most-once, unless `deduplicates_sends` is set.
 - **A partition that's shared in short leases.** `handover` limits each assignment, so two consumers
   that both log leases no longer than it can share a partition unreported.
 - **Sharing after the end, by a consumer that gets nothing more.** An assignment with no `until`
@@ -211,13 +212,14 @@ no code with the audit.
 - **Overtakings.** One is reported only between messages that share a key, where the first was
   accepted before any send of the second began, refused sends aside, and both arrived, the second
   before any delivery of the first. Times from different clocks have to differ by more than the
-  skew, and two consumers' deliveries by `transit` on top. With `producers_wait`, one producer's send
-  may also begin just as its accepted one ended, unless both took no time. Such a message is always
-  reported as overtaken, unless either is a phantom, it was retried under at-most-once without
-  deduplication, or it's a close call (below). None is reported if one producer made every accepted
-  send of the first, and had by then ended a send of the second that wasn't refused.
-- **`producers_wait`** changes no fate, and the grounds for no finding but an overtaking. It takes
-  away the grounds for none of those.
+  skew, and two consumers' deliveries by `transit` on top. With `producers_wait`, one producer's
+  send may also begin just as its accepted one ended, unless both took no time. Such a message is
+  always reported as overtaken, unless either is a phantom, it was retried under at-most-once
+  without deduplication, or it's a close call (below). None is reported if one producer made every
+  accepted send of the first, and before starting any of them had ended an unrefused send of the
+  second.
+- **`producers_wait`** changes no fate. It can give grounds for more overtakings, but for no other
+  finding, and it takes away no finding's grounds.
 - **Partitions,** if one consumer per partition is promised. A `:wrong_consumer` is reported exactly
   when no assignment covers a delivery. A `:shared_partition` names two consumers' assignments, each
   of which lasted past the other's start by more than `handover` and the skew. Of any two such, the
@@ -241,7 +243,7 @@ The proofs assume that memory doesn't run out, and that Stet's library does what
   committed and gives partitions back to earlier consumers. A smaller simulation has producers that
   wait, with clocks so coarse that many sends seem to take no time.
 - **That `producers_wait` leaves the rest of a report exactly as it was,** with the same evidence in
-  the same order, and that a close call that's reported without it is reported with it too.
+  the same order, and that each message that's reported as overtaken without it is so with it too.
 - **Close calls in order,** where the two sends, or the two deliveries, are within the skew of each
   other (plus `transit`, for deliveries), and more than one clock logged those messages' sends, or
   their deliveries. One that's reported is proved to be real. Which ones are reported is tested, and
