@@ -181,8 +181,11 @@ as an escape, such as `\n` or `\u{1b}`. Fields and JSON keep names as they were 
 
 ## What's proved
 These hold of every call of `audit`, in terms of the records that it was given. The claims are in
-[queueaudit.stet](queueaudit.stet), and their terms in core/rules.stet and core/rules/, which share
-no code with the audit.
+[queueaudit.stet](queueaudit.stet), apart from those on `producers_wait` in core/proofs/rules.stet.
+Their terms are in core/rules.stet and core/rules/, which share no code with the audit.
+
+A consumer has *finished* with a message once it's delivered or, under `done_when: :acknowledged`,
+once it has an unrefused ack or a commit that counts. One that timed out will do.
 
 - **Refusals.** It ends without a panic. It fails exactly when some record is bad in one of the ways
   listed under Records, and then names a record that has the problem that it gives.
@@ -190,40 +193,49 @@ no code with the audit.
   nothing else gets one. A message that a consumer finished with is never pending, lost, uncertain
   or refused.
 - **Losses.** A message is called lost only if a send of it was accepted, its grace period is over,
-  and no consumer finished with it. So unknown sends alone never make a loss. Refused messages and
-  phantoms aside, one that no consumer finished with is pending exactly while it's within its grace
-  period, even if it was delivered. After that, if it was accepted, it's lost.
+  and no consumer finished with it. So unknown sends alone never make a loss. An unfinished message
+  is pending for just as long as its grace period lasts, and then lost if it was accepted. That's so
+  even if it was delivered, but not if it's refused or a phantom.
 - **Duplicates.** A message is duplicated exactly when it's no phantom and arrived twice. If it has
   to be acknowledged, it must also have arrived again after an ack was accepted, allowing for
   skew and `transit`, or have accepted acks of two different deliveries. A message with accepted acks
   of two different receipts is always duplicated, or else a phantom.
 - **Commits.** Fates, duplicates and histories follow rules 1 to 4 under Commits. A message that a
   consumer received and then committed past is never pending, lost, uncertain or refused, unless the
-  commit was refused. A message that has to be acknowledged, and has no ack, is finished in no other
-  way. An accepted message that never arrived is lost once its grace period is over, whatever was
-  committed.
+  commit was refused. If a message has to be acknowledged and has no ack, only such a commit can
+  finish it. An accepted message that never arrived is lost once its grace period is over, whatever
+  was committed.
 - **Replays.** A copy that's delivered after an accepted commit of it, by more than the skew and
   `transit`, makes its message duplicated, or else a phantom. A message that has to be acknowledged,
   and has one copy and no acks, is duplicated only if it was delivered more than `transit` after
   such a commit.
 - **Findings.** A sent message has a finding of loss, duplicate or phantom exactly when it has that
-  fate, with the right cause or origin, and it has at most one. A delivery of a message that nobody
+  fate, and it has at most one. A phantom has the right origin. A delivery of a message that nobody
   sent is a violation.
-- **Overtakings.** One is reported only between messages that share a key, where the first was
-  accepted before any send of the second began, refused sends aside, and both arrived, the second
-  before any delivery of the first. Times from different clocks have to differ by more than the
-  skew, and two consumers' deliveries by `transit` on top. With `producers_wait`, one producer's
-  send may also begin just as its accepted one ended, unless both took no time. Such a message is
-  always reported as overtaken, unless either is a phantom, it was retried under at-most-once
-  without deduplication, or it's a close call (below). None is reported if one producer made every
-  accepted send of the first, and before starting any of them had ended an unrefused send of the
-  second.
-- **`producers_wait`** changes no fate. It can give grounds for more overtakings, but for no other
-  finding, and it takes away no finding's grounds.
+- **A duplicate's cause** goes by counting. Each unrefused send may make a copy, and each finished
+  delivery uses one up, unless its ack or commit timed out. The cause is `:redelivered` if the
+  message came again with no copy left, and otherwise `:resent`. So if a message was retried, even a
+  replay of a committed offset can be `:resent`, and leave the report clean.
+- **Overtakings.** `a` is reported as overtaken by `b` only if they share a key, `a` was sent first,
+  and both arrived, `b` first. If all that holds, `a` is always reported as overtaken by some
+  message. The exceptions are phantoms, an `a` that was retried under at-most-once without
+  deduplication, and close calls (below).
+  - *Sent first* means accepted before any unrefused send of `b` began. With `producers_wait`, the
+    same producer's send of `b` may begin at that very time, unless both sends took no time.
+  - *Arrived first* means before any delivery of `a`. One consumer's deliveries with the same time
+    go by `place_in_batch`, even if they came in different batches.
+  - Times from different clocks have to differ by more than the skew, and two consumers' deliveries
+    by `transit` on top.
+- **The producer's own order** isn't blamed on the queue. `a` is never reported as overtaken by `b`
+  if one producer ended an unrefused send of `b`, and only then made all of `a`'s accepted sends.
+- **`producers_wait`** changes no fate, nor which losses, duplicates, phantoms and wrong consumers
+  are reported, nor which assignments clash. It only lets more pairs count as overtakings.
 - **Partitions,** if one consumer per partition is promised. A `:wrong_consumer` is reported exactly
-  when no assignment covers a delivery. A `:shared_partition` names two consumers' assignments, each
-  of which lasted past the other's start by more than `handover` and the skew. Of any two such, the
-  later one's consumer is reported as a newcomer, or either's if they began together.
+  when a consumer got a message without holding its partition, allowing for `handover` and the skew.
+  Two consumers' assignments *clash* if each lasted past the other's start by more than `handover`
+  plus the skew. A `:shared_partition` is reported only for a clash. The consumer that came later to
+  a clash, or one of the two if they began together, is reported as a newcomer to that partition at
+  least once.
 - **Promises.** A finding is in `violations` if the promises forbid it, and otherwise in
   `tolerated`.
 - **Evidence.** Each entry is the record at its position, and they're in order of time. A message's
@@ -241,7 +253,9 @@ The proofs assume that memory doesn't run out, and that Stet's library does what
   simulated one with several partitions, timeouts, retries, handovers, receipts, skewed clocks and
   deliveries that take up to `transit`. It also runs with commits, where it replays what wasn't
   committed and gives partitions back to earlier consumers. A smaller simulation has producers that
-  wait, with clocks so coarse that many sends seem to take no time.
+  wait, with clocks so coarse that many sends seem to take no time. Neither numbers its batches. If
+  a consumer logs two batches with one time, and numbers each from 0, an honest queue can be accused
+  of overtaking.
 - **That `producers_wait` leaves the rest of a report exactly as it was,** with the same evidence in
   the same order, and that each message that's reported as overtaken without it is so with it too.
 - **Close calls in order,** where the two sends, or the two deliveries, are within the skew of each
@@ -251,7 +265,9 @@ The proofs assume that memory doesn't run out, and that Stet's library does what
 - **The choice of witnesses:** which rival a shared partition cites, which assignments a wrong
   consumer does, and that an overtaking cites the overtaker's first send and the other's first
   delivery.
-- That an overtaking or a partition finding isn't repeated, and the order of a report's messages.
+- **The number of findings:** that an overtaking or a partition finding isn't repeated, and that a
+  consumer which breaks a partition's rule again gets another.
+- The order of a report's messages.
 - A report's methods and text, JSON, and speed.
 
 The tests have examples at each boundary, runs of 400,000 records or more, and a slow model that's
