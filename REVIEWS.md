@@ -62,3 +62,60 @@ Each of these follows the rules as they're written, but could hurt a user.
    name, and rule 5 makes no exception for that.
 
 The other gaps under "What it won't find" that were tried behave as they're described there.
+
+## 2027-01-07, of 28d4cb6
+
+**No new bug was found.** The code hasn't changed since the review above, so its two bugs and six
+questions stand. This one looked mostly at partitions, commits, clocks and known answers.
+
+### What was tried
+- 6,000 runs of a new simulated honest queue, with retries, handovers, transit, and acks, receipts
+  or commits. Clocks were rounded down to milliseconds, and half had skew. Places ran on across
+  batches, to stay clear of bug 1. None was accused.
+- One fault planted in each run. All 6,000 losses, phantoms and wrong consumers were found, and all
+  but 32 of 5,526 late replays. Those 32 are question 9.
+- 3,000 damaged runs, changing one thing at a time. More `grace`, `handover` or `transit` added no
+  violation, and more skew did so only where it cleared a phantom. Moving every time to before 1970
+  changed nothing. Renaming the consumers changed one overtaking (see question 11).
+- 13 large shapes, of up to 400,000 records, such as 100,000 clashing assignments, trespasses, keys
+  or retries, and names of 2,000 bytes. Each audit took under a second.
+- About 30 logs by hand, and README.md's example of commits. That example and 80,000 records also
+  passed in a caller's own tests, natively and as JavaScript.
+
+### For the owner to decide
+Each follows the rules as they're written. The defaults are as above, and so are questions 1 to 6.
+
+7. **Should README.md say that a clock's tick counts as skew?** It says to set `clock_skew` "if the
+   test ran on several machines", and to "log finer times" if sends take no time. Do that for the
+   producer alone, on one machine, and an honest queue is accused. At-least-once, done when
+   delivered: p sends `a` from 10.3 to 10.5, and c gets it at 10.7 and logs 10. That's `a was
+   delivered before it was sent`. Of 2,000 such messages, 1,000 were phantoms. None were with a skew
+   of 1 ms, or with whole milliseconds on both sides. Nor is a true skew of 0.3 ms enough to
+   declare, if the logs count milliseconds.
+8. **Should two producers' accepted sends of one id pass as a retry?** p and q each number their own
+   messages m0 to m999, with no keys, and all 2,000 sends are accepted. The queue drops all of q's,
+   and c gets and acknowledges p's. The report is clean: "1,000 messages sent, 1,000 delivered".
+   NOTES.md has the rule, but README.md never says that ids have to be unique across producers.
+9. **Should a replay from below another consumer's accepted commit pass?** c gets `a` at offset 0 at
+   10, and its commit of 1 times out (11 to 12). d takes over, gets `b` at offset 1 at 20, and has a
+   commit of 2 accepted (21 to 22). d gets `a` at offset 0 at 5,000. The report is clean, with `a`
+   delivered, even if d then commits again. Yet the queue went back below an offset that it had
+   accepted. A commit covers only what its own consumer received, which is right for losses, but
+   "What it won't find" doesn't give this side of it.
+10. **Should an `ended` that's earlier than the records be refused?** p sends `a` at 200,000 and `b`
+    just after. c gets and acknowledges `b` at 900,000, and `a` never comes. With `ended` at
+    100,000, `a` is pending and the report is clean. So passing the test's start or its length by
+    mistake turns every loss into a pending message, and `is_clean()` is true.
+11. **Are these smaller gaps acceptable?**
+    - With a `handover` of 2,000, c holds x from 0 to 60,000, and d from 500 to 1,500. There's no
+      finding, though c kept it for 59.5 s after d took it, and README.md says that `handover`
+      limits just that. From 1,500 to 2,500, d is reported. "What it won't find" gives this only
+      where both log short leases.
+    - With a skew of 5, c and d both get `a`, and their commits are accepted at 20 and 21. d gets
+      `a` again at 24, after its own commit by its own clock. That's clean, since only c's commit
+      counts. Without c's commit, it's a violation.
+    - Done when delivered: `a` is sent before `b`. At 20, d gets `b` in place 0 and `a` in place 1,
+      and another consumer gets `b` too. `a` is overtaken if that consumer is named e, and not if
+      it's named c. NOTES.md gives a tie by name only for producers.
+    - A key of `""` is a key like any other, so a log that writes that for "no key" has all of those
+      messages judged for order.
