@@ -112,6 +112,15 @@ pub fn audit(records: [Record], promises: Promises, ended: Moment) -> Report fai
     }
   }
 
+  // Nor is it blamed if the consumer may have got the two in order, however it numbered them.
+  claim if succeeds {
+    every finding in result.violations + result.tolerated {
+      if finding.anomaly is :overtaking(first, second) {
+        not rules.may_be_received_in_order(records, first, second)
+      }
+    }
+  }
+
   // Every finding comes with the records that show it, and every message with all of its own.
   claim if succeeds {
     every finding in result.violations + result.tolerated {

@@ -334,6 +334,18 @@ fn World.are_back_to_back(self, accepted: Event, sends: [Event]) -> Bool {
 
 fn World.key(self, id: Str) -> Text? { (try @of(:send, id).first()).key }
 
+// A message's deliveries, without their places where their consumer used one twice at that time.
+fn World.arrivals(self, id: Str) -> List<Event> {
+  @of(:delivery, id).map(event => {
+    places = @events
+      .filter(
+        other => other.kind == :delivery and other.by == event.by and other.from == event.from
+      )
+      .map(other => other.place)
+    Event { ..event, place: if Set.of(places).size == places.size { event.place } else { 0 } }
+  })
+}
+
 fn World.overtook(self, second: Str, first: Str) -> Bool {
   if @key(first) is none or @key(first) != @key(second) { return false }
   if @is_phantom(first) or @is_phantom(second) { return false }
@@ -345,7 +357,7 @@ fn World.overtook(self, second: Str, first: Str) -> Bool {
 
   accepted_sends = @of(:send, first).filter(event => event.answer == :accepted)
   accepted = accepted_sends.min_by(event => (event.until, event.by[..])) else return false
-  deliveries = @of(:delivery, second)
+  deliveries = @arrivals(second)
   arrival = deliveries.min_by(event => (event.from, event.by[..], event.place)) else return false
   sends = @live_sends(second)
   answers = if @promises.producers_wait {
@@ -355,7 +367,7 @@ fn World.overtook(self, second: Str, first: Str) -> Bool {
   }
 
   answers.any(event => @precedes_all(event, sends, @skew) or @are_back_to_back(event, sends))
-    and @precedes_all(arrival, @of(:delivery, first), @skew + @transit)
+    and @precedes_all(arrival, @arrivals(first), @skew + @transit)
 }
 
 fn World.end_of(self, held: Event) -> Int {
@@ -568,6 +580,39 @@ test "the audit agrees with the model, when producers wait" {
     before = world.expected()
     world.promises.producers_wait = true
     _ = compare(world)
+    if world.expected() != before { changed += 1 }
+  }
+
+  expect changed > 100
+}
+
+// Moves the deliveries into two milliseconds, before any ack, and gives them places that often
+// repeat.
+fn World.crowd_deliveries(edit self, edit rng: random.Rng) {
+  for edit event in @events {
+    if event.kind != :delivery { continue }
+    event.from = 5 + rng.below(2)
+    event.until = event.from
+    event.place = rng.below(4) - 1
+  }
+}
+
+test "the audit agrees with the model, when many deliveries have one time" {
+  set_time_limit(120s)
+  var rng = random.new(7), changed = 0
+  for _ in 0..10_000 {
+    var world = draw_world(edit rng)
+    world.crowd_sends(edit rng)
+    world.crowd_deliveries(edit rng)
+    rng.shuffle(edit world.events)
+    _ = compare(world)
+
+    // It matters whether places repeat: the same order in distinct places shows more.
+    before = world.expected()
+    for index, edit event in world.events {
+      if event.kind == :delivery { event.place = 100 * event.place + index }
+    }
+
     if world.expected() != before { changed += 1 }
   }
 

@@ -25,6 +25,9 @@ data Partition {
 // A delivery that has left the queue.
 data Flight { entry: Entry, partition: Int, consumer: Text, due: Int, receipt: Text? }
 
+// How the consumers fill in `place_in_batch`.
+type Numbering = unnumbered | each_from_zero | running_on
+
 type Queue {
   promises: Promises,
   rng: random.Rng,
@@ -32,6 +35,7 @@ type Queue {
   transit: Int,
   gives_receipts: Bool,
   uses_commits: Bool,
+  numbering: Numbering = :unnumbered,
   now: Int = 100,
   partitions: List<Partition>,
   on_the_way: List<Flight> = [],
@@ -283,6 +287,22 @@ fn Queue.stop(edit self) {
   }
 }
 
+// Splits what each consumer got into batches, one or more at a time, and numbers them.
+fn Queue.number_deliveries(edit self) {
+  if @numbering == :unnumbered { return }
+  var latest = Map<Text, (Moment, Int)>()
+  for edit record in @records {
+    if edit record is :delivery(delivery) {
+      if latest.get(delivery.consumer) is some((at, place))
+          and (@numbering == :running_on or (at == delivery.at and @rng.below(3) > 0)) {
+        delivery.place_in_batch = place + 1
+      }
+
+      latest[delivery.consumer] = (delivery.at, delivery.place_in_batch)
+    }
+  }
+}
+
 // Runs a stress test, lets the consumers catch up and waits out the grace period.
 fn Queue.stress(edit self, drops_messages: Bool) -> Report {
   for _ in 0..400 {
@@ -305,12 +325,14 @@ fn Queue.stress(edit self, drops_messages: Bool) -> Report {
 
   @wait(2 * grace)
   @stop()
+  @number_deliveries()
   @rng.shuffle(edit @records)
   run(@records, @promises, @now)
 }
 
 test "a queue that keeps its promises is never accused" (seed: u64) {
   var queue = Queue(seed, uses_commits: each(false, true))
+  queue.numbering = each(Numbering.all)
   expect queue.stress(drops_messages: queue.promises.delivery == :at_most_once).violations == []
 }
 

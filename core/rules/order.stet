@@ -24,10 +24,37 @@ pub spec fn is_sent_ahead(records: [Record], earlier: Send, id: Str, promises: P
     }
 }
 
+// The consumer got this delivery at that time, and in that place.
+pub spec fn is_placed(record: Record, consumer: Str, at: Moment, place: Int) -> Bool {
+  record is :delivery(delivery)
+    and delivery.consumer == consumer
+    and delivery.at == at
+    and delivery.place_in_batch == place
+}
+
+// Two of the consumer's deliveries at that time have the same place.
+pub spec fn repeats_a_place(records: [Record], consumer: Str, at: Moment) -> Bool {
+  opaque
+  any j in 0..records.size, i in 0..j {
+    records[j] is :delivery(delivery)
+      and delivery.consumer == consumer
+      and delivery.at == at
+      and is_placed(records[i], consumer, at, delivery.place_in_batch)
+  }
+}
+
 // One consumer gets its deliveries in the order that they left the queue.
-pub spec fn is_received_before(first: Delivery, second: Delivery, promises: Promises) -> Bool {
+pub spec fn is_received_before(
+  records: [Record],
+  first: Delivery,
+  second: Delivery,
+  promises: Promises,
+) -> Bool {
   if first.consumer == second.consumer {
-    first.at < second.at or (first.at == second.at and first.place_in_batch < second.place_in_batch)
+    first.at < second.at
+      or (first.at == second.at
+        and first.place_in_batch < second.place_in_batch
+        and not repeats_a_place(records, first.consumer, first.at))
   } else {
     left_after(second, first.at, first.consumer, promises)
   }
@@ -42,7 +69,7 @@ pub spec fn is_received_ahead(
 ) -> Bool {
   was_delivered(records, id) and every record in records {
     if record is :delivery(later) and later.message == id {
-      is_received_before(earlier, later, promises)
+      is_received_before(records, earlier, later, promises)
     }
   }
 }
@@ -147,6 +174,29 @@ pub spec fn may_be_sent_in_reverse(records: [Record], first: Str, second: Str) -
     one is :send(early) and may_land(one, second) and every other in records {
       if other is :send(late) and late.message == first and late.answer == :accepted {
         late.producer == early.producer and early.ended <= late.started
+      }
+    }
+  }
+}
+
+// Two batches that are numbered from 0 began at that time.
+pub spec fn has_two_batches(records: [Record], consumer: Str, at: Moment) -> Bool {
+  any j in 0..records.size, i in 0..j {
+    is_placed(records[i], consumer, at, 0) and is_placed(records[j], consumer, at, 0)
+  }
+}
+
+// For all that the log shows, the consumer may have got the first message before it ever got the
+// second: at an earlier time, in an earlier place, or in an earlier batch.
+pub spec fn may_be_received_in_order(records: [Record], first: Str, second: Str) -> Bool {
+  any one in records {
+    one is :delivery(early) and early.message == first and every other in records {
+      if other is :delivery(late) and late.message == second {
+        late.consumer == early.consumer
+          and early.at <= late.at
+          and (early.at < late.at
+            or early.place_in_batch <= late.place_in_batch
+            or has_two_batches(records, early.consumer, early.at))
       }
     }
   }
