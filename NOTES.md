@@ -1,10 +1,10 @@
 # Notes
 
 ## Open questions about the spec
-- Should a `Send` be able to carry its producer's sequence number? By the words of the ticket for
-  `producers_wait`, two sends that both run from 5 to 5 each count as sent after the other, so a
-  queue would be accused whichever it delivered first. Rules 4 and 5 outrank that, and such a pair
-  shows no order. A swap of the two can't be found unless the records say which was sent first.
+- May a batch that's numbered from 0 be logged with several times? Say c gets a batch of `a` at 19
+  and `b` at 20, and then a batch of `z` at 20. No place repeats at 20, so `b` (place 1) is reported
+  as overtaken by `z` (place 0). A real overtaking gives the very same log, so rule 13 takes a batch
+  to have one time, and README.md says to log it so.
 
 ## Rules that must always hold
 1. A message isn't called lost unless the queue said that it had accepted it. A send with an
@@ -24,6 +24,8 @@
 11. `producers_wait` changes no fate, and no finding other than an overtaking.
 12. A message that's reported as overtaken without `producers_wait` is reported as overtaken with it
     too, though perhaps by another message.
+13. A queue that delivers in order isn't accused of overtaking, whether its consumers number each
+    batch from 0 or let the places run on.
 
 ## Other rules
 - The caller chooses whether a message is consumed once delivered or once acknowledged, with
@@ -36,7 +38,7 @@
   its last instant, and clock skew is added to it.
 - A message that arrives after its grace period, or after `ended`, is still delivered.
 - Of a consumer's deliveries with one time, the latest is the one with the highest `place_in_batch`,
-  and then the last in the list.
+  and then the last in the list. Acks and commits are paired by that even where a place repeats.
 - Accepted acks of two different deliveries make a duplicate, even if the deliveries overlapped. For
   one consumer, an ack has to start before the second delivery to count for the first, unless it
   has a receipt that only the first had.

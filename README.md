@@ -45,10 +45,13 @@ They may come in any order. An `answer` is `:accepted`, `:refused` or, for a tim
 | Record | Fields | |
 |-|-|-|
 | `Send` | `message`, `producer`, `key?`, `started`, `ended`, `answer` | A retry is another Send of the same message. |
-| `Delivery` | `message`, `consumer`, `at`, `partition?`, `place_in_batch?`, `receipt?`, `offset?` | Equal times show no order, so number the deliveries of a batch. `receipt` is the queue's tag for the delivery, and `offset` is the message's place in its partition. |
+| `Delivery` | `message`, `consumer`, `at`, `partition?`, `place_in_batch?`, `receipt?`, `offset?` | Equal times show no order, so number each consumer's deliveries with `place_in_batch`, and let the places run on from batch to batch. A delivery with no place has place 0. `receipt` is the queue's tag for the delivery, and `offset` is the message's place in its partition. |
 | `Ack` | `message`, `consumer`, `started`, `ended`, `answer`, `receipt?` | It's of that consumer's latest delivery of the message, at or before `started`. With a `receipt`, it's of the latest that had that receipt, so receipts may be reused. A negative acknowledgment is `:refused`. |
 | `Commit` | `consumer`, `partition`, `offset`, `started`, `ended`, `answer` | `offset` is that of the next message to read. See Commits, below. |
 | `Assignment` | `consumer`, `partition`, `from`, `until?` | `until` is when it gave the partition up, or crashed. Log a renewed lease as one assignment. |
+
+If you do number each batch from 0, log the whole batch with one time. Otherwise the end of one batch
+may share a time with the start of the next, and seem to have come after it.
 
 `audit` fails with a `BadRecord`, which has the record's `position` and the `problem`, if a record
 ends before it starts, a message changes its key, or an ack follows no delivery to its consumer
@@ -171,6 +174,10 @@ as an escape, such as `\n` or `\u{1b}`. Fields and JSON keep names as they were 
   `producers_wait`.
 - **The order of two sends that both take no time,** at one instant, such as two from 5 to 5 ms.
   Even a producer that waits may have made either first. If many of yours do, log finer times.
+- **The order of batches that share a time.** If two of a consumer's deliveries have the same time
+  and the same place, none of its deliveries at that time shows order against another, whatever
+  their messages, keys or partitions. That's so if it logs two batches with one time, and numbers
+  each from 0. Let the places run on instead.
 - **Two other kinds of overtaking.** One is a close call, within the skew (plus `transit`, for
   deliveries), where several clocks logged a message's sends or its deliveries. The other is any of
   a retried message under at-most-once, unless `deduplicates_sends` is set.
@@ -223,11 +230,14 @@ once it has an unrefused ack or a commit that counts. One that timed out will do
   - *Sent first* means accepted before any unrefused send of `b` began. With `producers_wait`, the
     same producer's send of `b` may begin at that very time, unless both sends took no time.
   - *Arrived first* means before any delivery of `a`. One consumer's deliveries with the same time
-    go by `place_in_batch`, even if they came in different batches.
+    go by `place_in_batch`, unless any two of them have the same place.
   - Times from different clocks have to differ by more than the skew, and two consumers' deliveries
     by `transit` on top.
 - **The producer's own order** isn't blamed on the queue. `a` is never reported as overtaken by `b`
   if one producer ended an unrefused send of `b`, and only then made all of `a`'s accepted sends.
+- **Batches that share a time** aren't blamed on it either. `a` is never reported as overtaken by
+  `b` if one consumer had every delivery of `b`, and may have got `a` before each: at an earlier
+  time, or at the same time if `a`'s place is no higher or two of its deliveries then had place 0.
 - **`producers_wait`** changes no fate, nor which losses, duplicates, phantoms and wrong consumers
   are reported, nor which assignments clash. It only lets more pairs count as overtakings.
 - **Partitions,** if one consumer per partition is promised. A `:wrong_consumer` is reported exactly
@@ -252,10 +262,9 @@ The proofs assume that memory doesn't run out, and that Stet's library does what
   the rules above. That those rules never accuse a queue which kept its promises is tested, on a
   simulated one with several partitions, timeouts, retries, handovers, receipts, skewed clocks and
   deliveries that take up to `transit`. It also runs with commits, where it replays what wasn't
-  committed and gives partitions back to earlier consumers. A smaller simulation has producers that
-  wait, with clocks so coarse that many sends seem to take no time. Neither numbers its batches. If
-  a consumer logs two batches with one time, and numbers each from 0, an honest queue can be accused
-  of overtaking.
+  committed and gives partitions back to earlier consumers. Its consumers give no places, number
+  each batch from 0, or let the places run on. A smaller simulation has producers that wait, with
+  clocks so coarse that many sends seem to take no time.
 - **That `producers_wait` leaves the rest of a report exactly as it was,** with the same evidence in
   the same order, and that each message that's reported as overtaken without it is so with it too.
 - **Close calls in order,** where the two sends, or the two deliveries, are within the skew of each

@@ -213,10 +213,12 @@ pub fn audit(records: [Record], promises: Promises, ended: Moment) -> Report fai
   prove every finding in violations + tolerated {
     if finding.anomaly is :overtaking(first, second) {
       not rules.may_be_sent_in_reverse(records, first, second)
+        and not rules.may_be_received_in_order(records, first, second)
     }
   } by {
     if finding.anomaly is :overtaking(first, second) {
       rules.overtaken_was_sent_first(records, first, second, promises)
+      rules.overtaken_arrived_last(records, first, second, promises)
     }
   }
 

@@ -1,4 +1,5 @@
 // Finds the messages that were overtaken, without comparing every pair.
+import ./batches
 import ./life { Life, describe_all }
 import ./passage {
   Passage, is_judged_for_order, overtaking_has_order, overtaking_is_real, plain_overtaking_is_seen,
@@ -54,6 +55,7 @@ fn passages_of(lives: Map<Text, Life>, records: [Record], promises: Promises) ->
   proved require describe_all(lives, records) and every _, life in lives { life.has_one_key() }
   claim cover(result, records, promises)
 
+  mixed = batches.mixed_ticks(records)
   var passages = List<Passage>()
   for id, life in lives {
     invariant every other: Text {
@@ -63,8 +65,8 @@ fn passages_of(lives: Map<Text, Life>, records: [Record], promises: Promises) ->
     }
 
     proof overtaking_has_order(life, id, records, promises)
-    passage = Passage.of(id, life, promises) else continue
-    proof summary_holds_of_log(passage, life, records, promises)
+    passage = Passage.of(id, life, mixed, promises) else continue
+    proof summary_holds_of_log(passage, life, mixed, records, promises)
     twins = passage.twins(life, promises)
     prove every twin in twins { twin.is_drawn_from(records, promises) } by {
       twin_holds_of_log(twin, passage, life, records, promises)

@@ -1,4 +1,5 @@
 // The moments in a message's life that bear on order, and what it takes to overtake.
+import ./batches { Tick, are_mixed_ticks }
 import ./life { Life, phantom_is_right }
 import ./promises { Allowance, Promises }
 import ./records { Delivery, Logged, Record, Send }
@@ -26,9 +27,9 @@ pub data Passage {
 }
 
 // Returns none for a message whose order can't be judged.
-pub fn Passage.of(id: Str, life: Life, promises: Promises) -> Passage? {
+pub fn Passage.of(id: Str, life: Life, mixed: Set<Tick>, promises: Promises) -> Passage? {
   claim if result is some(passage) {
-    passage.id == id and if life.has_one_key() { passage.summarizes(life, promises) }
+    passage.id == id and if life.has_one_key() { passage.summarizes(life, mixed, promises) }
   }
 
   claim if life.has_one_key() and has_order(life, promises) { result is not none }
@@ -37,7 +38,8 @@ pub fn Passage.of(id: Str, life: Life, promises: Promises) -> Passage? {
   sends = life.sends.filter(send => send.record.may_have_landed())
   key = try (try sends.first()).record.key
   offered = try earliest(sends.map(send => start_mark(send, promises)), promises.clock_skew)
-  received = try earliest(life.deliveries.map(delivery_mark), promises.delivery_margin())
+  arrivals = life.deliveries.map(delivery => delivery_mark(delivery, mixed))
+  received = try earliest(arrivals, promises.delivery_margin())
 
   // A queue that may lose messages might drop the accepted copy and deliver a later one.
   may_be_later_copy =
@@ -116,9 +118,11 @@ fn end_mark(send: Logged<Send>, promises: Promises) -> Mark {
   Mark { ..start, at: send.record.ended, place: -start.place }
 }
 
-fn delivery_mark(logged: Logged<Delivery>) -> Mark {
+// All the deliveries of a mixed tick get one place, so that none precedes another.
+fn delivery_mark(logged: Logged<Delivery>, mixed: Set<Tick>) -> Mark {
   Delivery { consumer, at, place_in_batch, .. } = logged.record
-  Mark { position: logged.position, clock: consumer, at, place: place_in_batch }
+  place = if mixed.has((consumer, at)) { 0 } else { place_in_batch }
+  Mark { position: logged.position, clock: consumer, at, place }
 }
 
 // The claims above are written in these terms.
@@ -139,7 +143,7 @@ pub spec fn Mark.leads(self, other: Mark, margin: Allowance) -> Bool {
 }
 
 // What a passage says of its message's records.
-pub spec fn Passage.summarizes(self, life: Life, promises: Promises) -> Bool {
+pub spec fn Passage.summarizes(self, life: Life, mixed: Set<Tick>, promises: Promises) -> Bool {
   life.phantom_origin(promises) is none
     and (if @offered.is_contested {
       any send in life.sends { send.record.producer != @offered.clock }
@@ -160,9 +164,9 @@ pub spec fn Passage.summarizes(self, life: Life, promises: Promises) -> Bool {
         and (send.record.answer == :refused
           or @offered.leads(start_mark(send, promises), promises.clock_skew))
     })
-    and (any delivery in life.deliveries { @received.is_copy_of(delivery_mark(delivery)) })
+    and (any delivery in life.deliveries { @received.is_copy_of(delivery_mark(delivery, mixed)) })
     and (every delivery in life.deliveries {
-      @received.leads(delivery_mark(delivery), promises.delivery_margin())
+      @received.leads(delivery_mark(delivery, mixed), promises.delivery_margin())
     })
     and if @accepted is some(mark) {
       not may_drop_first_copy(life, promises) and any send in life.sends {
@@ -191,6 +195,13 @@ pub spec fn may_drop_first_copy(life: Life, promises: Promises) -> Bool {
     and life.sends.count(send => send.record.answer != :refused) > 1
 }
 
+// A delivery's mark, in terms of the log.
+spec fn arrival_mark(records: [Record], position: Int, delivery: Delivery) -> Mark {
+  Delivery { consumer, at, place_in_batch, .. } = delivery
+  place = if rules.repeats_a_place(records, consumer, at) { 0 } else { place_in_batch }
+  Mark { position, clock: consumer, at, place }
+}
+
 // What it says of the log.
 pub spec fn Passage.is_drawn_from(self, records: [Record], promises: Promises) -> Bool {
   opaque
@@ -202,10 +213,7 @@ pub spec fn Passage.is_drawn_from(self, records: [Record], promises: Promises) -
     )
     and records.get(@received.position) is some(:delivery(arrival))
     and arrival.message == @id
-    and @received.is_copy_of(delivery_mark(Logged {
-      position: @received.position,
-      record: arrival,
-    }))
+    and @received.is_copy_of(arrival_mark(records, @received.position, arrival))
     and (every position, record in records {
       if record is :send(send) and send.message == @id {
         send.key == some(@key)
@@ -218,10 +226,7 @@ pub spec fn Passage.is_drawn_from(self, records: [Record], promises: Promises) -
     })
     and (every position, record in records {
       if record is :delivery(delivery) and delivery.message == @id {
-        @received.leads(
-          delivery_mark(Logged { position, record: delivery }),
-          promises.delivery_margin(),
-        )
+        @received.leads(arrival_mark(records, position, delivery), promises.delivery_margin())
       }
     })
     and if @accepted is some(mark) {

@@ -168,6 +168,27 @@ fn audit_waiting_producers() {
   if tied.violations.size != size / 2 { panic("tied acceptances were miscounted") }
 }
 
+// One consumer gets every message in order, and logs them all with one time.
+fn batches(place_of: fn(Int) -> Int) -> List<Record> {
+  var records = back_to_back().filter(record => record is not :delivery(_))
+  for number in 0..size {
+    records.push(:delivery(Delivery {
+      message: "m{number}",
+      consumer: "c",
+      partition: "q",
+      at: Moment.from_ms(size),
+      place_in_batch: place_of(number),
+    }))
+  }
+
+  records
+}
+
+fn audit_batches() {
+  expect_delivered("batches of ten", batches(number => number % 10))
+  expect_delivered("one batch", batches(number => number))
+}
+
 // Each history should be a send, a delivery and one ack or commit.
 fn expect_delivered(name: Str, records: [Record]) {
   report = timed_audit(name, records)
@@ -217,4 +238,5 @@ fn main() {
 
   audit_commits()
   audit_waiting_producers()
+  audit_batches()
 }

@@ -586,12 +586,12 @@ test "the audit agrees with the model, when producers wait" {
   expect changed > 100
 }
 
-// Moves the deliveries into two milliseconds, before any ack, and gives them places that often
+// Moves most deliveries to one millisecond, before any ack, and gives them places that often
 // repeat.
 fn World.crowd_deliveries(edit self, edit rng: random.Rng) {
   for edit event in @events {
     if event.kind != :delivery { continue }
-    event.from = 5 + rng.below(2)
+    event.from = if rng.below(8) > 0 { 5 } else { 6 }
     event.until = event.from
     event.place = rng.below(4) - 1
   }
@@ -604,6 +604,7 @@ test "the audit agrees with the model, when many deliveries have one time" {
     var world = draw_world(edit rng)
     world.crowd_sends(edit rng)
     world.crowd_deliveries(edit rng)
+    world.promises.producers_wait = rng.below(2) == 0
     rng.shuffle(edit world.events)
     _ = compare(world)
 

@@ -9,10 +9,12 @@ proof fn later_copy_alike(life: Life, id: Str, records: [Record], promises: Prom
 pub proof fn summary_holds_of_log(
   passage: Passage,
   life: Life,
+  mixed: Set<Tick>,
   records: [Record],
   promises: Promises,
 ) {
-  require life.describes(passage.id, records), passage.summarizes(life, promises)
+  require life.describes(passage.id, records), are_mixed_ticks(mixed, records)
+  require passage.summarizes(life, mixed, promises)
   claim passage.is_drawn_from(records, promises)
   claim passage.is_exact(records, promises)
 

@@ -81,6 +81,16 @@ pub proof fn overtaken_was_sent_first(
   claim not may_be_sent_in_reverse(records, first, second)
 }
 
+pub proof fn overtaken_arrived_last(
+  records: [Record],
+  first: Str,
+  second: Str,
+  promises: Promises,
+) {
+  require was_overtaken(records, first, second, promises)
+  claim not may_be_received_in_order(records, first, second)
+}
+
 // `producers_wait` changes no fate, and the grounds for no finding but an overtaking. Those it only
 // adds to.
 pub proof fn waiting_only_adds_overtakings(

@@ -32,15 +32,19 @@ pub spec fn is_placed(record: Record, consumer: Str, at: Moment, place: Int) -> 
     and delivery.place_in_batch == place
 }
 
-// Two of the consumer's deliveries at that time have the same place.
+// It's one of the consumer's deliveries at that time, and an earlier one in the list has its place.
+pub spec fn reuses_place(records: [Record], position: Int, consumer: Str, at: Moment) -> Bool {
+  delivery_at(records, position) is some(delivery)
+    and delivery.consumer == consumer
+    and delivery.at == at
+    and any earlier in 0..position {
+      is_placed(records[earlier], consumer, at, delivery.place_in_batch)
+    }
+}
+
 pub spec fn repeats_a_place(records: [Record], consumer: Str, at: Moment) -> Bool {
   opaque
-  any j in 0..records.size, i in 0..j {
-    records[j] is :delivery(delivery)
-      and delivery.consumer == consumer
-      and delivery.at == at
-      and is_placed(records[i], consumer, at, delivery.place_in_batch)
-  }
+  any position in 0..records.size { reuses_place(records, position, consumer, at) }
 }
 
 // One consumer gets its deliveries in the order that they left the queue.
