@@ -164,6 +164,15 @@ pub fn audit(records: [Record], promises: Promises, ended: Moment) -> Report fai
     }
   }
 
+  // Where duplicates are forbidden, a replay is a violation, whatever was retried.
+  claim if succeeds and promises.delivery != :at_least_once {
+    every id: Text {
+      if rules.is_replayed(records, id, promises) or rules.defies_commit(records, id, promises) {
+        rules.blames_queue_for(result.violations, records, id)
+      }
+    }
+  }
+
   // A message that the consumers skipped is lost, however far they committed.
   claim if succeeds {
     every message in result.messages {

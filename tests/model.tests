@@ -112,15 +112,18 @@ fn draw_world(edit rng: random.Rng, message_count: Int = 5) -> World {
   World { events, promises, skew, transit, grace, handover, ended: 15 + rng.below(15) }
 }
 
-// Gives each delivery an offset, and adds a few commits. A message is usually at the offset in its
-// name, and otherwise it's another copy.
-fn World.add_commits(edit self, edit rng: random.Rng) {
+// A message is usually at the offset in its name, and otherwise it's another copy.
+fn World.add_offsets(edit self, edit rng: random.Rng) {
   for edit event in @events {
     if event.kind != :delivery { continue }
     usual = event.message.trim_prefix("m").to_int() else panic("its name has a number")
     event.offset = if rng.below(4) > 0 { usual } else { rng.below(3) - 1 }
   }
+}
 
+// Gives each delivery an offset, and adds a few commits.
+fn World.add_commits(edit self, edit rng: random.Rng) {
+  @add_offsets(edit rng)
   deliveries = @events.filter(event => event.kind == :delivery)
   for _ in 0..=rng.below(8) {
     like = rng.choice(deliveries) else return
@@ -273,7 +276,26 @@ fn World.is_finished(self, index: Int) -> Bool {
   @promises.done_when == :delivered or not @confirmations(index).is_empty()
 }
 
+// Whether a copy came again after its commit, or came twice if it was done with once delivered.
+fn World.is_replayed(self, id: Str) -> Bool {
+  @of(:delivery, id).any(delivery => {
+    if delivery.partition is none or delivery.offset is none { return false }
+    if @promises.done_when == :delivered
+        and @events.count(other => is_same_copy(other, delivery)) > 1 {
+      return true
+    }
+
+    reply = @events[@counting_commit(delivery) else return false]
+    margin = @transit + (if reply.by == delivery.by { 0 } else { @skew })
+    reply.answer == :accepted and reply.until + margin < delivery.from
+  })
+}
+
 fn World.duplicate(self, id: Str) -> Cause? {
+  if @is_replayed(id) { :redelivered } else { @counted_cause(id) }
+}
+
+fn World.counted_cause(self, id: Str) -> Cause? {
   var cause: Cause? = none
   for index, delivery in @events {
     if delivery.kind != :delivery or delivery.message != id { continue }
@@ -559,6 +581,28 @@ test "the audit agrees with the model, on logs with commits" {
   }
 
   expect changed > 500
+}
+
+// Plenty of early retries, so that counting the sends would excuse most duplicates.
+test "the audit agrees with the model, on offsets of a message that was often retried" {
+  set_time_limit(120s)
+  var rng = random.new(8), seen = Map<(Completion, Bool), Int>()
+  for _ in 0..5000 {
+    var world = draw_world(edit rng, message_count: 1)
+    sends = world.of(:send, "m0")
+    for _ in 0..4 {
+      world.events.append(sends.map(event => Event { ..event, from: 0 }))
+    }
+
+    if rng.below(4) > 0 { world.add_commits(edit rng) } else { world.add_offsets(edit rng) }
+    rng.shuffle(edit world.events)
+    _ = compare(world)
+    if world.counted_cause("m0") == :resent {
+      seen.increment((world.promises.done_when, world.is_replayed("m0")))
+    }
+  }
+
+  expect seen.size == 4 and seen.all((_, count) => count > 100)
 }
 
 // Moves the sends into a few milliseconds, where one often starts just as another ends.

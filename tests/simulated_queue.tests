@@ -35,6 +35,7 @@ type Queue {
   transit: Int,
   gives_receipts: Bool,
   uses_commits: Bool,
+  gives_offsets: Bool = false,  // It does so even without commits.
   numbering: Numbering = :unnumbered,
   now: Int = 100,
   partitions: List<Partition>,
@@ -181,7 +182,7 @@ fn Queue.consume(edit self, flight: Flight) {
 }
 
 fn Queue.logged(self, offset: Int) -> Int? {
-  if @uses_commits { offset } else { none }
+  if @uses_commits or @gives_offsets { offset } else { none }
 }
 
 // The holder has nothing more to read. It commits, or restarts from the committed offset.
@@ -333,6 +334,7 @@ fn Queue.stress(edit self, drops_messages: Bool) -> Report {
 test "a queue that keeps its promises is never accused" (seed: u64) {
   var queue = Queue(seed, uses_commits: each(false, true))
   queue.numbering = each(Numbering.all)
+  queue.gives_offsets = seed % 2 == 0
   expect queue.stress(drops_messages: queue.promises.delivery == :at_most_once).violations == []
 }
 

@@ -135,6 +135,17 @@ pub spec fn is_replayed_after_commit(records: [Record], id: Str, margin: Int) ->
   }
 }
 
+// It has no ack, and the queue went back on a commit of it, whatever the clocks and the transit.
+pub spec fn defies_commit(records: [Record], id: Str, promises: Promises) -> Bool {
+  opaque
+  not has_ack(records, id)
+    and is_replayed_after_commit(
+      records,
+      id,
+      promises.transit.micros() + promises.clock_skew.micros(),
+    )
+}
+
 pub spec fn is_fair_to_commits(fate: Fate, records: [Record], id: Str, promises: Promises) -> Bool {
   opaque
   transit = promises.transit.micros()

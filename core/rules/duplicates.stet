@@ -93,9 +93,36 @@ pub spec fn is_repeated(records: [Record], id: Str, promises: Promises) -> Bool 
   }
 }
 
-// It's repeated, and the producers' retries aren't enough to account for that.
+// The delivery at `later` is of the very copy that was done with at `earlier`, by a commit or by
+// being delivered.
+pub spec fn is_replay_of(records: [Record], earlier: Int, later: Int, promises: Promises) -> Bool {
+  delivery_at(records, earlier) is some(first)
+    and delivery_at(records, later) is some(second)
+    and is_same_copy(first, second)
+    and ((promises.done_when == :delivered
+        and earlier != later
+        and first.partition is not none
+        and first.offset is not none)
+      or any at, record in records {
+        record is :commit(commit)
+          and commit.answer == :accepted
+          and acknowledges(records, at, earlier)
+          and left_after(second, commit.ended, commit.consumer, promises)
+      })
+}
+
+pub spec fn is_replayed(records: [Record], id: Str, promises: Promises) -> Bool {
+  opaque
+  any earlier in 0..records.size, later in 0..records.size {
+    records[later] is :delivery(delivery)
+      and delivery.message == id
+      and is_replay_of(records, earlier, later, promises)
+  }
+}
+
+// It's repeated, and the producers' retries can't account for that.
 pub spec fn is_redelivered(records: [Record], id: Str, promises: Promises) -> Bool {
-  any position, record in records {
+  is_replayed(records, id, promises) or any position, record in records {
     record is :delivery(delivery)
       and delivery.message == id
       and copies_used(records, position, promises)

@@ -53,6 +53,12 @@ pub spec fn reports(findings: [Finding], anomaly: Anomaly) -> Bool {
   any finding in findings { finding.anomaly == anomaly }
 }
 
+// The queue is blamed for delivering the message again, or else for delivering it at all.
+pub spec fn blames_queue_for(findings: [Finding], records: [Record], id: Text) -> Bool {
+  reports(findings, :duplicate(id, :redelivered))
+    or reports(findings, :phantom(id, origin_of(records, id)))
+}
+
 pub spec fn reports_every_verdict(
   findings: [Finding],
   records: [Record],
