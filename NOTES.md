@@ -26,12 +26,17 @@
     too, though perhaps by another message.
 13. A queue that delivers in order isn't accused of overtaking, whether its consumers number each
     batch from 0 or let the places run on.
+14. Under exactly-once, a copy that's replayed after an accepted commit that counts for it, beyond
+    the skew and `transit`, always makes a violation, whatever was retried.
 
 ## Other rules
 - The caller chooses whether a message is consumed once delivered or once acknowledged, with
   `done_when`. It has no default.
 - Sends with one message id are retries of one message, even from different producers. Each may make
-  a copy, so a retry excuses a duplicate, even under exactly-once, unless `deduplicates_sends` is set.
+  a copy, so a retry excuses a duplicate, even under exactly-once, unless `deduplicates_sends` is set
+  or offsets show a replay, as README.md says.
+- It takes both a partition and an offset to show that one copy came twice. Equal offsets with no
+  partition don't, since a retry may have gone to another partition.
 - A timed-out send that's delivered, never acknowledged and never seen again is `uncertain`.
 - An ack that timed out counts, even after a redelivery that's handed back.
 - The grace period runs from the end of a message's latest record, refused sends aside. It includes

@@ -92,7 +92,8 @@ delivers the same copy again, and a producer's retry may make another.
    accepted ack of a delivery of that copy ended no later.
 3. A commit that counts is as good as an ack, with its answer and times, of its consumer's latest
    delivery of that copy at or before its start. What's said of acks below goes for it too. So a
-   replay after an accepted commit is a duplicate, and so are two copies with accepted commits.
+   replay after an accepted commit is a duplicate, and so are two copies with accepted commits. No
+   retry excuses such a replay, since a retry's copy would have another offset.
 4. It's in the history of each message that it counts for, once. It's in no other history, and
    prolongs no other message's grace.
 5. Offsets and commits have no bearing on order, or on who holds a partition.
@@ -165,7 +166,9 @@ as an escape, such as `\n` or `\u{1b}`. Fields and JSON keep names as they were 
 - **What your `done_when` doesn't ask for.** Under `:delivered`, a message that's never acknowledged
   isn't lost. Under `:acknowledged`, a redelivery before the ack isn't a duplicate.
 - **A duplicate that a producer's retry may explain** is only tolerated, even under exactly-once,
-  unless `deduplicates_sends` is set.
+  unless `deduplicates_sends` is set. That includes one that only acks show, whatever its offsets.
+  A retry doesn't explain a copy that's delivered after an accepted commit that counts for it or,
+  under `done_when: :delivered`, one that's delivered twice with the same partition and offset.
 - **The loss of a timed-out send.** It's `uncertain`, even if it was delivered and then never
   acknowledged.
 - **A loss after an ack that timed out.** That ack counts, even if the message was then redelivered,
@@ -215,14 +218,16 @@ once it has an unrefused ack or a commit that counts. One that timed out will do
 - **Replays.** A copy that's delivered after an accepted commit of it, by more than the skew and
   `transit`, makes its message duplicated, or else a phantom. A message that has to be acknowledged,
   and has one copy and no acks, is duplicated only if it was delivered more than `transit` after
-  such a commit.
+  such a commit. Under exactly-once or at-most-once, that late copy always makes a violation,
+  whatever was retried, if the commit counts for it or the message has no acks.
 - **Findings.** A sent message has a finding of loss, duplicate or phantom exactly when it has that
   fate, and it has at most one. A phantom has the right origin. A delivery of a message that nobody
   sent is a violation.
-- **A duplicate's cause** goes by counting. Each unrefused send may make a copy, and each finished
-  delivery uses one up, unless its ack or commit timed out. The cause is `:redelivered` if the
-  message came again with no copy left, and otherwise `:resent`. So if a message was retried, even a
-  replay of a committed offset can be `:resent`, and leave the report clean.
+- **A duplicate's cause** is `:redelivered` if a copy came after an accepted commit that counts for
+  it, allowing for skew and `transit`. So it is under `done_when: :delivered`, if two deliveries
+  give the same partition and offset. Otherwise it goes by counting. Each unrefused send may make a
+  copy, and each finished delivery uses one up, unless its ack or commit timed out. The cause is
+  `:redelivered` if the message came again with no copy left, and otherwise `:resent`.
 - **Overtakings.** `a` is reported as overtaken by `b` only if they share a key, `a` was sent first,
   and both arrived, `b` first. If all that holds, `a` is always reported as overtaken by some
   message. The exceptions are phantoms, an `a` that was retried under at-most-once without

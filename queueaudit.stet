@@ -213,6 +213,16 @@ pub fn audit(records: [Record], promises: Promises, ended: Moment) -> Report fai
     rules.table_is_fair_to_commits(records, message.id, promises, ended)
   }
 
+  prove every id: Text {
+    if promises.delivery != :at_least_once
+        and (rules.is_replayed(records, id, promises)
+          or rules.defies_commit(records, id, promises)) {
+      rules.blames_queue_for(violations, records, id)
+    }
+  } by {
+    rules.replay_is_blamed(records, id, promises, ended)
+  }
+
   prove every message in messages {
     if rules.was_skipped(records, message.id, promises, ended) { message.fate == :lost }
   } by {

@@ -10,7 +10,7 @@ part proofs/commits
 pub data Counted { cover: Cover, delivery: Int }
 
 // A partition and an offset, which tell one copy of a message from another.
-type Place = (Text?, Int?)
+pub type Place = (Text?, Int?)
 
 // `covers` has the least cover of the delivery at each position.
 pub fn count(life: Life, covers: [Cover?]) -> List<Counted> {
@@ -56,7 +56,7 @@ fn least_by_copy(life: Life, covers: [Cover?]) -> Map<Place, Counted> {
   by_copy
 }
 
-fn place_of(delivery: Delivery) -> Place { (delivery.partition, delivery.offset) }
+pub fn place_of(delivery: Delivery) -> Place { (delivery.partition, delivery.offset) }
 
 // The claims above are written in these terms.
 

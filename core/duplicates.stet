@@ -2,8 +2,8 @@
 //
 // Each send that may have landed puts up to one copy of a message in the queue, and each finished
 // delivery uses one up. A delivery that comes after a finished one is a duplicate, and it's the
-// queue's own doing if no copy was left for it.
-import ./commits { Counted }
+// queue's own doing if no copy was left for it, or if its offset shows that its copy was used up.
+import ./commits { Counted, place_of }
 import ./life { Life, could_cause }
 import ./promises { Promises }
 import ./records { Ack, Delivery, Record, Send }
@@ -18,11 +18,48 @@ pub type Cause =
 // When a consumer learned that the queue was done with a delivery.
 type Finish { consumer: Str, at: Moment }
 
+pub fn is_duplicated(life: Life, promises: Promises) -> Bool {
+  proved require life.is_well_formed()
+
+  count_copies(life, promises) is not none
+}
+
 pub fn find(life: Life, promises: Promises) -> Cause? {
   proved require life.is_well_formed()
   claim if result is not none { life.deliveries.size >= 2 }
   claim (result is not none) == is_repeated(life, promises)
   claim (result == :redelivered) == is_redelivered(life, promises)
+
+  cause = try count_copies(life, promises)
+  if cause == :resent and has_replay(life, promises) { :redelivered } else { cause }
+}
+
+// Whether one copy came again after the queue was done with it. No retry can account for that,
+// since a retry's copy would have another offset.
+fn has_replay(life: Life, promises: Promises) -> Bool {
+  proved require life.is_well_formed()
+  claim result == is_replayed(life, promises)
+
+  copies = life.deliveries.group_by(logged => place_of(logged.record))
+  if promises.done_when == :delivered
+      and copies.any((place, own) => place is (some(_), some(_)) and own.size > 1) {
+    return true
+  }
+
+  life.commits.any(counted => {
+    committed = life.deliveries[counted.delivery].record
+    finish = Finish { consumer: committed.consumer, at: counted.cover.ended }
+    not counted.cover.timed_out
+      and copies[place_of(committed)].any(logged => finish.precedes(logged.record, promises))
+  })
+}
+
+// The cause, as far as the number of sends shows it.
+fn count_copies(life: Life, promises: Promises) -> Cause? {
+  proved require life.is_well_formed()
+  claim if result is not none { life.deliveries.size >= 2 }
+  claim (result is not none) == is_repeated(life, promises)
+  claim (result == :redelivered) == runs_out_of_copies(life, promises)
 
   if life.deliveries.size < 2 { return none }
 
@@ -209,8 +246,33 @@ pub spec fn is_repeated(life: Life, promises: Promises) -> Bool {
   any index in 0..life.deliveries.size { copies_used(life, index, promises) > 0 }
 }
 
-pub spec fn is_redelivered(life: Life, promises: Promises) -> Bool {
+spec fn runs_out_of_copies(life: Life, promises: Promises) -> Bool {
   any index in 0..life.deliveries.size { is_redelivery(life, index, promises) }
+}
+
+spec fn is_replay_of(life: Life, earlier: Int, later: Int, promises: Promises) -> Bool {
+  life.deliveries.get(earlier) is some(first)
+    and life.deliveries.get(later) is some(second)
+    and place_of(first.record) == place_of(second.record)
+    and ((promises.done_when == :delivered
+        and earlier != later
+        and place_of(first.record) is (some(_), some(_)))
+      or any counted in life.commits {
+        commits_to(counted, earlier)
+          and rules.left_after(second.record, counted.cover.ended, first.record.consumer, promises)
+      })
+}
+
+spec fn is_replayed(life: Life, promises: Promises) -> Bool {
+  opaque
+  any earlier in 0..life.deliveries.size, later in 0..life.deliveries.size {
+    is_replay_of(life, earlier, later, promises)
+  }
+}
+
+pub spec fn is_redelivered(life: Life, promises: Promises) -> Bool {
+  runs_out_of_copies(life, promises)
+    or (is_repeated(life, promises) and is_replayed(life, promises))
 }
 
 // Each time is the earliest at which one of the first so many acks and commits confirmed its

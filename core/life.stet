@@ -162,7 +162,7 @@ pub fn Life.fate(self, promises: Promises, ended: Moment) -> Fate {
   proved require @is_well_formed()
 
   if @phantom_origin(promises) is not none { return :phantom }
-  if duplicates.find(self, promises) is not none { return :duplicated }
+  if duplicates.is_duplicated(self, promises) { return :duplicated }
   if @may_be_done(promises) { return :delivered }
   if not @sends.any(send => send.record.may_have_landed()) { return :refused }
   if @is_within_grace(promises, ended) { return :pending }

@@ -119,6 +119,23 @@ fn audit_commits() {
 
   retried = timed_audit("one message, a commit each", read_log(_ => "m") + each_message)
   if not retried.is_clean() or retried.count(:duplicated) != 1 { panic("copies were misjudged") }
+
+  // With a send to spare, only its offset shows that the last copy came twice.
+  copies = read_log(_ => "m")
+  replay = Delivery {
+    message: "m",
+    consumer: "c",
+    partition: "q",
+    at: Moment.from_ms(size),
+    offset: size - 1,
+  }
+
+  replayed =
+    timed_audit("one message, replayed", copies + each_message + [copies[1], :delivery(replay)])
+  if replayed.violations.size != 1 { panic("a replay was excused") }
+
+  resent = timed_audit("every message resent", read_log(offset => "m{offset / 2}") + each_message)
+  if not resent.is_clean() or resent.tolerated.size != size / 2 { panic("retries were blamed") }
 }
 
 // One producer starts each send as the last one ends, and the queue swaps each pair.

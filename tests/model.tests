@@ -587,7 +587,7 @@ test "the audit agrees with the model, on logs with commits" {
 test "the audit agrees with the model, on offsets of a message that was often retried" {
   set_time_limit(120s)
   var rng = random.new(8), seen = Map<(Completion, Bool), Int>()
-  for _ in 0..5000 {
+  for turn in 0..5000 {
     var world = draw_world(edit rng, message_count: 1)
     sends = world.of(:send, "m0")
     for _ in 0..4 {
@@ -595,6 +595,14 @@ test "the audit agrees with the model, on offsets of a message that was often re
     }
 
     if rng.below(4) > 0 { world.add_commits(edit rng) } else { world.add_offsets(edit rng) }
+
+    // Now and then, most deliveries are of a copy of their own.
+    if turn % 4 == 0 {
+      for edit event in world.events {
+        if event.kind == :delivery { event.offset = rng.below(12) - 6 }
+      }
+    }
+
     rng.shuffle(edit world.events)
     _ = compare(world)
     if world.counted_cause("m0") == :resent {

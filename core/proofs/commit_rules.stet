@@ -23,6 +23,52 @@ pub proof fn skipped_is_lost(records: [Record], id: Str, promises: Promises, end
   }
 }
 
+pub proof fn replay_is_blamed(records: [Record], id: Text, promises: Promises, ended: Moment) {
+  require every record in records { not runs_backward(record) }
+  claim if is_replayed(records, id, promises) or defies_commit(records, id, promises) {
+    is_justified(:duplicate(id, :redelivered), records, promises, ended)
+      or is_justified(:phantom(id, origin_of(records, id)), records, promises, ended)
+  }
+
+  defiance_is_a_replay(records, id, promises)
+  replay_is_a_repeat(records, id, promises)
+}
+
+proof fn defiance_is_a_replay(records: [Record], id: Str, promises: Promises) {
+  claim if defies_commit(records, id, promises) { is_replayed(records, id, promises) }
+
+  spec margin = promises.transit.micros() + promises.clock_skew.micros()
+  prove every later in 0..records.size, position in 0..records.size {
+    if not has_ack(records, id)
+        and records[later] is :delivery(delivery)
+        and delivery.message == id
+        and records[position] is :commit(commit)
+        and commit.answer == :accepted
+        and covers(records, position, delivery)
+        and delivery.at.micros() > commit.ended.micros() + margin {
+      any earlier in 0..records.size { is_replay_of(records, earlier, later, promises) }
+    }
+  } by {
+    if records[later] is :delivery(delivery) { covered_is_settled(records, position, delivery) }
+  }
+}
+
+proof fn replay_is_a_repeat(records: [Record], id: Str, promises: Promises) {
+  require every record in records { not runs_backward(record) }
+  claim if is_replayed(records, id, promises) { is_repeated(records, id, promises) }
+
+  prove every earlier in 0..records.size, later in 0..records.size {
+    if is_replay_of(records, earlier, later, promises) {
+      is_repeat_of(records, earlier, later, promises)
+        or is_repeat_of(records, later, earlier, promises)
+    }
+  }
+
+  prove every earlier in 0..records.size, later in 0..records.size {
+    if is_repeat_of(records, earlier, later, promises) { copies_used(records, later, promises) > 0 }
+  }
+}
+
 proof fn committed_is_acknowledged(records: [Record], id: Str) {
   claim may_be_acknowledged(records, id)
     == (has_ack(records, id) or was_read_and_committed(records, id))

@@ -110,11 +110,26 @@ proof fn sent_alike(
   )
 }
 
+proof fn replayed_alike(life: Life, id: Str, records: [Record], promises: Promises) {
+  require life.describes(id, records)
+  claim is_replayed(life, promises) == rules.is_replayed(records, id, promises)
+
+  prove every earlier, first in life.deliveries {
+    every later, second in life.deliveries {
+      is_replay_of(life, earlier, later, promises)
+        == rules.is_replay_of(records, first.position, second.position, promises)
+    }
+  }
+}
+
 pub proof fn holds_of_log(life: Life, id: Str, records: [Record], promises: Promises) {
   require life.describes(id, records)
   claim is_repeated(life, promises) == rules.is_repeated(records, id, promises)
-  claim is_redelivered(life, promises) == rules.is_redelivered(records, id, promises)
+  claim if is_repeated(life, promises) {
+    is_redelivered(life, promises) == rules.is_redelivered(records, id, promises)
+  }
 
+  replayed_alike(life, id, records, promises)
   prove every index, logged in life.deliveries {
     copies_used(life, index, promises) == rules.copies_used(records, logged.position, promises)
       and copies_sent(life, logged.record, promises)
