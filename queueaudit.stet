@@ -46,13 +46,20 @@ pub fn audit(records: [Record], promises: Promises, ended: Moment) -> Report fai
 
   // It refuses the records exactly when one is bad, and names one that is.
   claim if fails BadRecord { position, problem } {
-    rules.has_problem(records, position, problem, promises)
+    rules.has_problem(records, position, problem, promises, ended)
   }
 
   claim if succeeds {
     every position in 0..records.size, problem: Problem {
-      not rules.has_problem(records, position, problem, promises)
+      not rules.has_problem(records, position, problem, promises, ended)
     }
+  }
+
+  // There's no report on messages that were all sent once the consumers had stopped listening. And
+  // no loss goes unreported because the end was refused.
+  claim if succeeds and not result.messages.is_empty() { rules.has_send_before(records, ended) }
+  claim if fails BadRecord { problem: :ended_too_early, .. } {
+    every id: Text { not rules.is_missing(records, id, promises, ended) }
   }
 
   // Every sent message gets one fate, and it's the right one.

@@ -42,7 +42,7 @@ type Partition { everyone: Timeline, by_consumer: Map<Text, Timeline> }
 pub fn find(records: [Record], promises: Promises, ended: Moment) -> List<Finding> {
   proved require promises.one_consumer_per_partition
   claim if fails BadRecord { position, problem } {
-    rules.has_problem(records, position, problem, promises)
+    rules.has_problem(records, position, problem, promises, ended)
   }
 
   claim if succeeds {
@@ -123,7 +123,7 @@ fn find_trespasses(
 ) -> List<Finding> {
   proved require promises.one_consumer_per_partition and describe_all(partitions, records, ended)
   claim if fails BadRecord { position, problem } {
-    rules.has_problem(records, position, problem, promises)
+    rules.has_problem(records, position, problem, promises, ended)
   }
 
   claim if succeeds {

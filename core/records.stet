@@ -77,7 +77,8 @@ pub type Problem =
   | no_partition  // One consumer per partition was promised, and this delivery names no partition.
   // The same promise, and no assignment names this delivery's partition.
   | partition_never_assigned
-  | no_offset  // The list has a commit, and this delivery lacks a partition or an offset.
+  | no_offset        // The list has a commit, and this delivery lacks a partition or an offset.
+  | ended_too_early  // No send starts before `ended`, so no message could be called lost.
 
 pub fn Send.may_have_landed(self) -> Bool { @answer != :refused }
 
@@ -216,6 +217,7 @@ pub BadRecord is Shown {
       :no_partition => "it names no partition, and one consumer per partition is promised"
       :partition_never_assigned => "no assignment names its partition"
       :no_offset => "it lacks a partition or an offset, and the records include a commit"
+      :ended_too_early => "no send starts before the end that was given"
     }
 
     "can't audit record #{@position}: {reason}"

@@ -537,7 +537,10 @@ fn compare(world: World) -> List<Text> {
     has_assignment = shown.any(event => event.kind == :assignment)
     if finding.anomaly is :wrong_consumer(_, _, _) and not has_assignment { continue }
     promises = Promises { ..world.promises, one_consumer_per_partition: has_assignment }
-    alone = run(shown.map(event => event.record()), promises, world.ended)
+
+    // An unrelated send keeps an early end from being refused.
+    opening = send("opening", -1, -1, :refused)
+    alone = run(shown.map(event => event.record()) + [opening], promises, world.ended)
     expect (alone.violations + alone.tolerated).any(again => again.anomaly == finding.anomaly)
   }
 
@@ -700,18 +703,19 @@ test "the audit agrees with the model, in whatever order the records come" (seed
   _ = compare(world)
 }
 
-// Changes or drops one record, which often makes the log contradict itself.
+// Changes or drops one record, or makes the end early, which often makes the log contradict itself.
 fn World.spoil(edit self, edit rng: random.Rng) {
   if @events.is_empty() { return }
   index = rng.below(@events.size)
   kind = @events[index].kind
-  match rng.below(7) {
+  match rng.below(8) {
     0 if kind != :delivery => @events[index].until = @events[index].from - 1
     1 => @events[index].key = if rng.below(2) == 0 { none } else { "new" }
     2 if kind == :delivery => @events[index].partition = none
     3 => @events[index].partition = "new"
     4 => @events[index].receipt = if rng.below(2) == 0 { none } else { "new" }
     5 if kind == :delivery => @events[index].offset = none
+    6 => @ended = rng.below(6)
     else => _ = @events.remove(index)
   }
 }
@@ -741,6 +745,11 @@ fn World.bad_records(self) -> List<BadRecord> {
       ) {
         problems.push(:partition_never_assigned)
       }
+    }
+
+    if position == @events.find_where(other => other.kind == :send)
+        and @events.all(other => other.kind != :send or other.from >= @ended) {
+      problems.push(:ended_too_early)
     }
 
     for problem in problems { bad.push(BadRecord { position, problem }) }

@@ -86,6 +86,7 @@ test reason {
   :no_partition             => "it names no partition, and one consumer per partition is promised"
   :partition_never_assigned => "no assignment names its partition"
   :no_offset                => "it lacks a partition or an offset, and the records include a commit"
+  :ended_too_early          => "no send starts before the end that was given"
 }
 
 test "a record reads back from its JSON, with or without its optional fields" {

@@ -6,6 +6,7 @@ pub spec fn has_problem(
   position: Int,
   problem: Problem,
   promises: Promises,
+  ended: Moment,
 ) -> Bool {
   0 <= position < records.size and match problem {
     :ends_before_start => runs_backward(records[position])
@@ -15,6 +16,7 @@ pub spec fn has_problem(
     :partition_never_assigned =>
       promises.one_consumer_per_partition and has_unknown_partition(records, records[position])
     :no_offset => needs_offset(records, records[position])
+    :ended_too_early => is_first_send(records, position) and not has_send_before(records, ended)
   }
 }
 
@@ -48,6 +50,16 @@ pub spec fn needs_offset(records: [Record], record: Record) -> Bool {
   record is :delivery(delivery)
     and (delivery.partition is none or delivery.offset is none)
     and any other in records { other is :commit(_) }
+}
+
+pub spec fn is_first_send(records: [Record], position: Int) -> Bool {
+  0 <= position < records.size
+    and records[position] is :send(_)
+    and every earlier in 0..position { records[earlier] is not :send(_) }
+}
+
+pub spec fn has_send_before(records: [Record], time: Moment) -> Bool {
+  any record in records { record is :send(send) and send.started < time }
 }
 
 pub spec fn lacks_partition(record: Record) -> Bool {
