@@ -41,6 +41,7 @@
 - An ack that timed out counts, even after a redelivery that's handed back.
 - The grace period runs from the end of a message's latest record, refused sends aside. It includes
   its last instant, and clock skew is added to it.
+- `:ended_too_early` is given only if the records have no other problem.
 - A message that arrives after its grace period, or after `ended`, is still delivered.
 - Of a consumer's deliveries with one time, the latest is the one with the highest `place_in_batch`,
   and then the last in the list. Acks and commits are paired by that even where a place repeats.

@@ -33,10 +33,12 @@ a was lost
   #0 1970-01-01T00:00:00.000Z p sent a: accepted after 4ms
 ```
 
-`ended` is when the consumers stopped listening. [demo/main.stet](demo/main.stet) audits a log in
-JSON Lines, with keys, acknowledgments and a handover. 400,000 records take about half a second,
-with acks or with commits. But the time can grow with the square of one message's deliveries, so
-100,000 of those may take minutes.
+`ended` is the time at which the consumers stopped listening, and not the test's length. One that's
+too early leaves losses pending, and the report may then be clean.
+
+[demo/main.stet](demo/main.stet) audits a log in JSON Lines, with keys, acknowledgments and a
+handover. 400,000 records take about half a second, with acks or with commits. But the time can grow
+with the square of one message's deliveries, so 100,000 of those may take minutes.
 
 ## Records
 They may come in any order. An `answer` is `:accepted`, `:refused` or, for a timeout or a crash,
@@ -57,7 +59,9 @@ may share a time with the start of the next, and seem to have come after it.
 ends before it starts, a message changes its key, or an ack follows no delivery to its consumer
 (with its receipt, if it has one). If one consumer per partition is promised, each delivery must
 name a partition that some assignment does. Once the list has a commit, each delivery must have a
-partition and an offset, or the problem is `:no_offset`.
+partition and an offset, or the problem is `:no_offset`. If the list has sends, and none of them,
+refused or not, starts before `ended`, it fails at the first send in the list with
+`:ended_too_early`. There's no allowance for skew in that.
 
 ## Commits
 If your consumers commit offsets, give each delivery its partition and offset, log each commit as it
@@ -198,7 +202,8 @@ A consumer has *finished* with a message once it's delivered or, under `done_whe
 once it has an unrefused ack or a commit that counts. One that timed out will do.
 
 - **Refusals.** It ends without a panic. It fails exactly when some record is bad in one of the ways
-  listed under Records, and then names a record that has the problem that it gives.
+  listed under Records, and then names a record that has the problem that it gives. An `ended` that
+  would make any message lost is never refused as too early.
 - **Fates.** Every sent message gets exactly one fate, the first that fits in the table above, and
   nothing else gets one. A message that a consumer finished with is never pending, lost, uncertain
   or refused.

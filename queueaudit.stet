@@ -198,7 +198,11 @@ pub fn audit(records: [Record], promises: Promises, ended: Moment) -> Report fai
     findings.append(partitions.find(records, promises, ended))
   }
 
+  // This comes last, so that a record which is bad in itself is refused whatever the end.
+  logs.check_end(records, ended)
+
   messages = verdicts.classify(lives, records, promises, ended)
+  prove if not messages.is_empty() { rules.was_sent(records, messages[0].id) }
   violations = findings.filter(finding => finding.anomaly.breaks(promises))
   tolerated = findings.filter(finding => not finding.anomaly.breaks(promises))
   proof rules.verdicts_stay_single(settled, findings[settled.size..], violations + tolerated)

@@ -67,7 +67,7 @@ pub Record is Json { tag = :member("type") }
 // A record, and its position in the list that was audited, counted from 0.
 pub data Logged<T: Owned> { position: Int, record: T }
 
-// The records contradict themselves, so a verdict on the queue would be a guess.
+// The records contradict themselves or `ended`, so a verdict on the queue would be a guess.
 pub data BadRecord { position: Int, problem: Problem }
 
 pub type Problem =
@@ -145,6 +145,23 @@ pub fn check_offsets(records: [Record]) {
     if record is :delivery(delivery) and (delivery.partition is none or delivery.offset is none) {
       fail BadRecord { position, problem: :no_offset }
     }
+  }
+}
+
+pub fn check_end(records: [Record], ended: Moment) {
+  claim if fails BadRecord { position, problem } {
+    problem == :ended_too_early
+      and rules.is_first_send(records, position)
+      and not rules.has_send_before(records, ended)
+  }
+
+  claim if succeeds and any record in records { record is :send(_) } {
+    rules.has_send_before(records, ended)
+  }
+
+  position = records.find_where(record => record is :send(_)) else return
+  if not records.any(record => record is :send(send) and send.started < ended) {
+    fail BadRecord { position, problem: :ended_too_early }
   }
 }
 

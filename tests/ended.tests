@@ -1,5 +1,5 @@
 // An `ended` that comes before the test did.
-import queueaudit { Answer, Promises, Record }
+import queueaudit { Answer, BadRecord, Promises, Record }
 import ./helpers { at_least_once, cited, deliver, fates, run, send }
 
 const promises = Promises { ..at_least_once, grace: 1s, order_within_key: true }
@@ -19,6 +19,20 @@ test "an end that no send starts before is refused" {
 test "the refusal names the first send in the list, and not the earliest" {
   expect refusal(b_arrives + [send("z", 300_000, 300_001, each(Answer.all))] + sends, 100_000)
     == "can't audit record #1: no send starts before the end that was given"
+}
+
+test "the skew isn't allowed for" {
+  skewed = Promises { ..promises, clock_skew: 5ms }
+  expect run(sends, skewed, 200_000) fails BadRecord { position: 0, problem: :ended_too_early }
+  expect fates(run(sends, skewed, 200_001)) == [:pending, :pending]
+}
+
+test "any other problem is given first" {
+  exclusive = Promises { ..promises, one_consumer_per_partition: true }
+  expect run(sends + b_arrives, exclusive, 100_000) fails BadRecord {
+    position: 2,
+    problem: :partition_never_assigned,
+  }
 }
 
 test "any later end is taken as it's given" {

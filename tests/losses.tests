@@ -57,7 +57,7 @@ test "a retry restarts the grace period, unless it's refused" {
 }
 
 test "a message that's sent after the end is pending" {
-  expect fates(run([send("a", 5000, 5001)])) == [:pending]
+  expect fates(run([send("a", 5000, 5001), send("b", 0, 1, :refused)])) == [:pending, :refused]
 }
 
 test "the longest grace period outlasts the longest test" {
