@@ -13,7 +13,8 @@
 3. Every sent message gets exactly one final classification.
 4. Order is judged only between messages that share a key and were sent one after the other.
 5. A queue that kept its promises isn't accused, whatever timeouts, retries, redeliveries and
-   handovers there were, if its deliveries take no longer than `transit`.
+   handovers there were, if its deliveries take no longer than `transit`, and its clocks, as
+   they're logged, differ by no more than `clock_skew`.
 6. An accepted message that never arrived, or a delivery that nobody sent, isn't passed over.
 7. Every finding comes with the records that show it.
 8. A message that must be acknowledged, and has accepted acks with different receipts, is never

@@ -119,8 +119,12 @@ There are two limits:
 | `producers_wait` | `false` | Each producer waits for the answer to one send before it starts another. Set it if yours send back to back. |
 | `one_consumer_per_partition` | `false` | One consumer holds a partition at a time, and only that one gets its messages. |
 | `handover` | `0s` | How long a consumer may keep a partition once another has taken it, and how long after giving it up it may still get a message. |
-| `clock_skew` | `0s` | The most by which two clocks may differ. Set it if the test ran on several machines. |
+| `clock_skew` | `0s` | The most by which two clocks may differ, as they're logged. Where clocks differ, or count in different ticks, it has to include the coarsest tick, even on one machine. |
 | `transit` | `0s` | The longest that a delivery takes from leaving the queue to being logged. |
+
+The audit can't know how a clock rounds. If a producer logs microseconds and a consumer milliseconds,
+a message that's sent at 10.3 ms and received at 10.7 is logged at 10, and seems to come before it
+was sent. So that needs a `clock_skew` of 1 ms, or 1.3 ms if the clocks may also be 0.3 ms apart.
 
 A redelivery that's logged within `transit` of an accepted ack's end may have left before it, so
 it's no duplicate unless its own ack is accepted too. Two consumers' deliveries show no order unless
@@ -180,7 +184,8 @@ as an escape, such as `\n` or `\u{1b}`. Fields and JSON keep names as they were 
 - **The order of a producer's overlapping sends.** It isn't judged, and they're no error, even with
   `producers_wait`.
 - **The order of two sends that both take no time,** at one instant, such as two from 5 to 5 ms.
-  Even a producer that waits may have made either first. If many of yours do, log finer times.
+  Even a producer that waits may have made either first. If many of yours do, log finer times, and
+  if any clock stays coarser, include its tick in `clock_skew`.
 - **The order of batches that share a time.** If two of a consumer's deliveries have the same time
   and the same place, none of its deliveries at that time shows order against another, whatever
   their messages, keys or partitions. That's so if it logs two batches with one time, and numbers
@@ -274,7 +279,8 @@ The proofs assume that memory doesn't run out, and that Stet's library does what
   deliveries that take up to `transit`. It also runs with commits, where it replays what wasn't
   committed and gives partitions back to earlier consumers. Its consumers give no places, number
   each batch from 0, or let the places run on. A smaller simulation has producers that wait, with
-  clocks so coarse that many sends seem to take no time.
+  clocks so coarse that many sends seem to take no time. Another has only sends and deliveries, on
+  clocks that count in different ticks.
 - **That `producers_wait` leaves the rest of a report exactly as it was,** with the same evidence in
   the same order, and that each message that's reported as overtaken without it is so with it too.
 - **Close calls in order,** where the two sends, or the two deliveries, are within the skew of each

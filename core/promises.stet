@@ -37,7 +37,8 @@ pub data Promises {
   // redelivery timeout.
   grace: Allowance,
 
-  // The most by which the clocks of two producers or consumers may differ.
+  // The most by which the clocks of two producers or consumers may differ. Where they differ, or
+  // count in different ticks, it has to include the coarsest tick, even on one machine.
   clock_skew: Allowance = 0s,
 
   // The longest that a delivery takes from leaving the queue to being logged. It bears on
