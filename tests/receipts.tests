@@ -47,6 +47,20 @@ test "an ack's receipt has to have come with that message, to that consumer, by 
   }
 }
 
+test "the refusal of an ack says that its receipt may be what's wrong" {
+  delivery =
+    each(deliver("a", 10, receipt: "r1"), deliver("a", 10), deliver("a", 10, "c2", receipt: "r1"))
+  _ = run([send("a", 0, 1), delivery, ack("a", 11, 12, receipt: "r2")]) catch refusal {
+    expect refusal.problem == :ack_without_delivery
+    expect "{refusal}"
+      == "can't audit record #2: its message hadn't been delivered to that "
+        + "consumer, or not with that receipt"
+    return
+  }
+
+  panic("the ack wasn't refused")
+}
+
 test "a reused receipt names the latest delivery that had it" {
   start = [send("a", 0, 1), deliver("a", 10, receipt: "r1"), deliver("a", 12, receipt: "r1")]
   last = ack("a", 13, 14, receipt: "r1")
