@@ -758,6 +758,38 @@ fn World.bad_records(self) -> List<BadRecord> {
   bad
 }
 
+// Whether a refusal's words are true of the record. Words that aren't listed here are taken as
+// false.
+fn World.bears_out(self, words: Str, position: Int) -> Bool {
+  event = @events[position]
+  received =
+    @of(:delivery, event.message).filter(other => other.by == event.by and other.from <= event.from)
+  match words {
+    "it ends before it starts" => event.until < event.from
+    "an earlier send of its message has another key" => @events[..position].any(
+      other => other.kind == :send and other.message == event.message and other.key != event.key
+    )
+    "its message hadn't been delivered to that consumer" => received.is_empty()
+    "not with that receipt" =>
+      event.receipt is not none and received.all(other => other.receipt != event.receipt)
+    "it names no partition" => event.partition is none
+    "one consumer per partition is promised" => @promises.one_consumer_per_partition
+    "no assignment names its partition" => assignments_for(event, @events).is_empty()
+    "it lacks a partition or an offset" => event.partition is none or event.offset is none
+    "the records include a commit" => @events.any(other => other.kind == :commit)
+    "no send starts before the end that was given" =>
+      not @events.any(other => other.kind == :send and other.from < @ended)
+    else => false
+  }
+}
+
+fn World.is_truthful(self, refusal: BadRecord) -> Bool {
+  text = "{refusal}"
+  reason = text.trim_prefix("can't audit record #{refusal.position}: ")
+  reason.split_text(", or ")
+    .any(choice => choice.split_text(", and ").all(words => @bears_out(words, refusal.position)))
+}
+
 test "a log is refused exactly when a record is bad, and the refusal names such a record" {
   set_time_limit(120s)
   var rng = random.new(2), seen = Map<Text, Int>()
@@ -770,6 +802,7 @@ test "a log is refused exactly when a record is bad, and the refusal names such 
     bad = world.bad_records()
     _ = run(world.events.map(event => event.record()), world.promises, world.ended) catch refusal {
       expect bad.has(refusal)
+      expect world.is_truthful(refusal)
       seen.increment(refusal.problem.name)
       continue
     }
