@@ -73,7 +73,8 @@ pub data BadRecord { position: Int, problem: Problem }
 pub type Problem =
   | ends_before_start
   | key_changed  // Two sends of one message have different keys, so an id was probably reused.
-  | ack_without_delivery  // A delivery's record is missing, so its message might be called lost.
+  // A delivery's record is missing, or a receipt is wrong, so its message might be called lost.
+  | ack_without_delivery
   | no_partition  // One consumer per partition was promised, and this delivery names no partition.
   // The same promise, and no assignment names this delivery's partition.
   | partition_never_assigned
@@ -230,7 +231,8 @@ pub BadRecord is Shown {
     reason = match @problem {
       :ends_before_start => "it ends before it starts"
       :key_changed => "an earlier send of its message has another key"
-      :ack_without_delivery => "its message hadn't been delivered to that consumer"
+      :ack_without_delivery =>
+        "its message hadn't been delivered to that consumer, or not with that receipt"
       :no_partition => "it names no partition, and one consumer per partition is promised"
       :partition_never_assigned => "no assignment names its partition"
       :no_offset => "it lacks a partition or an offset, and the records include a commit"

@@ -82,7 +82,7 @@ fn reason(problem: Problem) -> Text {
 
 test reason {
   :key_changed              => "an earlier send of its message has another key"
-  :ack_without_delivery     => "its message hadn't been delivered to that consumer"
+  :ack_without_delivery     => "its message hadn't been delivered to that consumer, or not with that receipt"
   :no_partition             => "it names no partition, and one consumer per partition is promised"
   :partition_never_assigned => "no assignment names its partition"
   :no_offset                => "it lacks a partition or an offset, and the records include a commit"
