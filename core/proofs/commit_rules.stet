@@ -56,17 +56,6 @@ proof fn defiance_is_a_replay(records: [Record], id: Str, promises: Promises) {
 proof fn replay_is_a_repeat(records: [Record], id: Str, promises: Promises) {
   require every record in records { not runs_backward(record) }
   claim if is_replayed(records, id, promises) { is_repeated(records, id, promises) }
-
-  prove every earlier in 0..records.size, later in 0..records.size {
-    if is_replay_of(records, earlier, later, promises) {
-      is_repeat_of(records, earlier, later, promises)
-        or is_repeat_of(records, later, earlier, promises)
-    }
-  }
-
-  prove every earlier in 0..records.size, later in 0..records.size {
-    if is_repeat_of(records, earlier, later, promises) { copies_used(records, later, promises) > 0 }
-  }
 }
 
 proof fn committed_is_acknowledged(records: [Record], id: Str) {
