@@ -226,18 +226,18 @@ once it has an unrefused ack or a commit that counts. One that timed out will do
   finish it. An accepted message that never arrived is lost once its grace period is over, whatever
   was committed.
 - **Replays.** A copy that's delivered after an accepted commit of it, by more than the skew and
-  `transit`, makes its message duplicated, or else a phantom. A message that has to be acknowledged,
-  and has one copy and no acks, is duplicated only if it was delivered more than `transit` after
-  such a commit. Under exactly-once or at-most-once, that late copy always makes a violation,
-  whatever was retried, if the commit counts for it or the message has no acks.
+  `transit`, makes its message duplicated, or else a phantom. If that commit counts for the copy, or
+  the message has no acks, it's a violation of exactly-once or at-most-once, whatever was retried. A
+  message that has to be acknowledged, and has one copy and no acks, is duplicated only if it was
+  delivered more than `transit` after such a commit.
 - **Findings.** A sent message has a finding of loss, duplicate or phantom exactly when it has that
   fate, and it has at most one. A phantom has the right origin. A delivery of a message that nobody
   sent is a violation.
 - **A duplicate's cause** is `:redelivered` if a copy came after an accepted commit that counts for
-  it, allowing for skew and `transit`. So it is under `done_when: :delivered`, if two deliveries
-  give the same partition and offset. Otherwise it goes by counting. Each unrefused send may make a
-  copy, and each finished delivery uses one up, unless its ack or commit timed out. The cause is
-  `:redelivered` if the message came again with no copy left, and otherwise `:resent`.
+  it, allowing for skew and `transit`. So is that of two deliveries, under `done_when: :delivered`,
+  that give the same partition and offset. Otherwise it goes by counting. Each unrefused send may
+  make a copy, and each finished delivery uses one up, unless its ack or commit timed out. The cause
+  is `:redelivered` if the message came again with no copy left, and otherwise `:resent`.
 - **Overtakings.** `a` is reported as overtaken by `b` only if they share a key, `a` was sent first,
   and both arrived, `b` first. If all that holds, `a` is always reported as overtaken by some
   message. The exceptions are phantoms, an `a` that was retried under at-most-once without
@@ -296,6 +296,6 @@ The proofs assume that memory doesn't run out, and that Stet's library does what
 - A report's methods and text, JSON, and speed.
 
 The tests have examples at each boundary, runs of 400,000 records or more, and a slow model that's
-compared on over 40,000 random logs, some with commits or producers that wait, and some with records
-changed or dropped. That an allowance isn't negative is checked at run time, when the `Promises` are
-made.
+compared on over 50,000 random logs, some with commits, crowded batches or producers that wait, and
+some with records changed or dropped. Each refusal of one is checked to say something true.
+That an allowance isn't negative is checked at run time, when the `Promises` are made.
