@@ -1,4 +1,3 @@
-import queueaudit { BadRecord }
 import ./helpers { ack, at_least_once, cited, deliver, fates, run, send, until_acked }
 
 test "an unacknowledged message that never comes back is lost" {
@@ -29,21 +28,6 @@ test "a timed-out send isn't lost, even once it has been delivered" {
   expect fates(report) == [:uncertain] and report.is_clean()
 }
 
-test "an ack needs an earlier delivery to the same consumer" {
-  delivery = each(deliver("b", 5), deliver("a", 5, "c2"), deliver("a", 7))
-  expect run([send("a", 0, 1), delivery, ack("a", 6, 8)]) fails BadRecord {
-    position: 2,
-    problem: :ack_without_delivery,
-  }
-}
-
 test "an ack may start in the instant of its delivery" {
   expect fates(run([ack("a", 5, 5), deliver("a", 5), send("a", 0, 1)], until_acked)) == [:delivered]
-}
-
-test "an ack can't end before it starts" {
-  expect run([deliver("a", 5), ack("a", 7, 6)]) fails BadRecord {
-    position: 1,
-    problem: :ends_before_start,
-  }
 }

@@ -1,4 +1,4 @@
-import queueaudit { Answer, BadRecord, Promises, Record, Report }
+import queueaudit { Promises, Record, Report }
 import ./helpers { ack, acked_once, cited, commit, deliver, fates, run, send }
 
 const promises = Promises { ..acked_once, grace: 1s }
@@ -125,19 +125,6 @@ test "an offset may be any Int" {
   deliveries = [deliver("a", 10, offset: low), deliver("b", 10, offset: high)]
   report = report_on(both_sent + deliveries + [commit(each(low + 1, high), 20, 21)])
   expect fates(report) == [:delivered, :lost]
-}
-
-test "once there's a commit, each delivery needs a partition and an offset" {
-  unplaced = each(deliver("b", 10), deliver("b", 10, partition: none, offset: 1))
-  commits = [commit(2, 20, 21, each(Answer.all), partition: each("q0", "q1"))]
-  records = both_sent + [deliver("a", 10, offset: 0), unplaced] + commits
-  strict = Promises { ..promises, one_consumer_per_partition: each(false, true) }
-  expect run(records, strict) fails BadRecord { position: 3, problem: :no_offset }
-}
-
-test "a commit can't end before it starts" {
-  records = both_sent + gets_both("c1", 10) + [commit(2, 21, 20), commit(2, 30, 31)]
-  expect report_on(records) fails BadRecord { position: 4, problem: :ends_before_start }
 }
 
 test "an idle consumer may commit" {

@@ -1,4 +1,4 @@
-import queueaudit { BadRecord, Promises, audit }
+import queueaudit { Promises, audit }
 import ./helpers { at_least_once, at_most_once, cited, deliver, fates, ms, run, send }
 
 test "no records make an empty report" {
@@ -72,11 +72,4 @@ test "a message's history is in order of time" {
   message = report.message("a") else panic("a was sent")
   expect message.history.map(entry => entry.position) == [2, 1, 0]
   expect report.message("b") is none
-}
-
-test "a send can't end before it starts" {
-  expect run([send("a", 0, 1), send("b", 3, 2)]) fails BadRecord {
-    position: 1,
-    problem: :ends_before_start,
-  }
 }

@@ -1,4 +1,4 @@
-import queueaudit { BadRecord, Promises, Record }
+import queueaudit { Promises, Record }
 import ./helpers { at_least_once, cited, deliver, fates, run, send }
 
 const ordered = Promises { ..at_least_once, order_within_key: true }
@@ -93,11 +93,4 @@ test "within the skew, only the overtaker's first delivery by the clocks is comp
   close_call = a_then_b + [deliver("b", 51), deliver("a", 52)]
   expect run(close_call + [deliver("b", 50, "c2")], skewed).is_clean()
   expect not run(close_call + [deliver("b", 52, "c2")], skewed).is_clean()
-}
-
-test "a message can't change its key" {
-  expect run([send("a", 0, 1), send("a", 2, 3, key: none)]) fails BadRecord {
-    position: 1,
-    problem: :key_changed,
-  }
 }

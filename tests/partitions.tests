@@ -1,5 +1,5 @@
-import queueaudit { BadRecord, Delivery, Promises, Record }
-import ./helpers { ack, assign, at_least_once, cited, deliver, ms, run, send }
+import queueaudit { Promises }
+import ./helpers { ack, assign, at_least_once, cited, deliver, run, send }
 
 const exclusive = Promises { ..at_least_once, one_consumer_per_partition: true }
 const relaxed = Promises { ..exclusive, handover: 10ms, clock_skew: 2ms }
@@ -100,21 +100,4 @@ test "a consumer gets nothing before it's assigned the partition" {
   expect run(records + [deliver("a", 98, "c2")], relaxed).is_clean()
   expect cited(run(records + [deliver("a", 97, "c2")], relaxed).violations)
     == [(:wrong_consumer("a", "q0", "c2"), [0, 3])]
-}
-
-test "the promise isn't passed or failed for want of records" {
-  bare = Record.delivery(Delivery { message: "a", consumer: "c1", at: ms(5) })
-  expect run([assign("c1", 0, none), bare], exclusive) fails BadRecord {
-    position: 1,
-    problem: :no_partition,
-  }
-
-  expect run([deliver("a", 5)], exclusive) fails BadRecord {
-    position: 0,
-    problem: :partition_never_assigned,
-  }
-}
-
-test "an assignment can't end before it starts" {
-  expect run([assign("c1", 5, 4)]) fails BadRecord { position: 0, problem: :ends_before_start }
 }

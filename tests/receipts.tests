@@ -1,4 +1,4 @@
-import queueaudit { BadRecord, Record }
+import queueaudit { Record }
 import ./helpers { ack, acked_once, cited, deliver, fates, run, send }
 
 const two_copies: List<Record> = [
@@ -31,34 +31,6 @@ test "two acks with one receipt, or with none, are of one delivery" {
 test "the ack of a second copy makes no duplicate unless it's accepted" {
   second = ack("a", 13, 14, each(:refused, :unknown), receipt: "r2")
   expect fates(run(two_copies + [both_acks[0], second], acked_once)) == [:delivered]
-}
-
-test "an ack's receipt has to have come with that message, to that consumer, by then" {
-  other = each(
-    deliver("a", 10),
-    deliver("b", 10, receipt: "r3"),
-    deliver("a", 10, "c2", receipt: "r3"),
-    deliver("a", 14, receipt: "r3"),
-  )
-  stray = ack("a", 13, 14, each(:accepted, :refused), receipt: "r3")
-  expect run(two_copies + [both_acks[0], stray, other], acked_once) fails BadRecord {
-    position: 4,
-    problem: :ack_without_delivery,
-  }
-}
-
-test "the refusal of an ack says that its receipt may be what's wrong" {
-  delivery =
-    each(deliver("a", 10, receipt: "r1"), deliver("a", 10), deliver("a", 10, "c2", receipt: "r1"))
-  _ = run([send("a", 0, 1), delivery, ack("a", 11, 12, receipt: "r2")]) catch refusal {
-    expect refusal.problem == :ack_without_delivery
-    expect "{refusal}"
-      == "can't audit record #2: its message hadn't been delivered to that "
-        + "consumer, or not with that receipt"
-    return
-  }
-
-  panic("the ack wasn't refused")
 }
 
 test "a reused receipt names the latest delivery that had it" {

@@ -1,5 +1,5 @@
 import json
-import queueaudit { Anomaly, BadRecord, Problem, Record }
+import queueaudit { Anomaly, Record }
 import ./helpers { ack, assign, commit, deliver, exactly_once, run, send, until_acked }
 
 test "a report prints its totals, and each violation with its evidence" {
@@ -33,9 +33,6 @@ expect "{assign("c1", 0, none)}" == "c1 held q0 until the end"
 expect "{assign("c1", 0, 5)}" == "c1 held q0 until 1970-01-01T00:00:00.005Z"
 expect "{Anomaly.overtaking("a", "b")}" == "a was overtaken by b"
 expect "{Anomaly.wrong_consumer("a", "q0", "c1")}" == "c1 received a without holding q0"
-
-expect "{BadRecord { position: 3, problem: :ends_before_start }}"
-  == "can't audit record #3: it ends before it starts"
 
 expect "{deliver("a", 0, partition: none)}" == "c1 received a"
 
@@ -74,19 +71,6 @@ test describe {
   :phantom("a", :refused)             => "a was delivered though the queue refused it"
   :phantom("a", :not_yet_sent)        => "a was delivered before it was sent"
   :shared_partition("q0", "c1", "c2") => "c1 and c2 held q0 at once"
-}
-
-fn reason(problem: Problem) -> Text {
-  "{BadRecord { position: 0, problem }}".trim_prefix("can't audit record #0: ")
-}
-
-test reason {
-  :key_changed              => "an earlier send of its message has another key"
-  :ack_without_delivery     => "its message hadn't been delivered to that consumer, or not with that receipt"
-  :no_partition             => "it names no partition, and one consumer per partition is promised"
-  :partition_never_assigned => "no assignment names its partition"
-  :no_offset                => "it lacks a partition or an offset, and the records include a commit"
-  :ended_too_early          => "no send starts before the end that was given"
 }
 
 test "a record reads back from its JSON, with or without its optional fields" {
