@@ -1,19 +1,11 @@
 // Consumers that log several batches with one time.
-import queueaudit { Anomaly, Promises, Record }
-import ./helpers { ack, acked_once, at_least_once, deliver, fates, run, send }
+import queueaudit { Anomaly, Record }
+import ./helpers {
+  a_by_b, a_then_b, ack, acked_once, deliver, fates, found, ordered, run, run_long, send,
+}
 
-const ordered = Promises { ..at_least_once, grace: 1s, order_within_key: true }
-const ended = 100_000
-
-const a_then_b: List<Record> = [send("a", 0, 1), send("b", 2, 3)]
 const a_b_z: List<Record> = a_then_b + [send("z", 4, 5)]
 const swapped: List<Record> = a_then_b + [deliver("b", 20, "c1", 0), deliver("a", 20, "c1", 1)]
-const a_by_b: List<Anomaly> = [:overtaking("a", "b")]
-
-fn found(records: [Record]) -> List<Anomaly> {
-  report = run(records, ordered, ended)
-  (report.violations + report.tolerated).map(finding => finding.anomaly)
-}
 
 // c1 gets each message at 20, in its place.
 fn at_once(places: [(Str, Int)]) -> List<Record> {
@@ -21,30 +13,31 @@ fn at_once(places: [(Str, Int)]) -> List<Record> {
 }
 
 test "if a place comes twice at one time, no place shows order then" {
-  expect found(a_b_z + at_once([("a", 0), ("b", 1), ("z", 0)])) == []
-  expect found(a_b_z + at_once([("b", 0), ("a", 1), ("z", 0)])) == []
-  expect found(a_b_z + at_once([("b", 0), ("a", 1), ("z", 2)])) == a_by_b
+  expect found(a_b_z + at_once([("a", 0), ("b", 1), ("z", 0)]), ordered) == []
+  expect found(a_b_z + at_once([("b", 0), ("a", 1), ("z", 0)]), ordered) == []
+  expect found(a_b_z + at_once([("b", 0), ("a", 1), ("z", 2)]), ordered) == a_by_b
 }
 
 test "such deliveries still show order against those at another time" {
-  expect found(a_b_z + [deliver("z", 19), deliver("a", 20), deliver("b", 20)])
+  expect found(a_b_z + [deliver("z", 19), deliver("a", 20), deliver("b", 20)], ordered)
     == [:overtaking("a", "z"), :overtaking("b", "z")]
-  expect found(a_b_z + at_once([("b", 0), ("z", 0)]) + [deliver("a", 21)])
+  expect found(a_b_z + at_once([("b", 0), ("z", 0)]) + [deliver("a", 21)], ordered)
     == [:overtaking("a", "z")]
 }
 
 test "the place has to come twice to one consumer, at that very time" {
   records = swapped + [send("w", 0, 1, key: none)]
-  expect found(records + [deliver("w", 20)]) == []
-  expect found(records + [each(deliver("w", 21), deliver("w", 20, "c2"))]) == a_by_b
+  expect found(records + [deliver("w", 20)], ordered) == []
+  expect found(records + [each(deliver("w", 21), deliver("w", 20, "c2"))], ordered) == a_by_b
 }
 
 test "any two deliveries may share the place, and it may be any place" {
   other = send("w", 0, 1, key: "j")
-  expect found(swapped + [other, deliver("w", 20, "c1", each(0, 1), partition: "q1")]) == []
-  expect found(swapped + [other, deliver("w", 5)] + at_once([("w", 7), ("w", 7)]))
+  expect found(swapped + [other, deliver("w", 20, "c1", each(0, 1), partition: "q1")], ordered)
+    == []
+  expect found(swapped + [other, deliver("w", 5)] + at_once([("w", 7), ("w", 7)]), ordered)
     == [:duplicate("w", :redelivered)]
-  expect found(swapped + at_once([("x", 0)])) == [:phantom("x", :never_sent)]
+  expect found(swapped + at_once([("x", 0)]), ordered) == [:phantom("x", :never_sent)]
 }
 
 test "an ack is still of the delivery with the highest place" {
@@ -66,13 +59,13 @@ fn backlog(number_at: fn(Int) -> Int, place_at: fn(Int) -> Int) -> List<Record> 
 }
 
 test "2,000 messages in order aren't accused, at two batches to a millisecond" {
-  report = run(backlog(turn => turn, turn => turn % 10), ordered, ended)
+  report = run_long(backlog(turn => turn, turn => turn % 10), ordered)
   expect report.count(:delivered) == 2000
   expect report.violations.size == 0 and report.tolerated == []
 }
 
 test "if the places run on, each of 100 swaps is found" {
   records = backlog(turn => if turn % 20 < 2 { turn ^ 1 } else { turn }, turn => turn)
-  expect run(records, ordered, ended).violations.map(finding => finding.anomaly)
+  expect run_long(records, ordered).violations.map(finding => finding.anomaly)
     == List.filled_by(100, i => Anomaly.overtaking("m{20 * i}", "m{20 * i + 1}"))
 }

@@ -3,11 +3,11 @@ import /core/covers
 import ./helpers { commit, deliver }
 
 // The position of the commit that's found for c1's delivery of offset 5 in q0, at time 10.
-fn found(commits: List<Record>) -> Int? {
+fn covering_commit(commits: List<Record>) -> Int? {
   covers.find(commits + [deliver("a", 10, offset: 5)])[commits.size]?.position
 }
 
-test found {
+test covering_commit {
   [commit(6, 10, 11)]                                        => 0
   [commit(6, 9, 11)]                                         => none
   [commit(5, 10, 11)]                                        => none

@@ -9,6 +9,12 @@ pub const at_most_once = Promises { ..at_least_once, delivery: :at_most_once }
 pub const exactly_once = Promises { ..at_least_once, delivery: :exactly_once }
 pub const until_acked = Promises { ..at_least_once, done_when: :acknowledged }
 pub const acked_once = Promises { ..exactly_once, done_when: :acknowledged }
+pub const ordered = Promises { ..at_least_once, order_within_key: true }
+pub const exclusive = Promises { ..at_least_once, one_consumer_per_partition: true }
+
+pub const a_then_b: List<Record> = [send("a", 0, 1), send("b", 2, 3)]
+pub const b_arrives_first: List<Record> = [deliver("b", 20), deliver("a", 21)]
+pub const a_by_b: List<Anomaly> = [:overtaking("a", "b")]
 
 pub fn ms(time: Int) -> Moment { Moment.from_ms(time) }
 
@@ -63,6 +69,15 @@ pub fn assign(consumer: Str, from: Int, until: Int?, partition: Str = "q0") -> R
 
 pub fn run(records: [Record], promises: Promises = at_least_once, ended: Int = 1000) -> Report {
   audit(records, promises, ms(ended))
+}
+
+// The consumers listen until every grace period is long over.
+pub fn run_long(records: [Record], promises: Promises) -> Report { run(records, promises, 100_000) }
+
+// The anomalies in a long run, whether they're violations or not.
+pub fn found(records: [Record], promises: Promises) -> List<Anomaly> {
+  report = run_long(records, promises)
+  (report.violations + report.tolerated).map(finding => finding.anomaly)
 }
 
 pub fn fates(report: Report) -> List<Fate> { report.messages.map(message => message.fate) }

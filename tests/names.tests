@@ -44,12 +44,12 @@ test shown {
   `café "naïve" 日本 domain\user` => `café "naïve" 日本 domain\user`
 }
 
-test "any name is shown alike in every place, with nothing unsafe to print" (name: Text) {
+test "any name is shown alike wherever it comes, with nothing unsafe to print" (name: Text) {
   expect not shown(name).chars.any(char => char.is_unsafe_to_print())
   expect report_naming(name) == report_naming("NAME").replace("NAME", shown(name))
 }
 
-test "each control character has an escape of its own, in every place" {
+test "each control character has an escape of its own, wherever it comes" {
   codes = List.filled_by(0xa0, code => code).filter(code => code < 0x20 or code >= 0x7f)
   controls = codes.map(code => "{Char(u8(code))}")
   expect Set.of(controls.map(name => shown(name))).size == controls.size

@@ -1,10 +1,7 @@
-import queueaudit { Promises, Record }
-import ./helpers { at_least_once, cited, deliver, fates, run, send }
+import queueaudit { Promises }
+import ./helpers { a_then_b, b_arrives_first, cited, deliver, fates, ordered, run, send }
 
-const ordered = Promises { ..at_least_once, order_within_key: true }
 const skewed = Promises { ..ordered, clock_skew: 5ms }
-const a_then_b: List<Record> = [send("a", 0, 1), send("b", 2, 3)]
-const b_arrives_first: List<Record> = [deliver("b", 50), deliver("a", 60)]
 
 test "an overtaking is shown by two sends and two deliveries" {
   report = run(a_then_b + b_arrives_first + [deliver("a", 70)], ordered)

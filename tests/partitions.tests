@@ -1,7 +1,6 @@
 import queueaudit { Promises }
-import ./helpers { ack, assign, at_least_once, cited, deliver, run, send }
+import ./helpers { ack, assign, cited, deliver, exclusive, run, send }
 
-const exclusive = Promises { ..at_least_once, one_consumer_per_partition: true }
 const relaxed = Promises { ..exclusive, handover: 10ms, clock_skew: 2ms }
 
 test "a partition can change hands, and come back" {

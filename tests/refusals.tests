@@ -1,16 +1,13 @@
 // The lists of records that can't be audited, and which problem is given when there are several.
 import queueaudit { Answer, BadRecord, Delivery, Problem, Promises, Record }
 import ./helpers {
-  ack, acked_once, assign, at_least_once, cited, commit, deliver, fates, ms, run, send,
+  a_then_b, ack, acked_once, assign, cited, commit, deliver, exclusive, fates, ms, ordered, run,
+  send,
 }
 
-const promises = Promises { ..at_least_once, grace: 1s, order_within_key: true }
-const exclusive = Promises { ..at_least_once, one_consumer_per_partition: true }
-const a_then_b: List<Record> = [send("a", 0, 1), send("b", 2, 3)]
-
 // The text of the refusal, if there is one.
-fn refusal(records: [Record], promised: Promises, ended: Int) -> Text? {
-  _ = run(records, promised, ended) catch bad { return "{bad}" }
+fn refusal(records: [Record], promises: Promises, ended: Int) -> Text? {
+  _ = run(records, promises, ended) catch bad { return "{bad}" }
   none
 }
 
@@ -116,20 +113,18 @@ const late_sends: List<Record> = [send("a", 200_000, 200_001), send("b", 200_002
 const b_arrives: List<Record> = [deliver("b", 900_000)]
 
 test "an end that no send starts before is refused" {
-  expect refusal(late_sends + b_arrives, promises, each(100_000, 200_000))
+  expect refusal(late_sends + b_arrives, ordered, each(100_000, 200_000))
     == "can't audit record #0: no send starts before the end that was given"
 }
 
 test "the refusal names the first send in the list, and not the earliest" {
-  expect refusal(
-    b_arrives + [send("z", 300_000, 300_001, each(Answer.all))] + late_sends,
-    promises,
-    100_000,
-  ) == "can't audit record #1: no send starts before the end that was given"
+  records = b_arrives + [send("z", 300_000, 300_001, each(Answer.all))] + late_sends
+  expect refusal(records, ordered, 100_000)
+    == "can't audit record #1: no send starts before the end that was given"
 }
 
 test "the skew isn't allowed for" {
-  skewed = Promises { ..promises, clock_skew: 5ms }
+  skewed = Promises { ..ordered, clock_skew: 5ms }
   expect run(late_sends, skewed, 200_000) fails BadRecord { position: 0, problem: :ended_too_early }
   expect fates(run(late_sends, skewed, 200_001)) == [:pending, :pending]
 }
@@ -142,17 +137,17 @@ test "any other problem is given first" {
 }
 
 test "any later end is taken as it's given" {
-  expect fates(run(late_sends + b_arrives, promises, 200_001)) == [:pending, :delivered]
-  expect fates(run(late_sends + b_arrives, promises, 900_000)) == [:lost, :delivered]
+  expect fates(run(late_sends + b_arrives, ordered, 200_001)) == [:pending, :delivered]
+  expect fates(run(late_sends + b_arrives, ordered, 900_000)) == [:lost, :delivered]
 }
 
 test "one send that starts before the end is enough, even if it was refused" {
   early = send("z", 99_999, 300_000, each(Answer.all))
-  expect refusal(late_sends + b_arrives + [early], promises, 100_000) is none
+  expect refusal(late_sends + b_arrives + [early], ordered, 100_000) is none
 }
 
 test "a list with no sends may have any end" {
-  expect cited(run(b_arrives, promises, 100_000).violations) == [(:phantom("b", :never_sent), [0])]
+  expect cited(run(b_arrives, ordered, 100_000).violations) == [(:phantom("b", :never_sent), [0])]
 }
 
 // Several problems in one list.

@@ -1,6 +1,6 @@
 // The order of a report's findings.
 import queueaudit { Promises }
-import ./helpers { assign, at_least_once, cited, deliver, run, send }
+import ./helpers { assign, cited, deliver, ordered, run, send }
 
 test "losses come first, then overtakings, shared partitions and wrong consumers" {
   records = [
@@ -12,7 +12,7 @@ test "losses come first, then overtakings, shared partitions and wrong consumers
     deliver("b", 20, "c3"),
     deliver("a", 21),
   ]
-  promises = Promises { ..at_least_once, order_within_key: true, one_consumer_per_partition: true }
+  promises = Promises { ..ordered, one_consumer_per_partition: true }
   expect cited(run(records, promises).violations) == [
     (:loss("z"), [4]),
     (:overtaking("a", "b"), [2, 3, 5, 6]),

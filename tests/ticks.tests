@@ -1,12 +1,10 @@
 // Clocks that count in different ticks.
 import queueaudit { Delivery, Promises, Record, Send }
 import random
-import ./helpers { at_least_once, cited, fates, ms, run }
-
-const ordered = Promises { ..at_least_once, grace: 1s, order_within_key: true }
+import ./helpers { cited, fates, ms, ordered, run, run_long }
 
 // The times are in microseconds.
-fn passage(
+fn send_and_deliver(
   id: Str,
   producer: Str,
   consumer: Str,
@@ -28,11 +26,10 @@ fn passage(
 }
 
 test "a delivery that's rounded down to before its send needs a skew of one tick" {
-  records = passage("a", "p", "c", 10_300, 10_500, 10_000)
-  expect cited(run(records, ordered, 100_000).violations)
-    == [(:phantom("a", :not_yet_sent), [1, 0])]
+  records = send_and_deliver("a", "p", "c", 10_300, 10_500, 10_000)
+  expect cited(run_long(records, ordered).violations) == [(:phantom("a", :not_yet_sent), [1, 0])]
 
-  report = run(records, Promises { ..ordered, clock_skew: 1ms }, 100_000)
+  report = run_long(records, Promises { ..ordered, clock_skew: 1ms })
   expect fates(report) == [:delivered] and report.is_clean() and report.tolerated == []
 }
 
@@ -54,7 +51,9 @@ test "an honest queue isn't accused if the skew includes the coarsest tick, as R
       started = clocks[producer].shows(now)
       ended = clocks[producer].shows(now + 200)
       at = clocks[consumer].shows(now + 100 + rng.below(300))
-      records.append(passage("m{number}", "p{producer}", "c{consumer}", started, ended, at))
+      records.append(
+        send_and_deliver("m{number}", "p{producer}", "c{consumer}", started, ended, at)
+      )
       now += 400 + rng.below(1000)
     }
 
