@@ -15,61 +15,20 @@ const promises = Promises {
   clock_skew: 5ms,
 }
 
-// Each message has the same key and partition, and a consumer of its own that holds it for 1 ms.
-fn traffic(id_of: fn(Int) -> Text, turn_of: fn(Int) -> Int) -> List<Record> {
-  var records = List<Record>()
-  for number in 0..size {
-    message = id_of(number)
-    consumer = "c{number}"
-    sent = Moment.from_ms(number)
-    at = Moment.from_ms(size + turn_of(number))
-    records.push(:send(Send {
-      message,
-      producer: "p",
-      key: "k",
-      started: sent,
-      ended: sent,
-      answer: :accepted,
-    }))
-
-    records.push(:assignment(Assignment { consumer, partition: "q", from: at, until: at + 1ms }))
-    records.push(:delivery(Delivery { message, consumer, partition: "q", at }))
-    records.push(:ack(Ack { message, consumer, started: at, ended: at, answer: :accepted }))
-  }
-
-  records
+// Times are in milliseconds.
+fn send(message: Str, started: Int, ended: Int, key: Str? = none, producer: Str = "p") -> Record {
+  :send(Send {
+    message,
+    producer,
+    key,
+    started: Moment.from_ms(started),
+    ended: Moment.from_ms(ended),
+    answer: :accepted,
+  })
 }
 
-// One consumer gets every message twice in a batch, and has both copies acknowledged.
-fn doubles() -> List<Record> {
-  var records = List<Record>()
-  records.push(:assignment(Assignment { consumer: "c", partition: "q", from: Moment.epoch() }))
-  for number in 0..size {
-    message = "m{number}"
-    at = Moment.from_ms(number)
-    records.push(:send(Send { message, producer: "p", started: at, ended: at, answer: :accepted }))
-    for receipt in ["r1", "r2"] {
-      records.push(:delivery(Delivery { message, consumer: "c", partition: "q", at, receipt }))
-      ack = Ack { message, consumer: "c", started: at, ended: at, answer: :accepted, receipt }
-      records.push(:ack(ack))
-    }
-  }
-
-  records
-}
-
-// One consumer reads a partition, with a message at each offset, and commits nothing.
-fn read_log(id_of: fn(Int) -> Text) -> List<Record> {
-  var records = List<Record>()
-  records.push(:assignment(Assignment { consumer: "c", partition: "q", from: Moment.epoch() }))
-  for offset in 0..size {
-    message = id_of(offset)
-    at = Moment.from_ms(offset)
-    records.push(:send(Send { message, producer: "p", started: at, ended: at, answer: :accepted }))
-    records.push(:delivery(Delivery { message, consumer: "c", partition: "q", at, offset }))
-  }
-
-  records
+fn ack(message: Str, at: Moment, consumer: Str = "c", receipt: Str? = none) -> Record {
+  :ack(Ack { message, consumer, started: at, ended: at, answer: :accepted, receipt })
 }
 
 fn commit(offset: Int, started: Int, ended: Int, answer: Answer = :accepted) -> Record {
@@ -83,19 +42,59 @@ fn commit(offset: Int, started: Int, ended: Int, answer: Answer = :accepted) -> 
   })
 }
 
+// c holds the partition throughout.
+fn one_holder() -> List<Record> {
+  [:assignment(Assignment { consumer: "c", partition: "q", from: Moment.epoch() })]
+}
+
+// Each message has the same key and partition, and a consumer of its own that holds it for 1 ms.
+fn traffic(id_of: fn(Int) -> Text, turn_of: fn(Int) -> Int) -> List<Record> {
+  var records = List<Record>()
+  for number in 0..size {
+    message = id_of(number)
+    consumer = "c{number}"
+    at = Moment.from_ms(size + turn_of(number))
+    records.push(send(message, number, number, "k"))
+    records.push(:assignment(Assignment { consumer, partition: "q", from: at, until: at + 1ms }))
+    records.push(:delivery(Delivery { message, consumer, partition: "q", at }))
+    records.push(ack(message, at, consumer))
+  }
+
+  records
+}
+
+// One consumer gets every message twice in a batch, and has both copies acknowledged.
+fn doubles() -> List<Record> {
+  var records = one_holder()
+  for number in 0..size {
+    message = "m{number}"
+    at = Moment.from_ms(number)
+    records.push(send(message, number, number))
+    for receipt in ["r1", "r2"] {
+      records.push(:delivery(Delivery { message, consumer: "c", partition: "q", at, receipt }))
+      records.push(ack(message, at, receipt: receipt))
+    }
+  }
+
+  records
+}
+
+// One consumer reads a partition, with a message at each offset, and commits nothing.
+fn read_log(id_of: fn(Int) -> Text) -> List<Record> {
+  var records = one_holder()
+  for offset in 0..size {
+    message = id_of(offset)
+    at = Moment.from_ms(offset)
+    records.push(send(message, offset, offset))
+    records.push(:delivery(Delivery { message, consumer: "c", partition: "q", at, offset }))
+  }
+
+  records
+}
+
 fn audit_commits() {
   log = read_log(offset => "m{offset}")
-  acks = List.filled_by(size, offset => {
-    at = Moment.from_ms(offset)
-    Record.ack(Ack {
-      message: "m{offset}",
-      consumer: "c",
-      started: at,
-      ended: at,
-      answer: :accepted,
-    })
-  })
-
+  acks = List.filled_by(size, offset => ack("m{offset}", Moment.from_ms(offset)))
   each_message = List.filled_by(size, offset => commit(offset + 1, offset, offset))
 
   // Every commit is under way at once, and the first to start is the last to end.
@@ -140,24 +139,13 @@ fn audit_commits() {
 
 // One producer starts each send as the last one ends, and the queue swaps each pair.
 fn back_to_back() -> List<Record> {
-  var records = List<Record>()
-  records.push(:assignment(Assignment { consumer: "c", partition: "q", from: Moment.epoch() }))
+  var records = one_holder()
   for number in 0..size {
     message = "m{number}"
-    started = Moment.from_ms(number)
-    ended = started + 1ms
     at = Moment.from_ms(size + (number ^ 1))
-    records.push(:send(Send {
-      message,
-      producer: "p",
-      key: "k",
-      started,
-      ended,
-      answer: :accepted,
-    }))
-
+    records.push(send(message, number, number + 1, "k"))
     records.push(:delivery(Delivery { message, consumer: "c", partition: "q", at }))
-    records.push(:ack(Ack { message, consumer: "c", started: at, ended: at, answer: :accepted }))
+    records.push(ack(message, at))
   }
 
   records
@@ -170,16 +158,7 @@ fn audit_waiting_producers() {
   if swapped.violations.size != size / 2 { panic("swaps were miscounted") }
 
   // As many producers again have m0 accepted just when p does.
-  for number in 0..size {
-    records.push(:send(Send {
-      message: "m0",
-      producer: "p{number}",
-      key: "k",
-      started: Moment.epoch(),
-      ended: Moment.from_ms(1),
-      answer: :accepted,
-    }))
-  }
+  for number in 0..size { records.push(send("m0", 0, 1, "k", "p{number}")) }
 
   tied = timed_audit("tied acceptances, waiting", records, producers_wait: true)
   if tied.violations.size != size / 2 { panic("tied acceptances were miscounted") }
