@@ -1,192 +1,14 @@
 // Compares the audit with a slow model that looks at every pair of records.
 import queueaudit {
-  Anomaly, Answer, BadRecord, Cause, Completion, Fate, Finding, Guarantee, Origin, Problem,
-  Promises, Record, Report,
+  Anomaly, BadRecord, Cause, Completion, Fate, Finding, Origin, Problem, Promises, Report,
 }
 import random
-import ./helpers { ack, assign, commit, deliver, run, send }
-
-type Kind = send | delivery | ack | assignment | commit
-
-// Any record. A delivery's `from` and `until` are the same.
-data Event {
-  kind: Kind,
-  message: Text,
-  key: Text?,
-  by: Text,
-  from: Int,
-  until: Int,
-  answer: Answer,
-  place: Int,
-  partition: Text?,
-  receipt: Text?,
-  offset: Int? = none,
-  is_open: Bool,  // It's an assignment that was never given up, and `until` is unused.
+import ./helpers { run, send }
+import ./model/drawing {
+  add_commits, add_early_retries, add_offsets, crowd_deliveries, crowd_sends, draw_world,
+  scatter_offsets, spoil,
 }
-
-data World {
-  events: List<Event>,
-  promises: Promises,
-  skew: Int,
-  transit: Int,
-  grace: Int,
-  handover: Int,
-  ended: Int,
-}
-
-fn key_of(message: Str) -> Str? {
-  match message {
-    "m0" => none
-    "m1" => "other"
-    else => "k"
-  }
-}
-
-fn draw_answer(edit rng: random.Rng) -> Answer {
-  match rng.below(5) {
-    0 => :refused
-    1 => :unknown
-    else => :accepted
-  }
-}
-
-// Few names and few times, so that records often overlap and tie.
-fn draw_world(edit rng: random.Rng, message_count: Int = 5) -> World {
-  var events: List<Event> = []
-  partition_count = 1 + rng.below(3)
-  has_receipts = rng.below(2) == 0
-  for _ in 0..=rng.below(24) {
-    kind: Kind = match rng.below(10) {
-      0..=2 => :send
-      3..=6 => :delivery
-      7..=8 => :ack
-      else => :assignment
-    }
-
-    from = if kind == :send { rng.below(12) } else { 6 + rng.below(16) }
-    message = "m{rng.below(message_count)}"
-    event = Event {
-      kind,
-      message,
-      key: key_of(message),
-      by: "{if kind == :send { "p" } else { "c" }}{rng.below(if kind == :assignment { 3 } else { 2 })}",
-      from,
-      until: from
-        + (if kind == :delivery {
-          0
-        } else {
-          rng.below(if kind == :assignment { 12 } else { 3 })
-        }),
-      answer: draw_answer(edit rng),
-      place: if kind == :delivery { rng.below(2) } else { 0 },
-      partition: "q{rng.below(partition_count)}",
-      receipt: if has_receipts and rng.below(4) > 0 { "r{rng.below(2)}" } else { none },
-      is_open: kind == :assignment and rng.below(4) == 0,
-    }
-
-    if kind != :ack or acknowledged(events, event) is not none { events.push(event) }
-  }
-
-  // Each delivery comes from a partition that someone was assigned, if anyone was.
-  assigned = events.filter(event => event.kind == :assignment).map(event => event.partition)
-  for edit event in events {
-    if event.kind == :delivery and rng.choice(assigned) is some(name) { event.partition = name }
-  }
-
-  skew = rng.below(3)
-  transit = if rng.below(2) == 0 { 0 } else { 1 + rng.below(3) }
-  grace = rng.below(16)
-  handover = rng.below(3)
-  promises = Promises {
-    delivery: Guarantee.all[rng.below(3)],
-    done_when: Completion.all[rng.below(2)],
-    deduplicates_sends: rng.below(2) == 0,
-    order_within_key: rng.below(2) == 0,
-    one_consumer_per_partition: not assigned.is_empty() and rng.below(8) > 0,
-    handover: handover * 1ms,
-    grace: grace * 1ms,
-    clock_skew: skew * 1ms,
-    transit: transit * 1ms,
-  }
-
-  World { events, promises, skew, transit, grace, handover, ended: 15 + rng.below(15) }
-}
-
-// A message is usually at the offset in its name, and otherwise it's another copy.
-fn World.add_offsets(edit self, edit rng: random.Rng) {
-  for edit event in @events {
-    if event.kind != :delivery { continue }
-    usual = event.message.trim_prefix("m").to_int() else panic("its name has a number")
-    event.offset = if rng.below(4) > 0 { usual } else { rng.below(3) - 1 }
-  }
-}
-
-// Gives each delivery an offset, and adds a few commits.
-fn World.add_commits(edit self, edit rng: random.Rng) {
-  @add_offsets(edit rng)
-  deliveries = @events.filter(event => event.kind == :delivery)
-  for _ in 0..=rng.below(8) {
-    like = rng.choice(deliveries) else return
-    from = 6 + rng.below(18)
-    @events.push(Event {
-      ..like,
-      kind: :commit,
-      message: "",
-      by: "c{rng.below(2)}",
-      from,
-      until: from + rng.below(6),
-      answer: draw_answer(edit rng),
-      offset: rng.below(6),
-    })
-  }
-}
-
-fn Event.record(self) -> Record {
-  match @kind {
-    :send => send(@message, @from, @until, @answer, @key, @by)
-    :delivery => deliver(@message, @from, @by, @place, @partition, @receipt, @offset)
-    :ack => ack(@message, @from, @until, @answer, @by, @receipt)
-    :assignment => assign(
-      @by,
-      @from,
-      if @is_open { none } else { @until },
-      @partition else panic("it was drawn with one"),
-    )
-    :commit => commit(
-      @offset else panic("it was drawn with one"),
-      @from,
-      @until,
-      @answer,
-      @by,
-      @partition else panic("it was drawn with one"),
-    )
-  }
-}
-
-fn acknowledged(events: [Event], reply: Event) -> Int? {
-  var latest: Int? = none
-  for index, event in events {
-    best = events[latest else index]
-    if event.kind == :delivery
-        and event.message == reply.message
-        and event.by == reply.by
-        and event.from <= reply.from
-        and (reply.receipt is none or event.receipt == reply.receipt)
-        and (event.from, event.place) >= (best.from, best.place) {
-      latest = index
-    }
-  }
-
-  latest
-}
-
-fn World.of(self, kind: Kind, id: Str) -> List<Event> {
-  @events.filter(event => event.kind == kind and event.message == id)
-}
-
-fn World.live_sends(self, id: Str) -> List<Event> {
-  @of(:send, id).filter(event => event.answer != :refused)
-}
+import ./model/worlds { Event, World, acknowledged, assignments_for }
 
 fn World.copies(self, delivery: Event) -> Int {
   @live_sends(delivery.message).count(event => event.from <= delivery.from + @skew)
@@ -227,8 +49,6 @@ fn World.covered(self, reply: Event, delivery: Event) -> Int? {
 
   received.max_by(index => (@events[index].from, @events[index].place, index))
 }
-
-fn World.indexes(self) -> List<Int> { List.filled_by(@events.size, index => index) }
 
 // The commit that counts for this delivery's copy.
 fn World.counting_commit(self, delivery: Event) -> Int? {
@@ -354,8 +174,6 @@ fn World.are_back_to_back(self, accepted: Event, sends: [Event]) -> Bool {
     )
 }
 
-fn World.key(self, id: Str) -> Text? { (try @of(:send, id).first()).key }
-
 // A message's deliveries, without their places where their consumer used one twice at that time.
 fn World.arrivals(self, id: Str) -> List<Event> {
   @of(:delivery, id).map(event => {
@@ -451,10 +269,6 @@ fn World.is_held_then(self, events: [Event], delivery: Event) -> Bool {
   assignments_for(delivery, events).any(held => held.from <= delivery.from <= @end_of(held))
 }
 
-fn assignments_for(delivery: Event, events: [Event]) -> List<Event> {
-  events.filter(event => event.kind == :assignment and event.partition == delivery.partition)
-}
-
 fn begins_before(a: Event, b: Event) -> Bool { (a.from, a.by[..]) < (b.from, b.by[..]) }
 
 // A line for each finding, which leaves out the witness where there may be a choice of them.
@@ -510,7 +324,7 @@ fn actual(report: Report) -> List<(Text, Bool)> {
 
 // Returns the kinds of finding that came up.
 fn compare(world: World) -> List<Text> {
-  records = world.events.map(event => event.record())
+  records = world.records()
   report = run(records, world.promises, world.ended)
   named =
     world.events.filter(event => event.kind is :send | :delivery | :ack).map(event => event.message)
@@ -577,7 +391,7 @@ test "the audit agrees with the model, on logs with commits" {
     var world = draw_world(edit rng, message_count: 1 + rng.below(5))
     if rng.below(2) == 0 { world.promises.done_when = :acknowledged }
     before = world.expected()
-    world.add_commits(edit rng)
+    add_commits(edit world, edit rng)
     rng.shuffle(edit world.events)
     _ = compare(world)
     if world.expected() != before { changed += 1 }
@@ -592,20 +406,14 @@ test "the audit agrees with the model, on offsets of a message that was often re
   var rng = random.new(8), seen = Map<(Completion, Bool), Int>()
   for turn in 0..5000 {
     var world = draw_world(edit rng, message_count: 1)
-    sends = world.of(:send, "m0")
-    for _ in 0..4 {
-      world.events.append(sends.map(event => Event { ..event, from: 0 }))
+    add_early_retries(edit world)
+    if rng.below(4) > 0 {
+      add_commits(edit world, edit rng)
+    } else {
+      add_offsets(edit world, edit rng)
     }
 
-    if rng.below(4) > 0 { world.add_commits(edit rng) } else { world.add_offsets(edit rng) }
-
-    // Now and then, most deliveries are of a copy of their own.
-    if turn % 4 == 0 {
-      for edit event in world.events {
-        if event.kind == :delivery { event.offset = rng.below(12) - 6 }
-      }
-    }
-
+    if turn % 4 == 0 { scatter_offsets(edit world, edit rng) }
     rng.shuffle(edit world.events)
     _ = compare(world)
     if world.counted_cause("m0") == :resent {
@@ -616,21 +424,12 @@ test "the audit agrees with the model, on offsets of a message that was often re
   expect seen.size == 4 and seen.all((_, count) => count > 100)
 }
 
-// Moves the sends into a few milliseconds, where one often starts just as another ends.
-fn World.crowd_sends(edit self, edit rng: random.Rng) {
-  for edit event in @events {
-    if event.kind != :send { continue }
-    event.from = rng.below(3)
-    event.until = event.from + rng.below(2)
-  }
-}
-
 test "the audit agrees with the model, when producers wait" {
   set_time_limit(120s)
   var rng = random.new(5), changed = 0
   for _ in 0..10_000 {
     var world = draw_world(edit rng)
-    world.crowd_sends(edit rng)
+    crowd_sends(edit world, edit rng)
     rng.shuffle(edit world.events)
     before = world.expected()
     world.promises.producers_wait = true
@@ -641,24 +440,13 @@ test "the audit agrees with the model, when producers wait" {
   expect changed > 100
 }
 
-// Moves most deliveries to one millisecond, before any ack, and gives them places that often
-// repeat.
-fn World.crowd_deliveries(edit self, edit rng: random.Rng) {
-  for edit event in @events {
-    if event.kind != :delivery { continue }
-    event.from = if rng.below(8) > 0 { 5 } else { 6 }
-    event.until = event.from
-    event.place = rng.below(4) - 1
-  }
-}
-
 test "the audit agrees with the model, when many deliveries have one time" {
   set_time_limit(120s)
   var rng = random.new(7), changed = 0
   for _ in 0..10_000 {
     var world = draw_world(edit rng)
-    world.crowd_sends(edit rng)
-    world.crowd_deliveries(edit rng)
+    crowd_sends(edit world, edit rng)
+    crowd_deliveries(edit world, edit rng)
     world.promises.producers_wait = rng.below(2) == 0
     rng.shuffle(edit world.events)
     _ = compare(world)
@@ -684,9 +472,9 @@ test "`producers_wait` changes nothing but overtakings, and clears no overtaken 
   var rng = random.new(6)
   for turn in 0..10_000 {
     var world = draw_world(edit rng)
-    world.crowd_sends(edit rng)
-    if turn % 3 == 0 { world.add_commits(edit rng) }
-    records = world.events.map(event => event.record())
+    crowd_sends(edit world, edit rng)
+    if turn % 3 == 0 { add_commits(edit world, edit rng) }
+    records = world.records()
     before = run(records, world.promises, world.ended)
     after = run(records, Promises { ..world.promises, producers_wait: true }, world.ended)
     expect after.messages == before.messages
@@ -701,23 +489,6 @@ test "the audit agrees with the model, in whatever order the records come" (seed
   var world = draw_world(edit rng)
   rng.shuffle(edit world.events)
   _ = compare(world)
-}
-
-// Changes or drops one record, or makes the end early, which often makes the log contradict itself.
-fn World.spoil(edit self, edit rng: random.Rng) {
-  if @events.is_empty() { return }
-  index = rng.below(@events.size)
-  kind = @events[index].kind
-  match rng.below(8) {
-    0 if kind != :delivery => @events[index].until = @events[index].from - 1
-    1 => @events[index].key = if rng.below(2) == 0 { none } else { "new" }
-    2 if kind == :delivery => @events[index].partition = none
-    3 => @events[index].partition = "new"
-    4 => @events[index].receipt = if rng.below(2) == 0 { none } else { "new" }
-    5 if kind == :delivery => @events[index].offset = none
-    6 => @ended = rng.below(6)
-    else => _ = @events.remove(index)
-  }
 }
 
 // Everything that's wrong with the log.
@@ -795,12 +566,12 @@ test "a log is refused exactly when a record is bad, and the refusal names such 
   var rng = random.new(2), seen = Map<Text, Int>()
   for turn in 0..7500 {
     var world = draw_world(edit rng)
-    if turn % 3 == 0 { world.add_commits(edit rng) }
-    for _ in 0..=rng.below(3) { world.spoil(edit rng) }
+    if turn % 3 == 0 { add_commits(edit world, edit rng) }
+    for _ in 0..=rng.below(3) { spoil(edit world, edit rng) }
     rng.shuffle(edit world.events)
 
     bad = world.bad_records()
-    _ = run(world.events.map(event => event.record()), world.promises, world.ended) catch refusal {
+    _ = run(world.records(), world.promises, world.ended) catch refusal {
       expect bad.has(refusal)
       expect world.is_truthful(refusal)
       seen.increment(refusal.problem.name)
