@@ -1,56 +1,15 @@
-// Compares the audit with a slow model that looks at every pair of records.
+// Compares the audit with the slow model in model/, on random logs.
 import queueaudit { Completion, Finding, Problem, Promises }
 import random
-import ./helpers { run, send }
+import ./helpers { run }
+import ./model/comparison { compare }
 import ./model/drawing {
   add_commits, add_early_retries, add_offsets, crowd_deliveries, crowd_sends, draw_world,
   scatter_offsets, spoil,
 }
-import ./model/fates { counted_cause, fate_of, history_of, is_replayed }
+import ./model/fates { counted_cause, is_replayed }
 import ./model/findings { expected_findings, reported_findings }
-import ./model/order { overtook }
-import ./model/partitions { has_both_holders, has_longest_rival }
 import ./model/refusals { bad_records, is_truthful }
-import ./model/worlds { World }
-
-// Returns the kinds of finding that came up.
-fn compare(world: World) -> List<Text> {
-  records = world.records()
-  report = run(records, world.promises, world.ended)
-  named =
-    world.events.filter(event => event.kind is :send | :delivery | :ack).map(event => event.message)
-  sent = Set.of(named).keys().filter(id => not world.of(:send, id).is_empty())
-  expect report.messages.map(message => message.id) == sent
-  for message in report.messages {
-    expect message.fate == fate_of(world, message.id)
-    expect message.history.map(entry => entry.position) == history_of(world, message.id)
-  }
-
-  expect reported_findings(report) == expected_findings(world)
-
-  for finding in report.violations + report.tolerated {
-    expect finding.evidence.all(entry => records[entry.position] == entry.record)
-    shown = finding.evidence.map(entry => world.events[entry.position])
-    if finding.anomaly is :overtaking(first, second) { expect overtook(world, second, first) }
-    if finding.anomaly is :shared_partition(_, _, newcomer) {
-      expect has_longest_rival(world, shown, newcomer)
-    }
-
-    if finding.anomaly is :wrong_consumer(_, _, _) { expect has_both_holders(world, shown) }
-
-    // The evidence is enough: audited alone, it shows the same thing.
-    has_assignment = shown.any(event => event.kind == :assignment)
-    if finding.anomaly is :wrong_consumer(_, _, _) and not has_assignment { continue }
-    promises = Promises { ..world.promises, one_consumer_per_partition: has_assignment }
-
-    // An unrelated send keeps an early end from being refused.
-    opening = send("opening", -1, -1, :refused)
-    alone = run(shown.map(event => event.record()) + [opening], promises, world.ended)
-    expect (alone.violations + alone.tolerated).any(again => again.anomaly == finding.anomaly)
-  }
-
-  reported_findings(report).map(((text, _)) => text.cut(' ').0)
-}
 
 test "the audit agrees with the model, on every kind of finding" {
   set_time_limit(120s)
@@ -154,27 +113,6 @@ test "the audit agrees with the model, when many deliveries have one time" {
   expect changed > 100
 }
 
-fn other_findings(findings: [Finding]) -> List<Finding> {
-  findings.filter(finding => finding.anomaly is not :overtaking(_, _))
-}
-
-test "`producers_wait` changes nothing but overtakings, and clears no overtaken message" {
-  set_time_limit(120s)
-  var rng = random.new(6)
-  for turn in 0..10_000 {
-    var world = draw_world(edit rng)
-    crowd_sends(edit world, edit rng)
-    if turn % 3 == 0 { add_commits(edit world, edit rng) }
-    records = world.records()
-    before = run(records, world.promises, world.ended)
-    after = run(records, Promises { ..world.promises, producers_wait: true }, world.ended)
-    expect after.messages == before.messages
-    expect other_findings(after.violations) == other_findings(before.violations)
-    expect other_findings(after.tolerated) == other_findings(before.tolerated)
-    expect Set.of(reported_findings(after)).has_all(Set.of(reported_findings(before)))
-  }
-}
-
 test "the audit agrees with the model, in whatever order the records come" (seed: u64) {
   var rng = random.new(seed)
   var world = draw_world(edit rng)
@@ -205,4 +143,25 @@ test "a log is refused exactly when a record is bad, and the refusal names such 
   }
 
   expect seen.size == Problem.all.size + 1 and seen.all((_, count) => count > 50)
+}
+
+fn other_findings(findings: [Finding]) -> List<Finding> {
+  findings.filter(finding => finding.anomaly is not :overtaking(_, _))
+}
+
+test "`producers_wait` changes nothing but overtakings, and clears no overtaken message" {
+  set_time_limit(120s)
+  var rng = random.new(6)
+  for turn in 0..10_000 {
+    var world = draw_world(edit rng)
+    crowd_sends(edit world, edit rng)
+    if turn % 3 == 0 { add_commits(edit world, edit rng) }
+    records = world.records()
+    before = run(records, world.promises, world.ended)
+    after = run(records, Promises { ..world.promises, producers_wait: true }, world.ended)
+    expect after.messages == before.messages
+    expect other_findings(after.violations) == other_findings(before.violations)
+    expect other_findings(after.tolerated) == other_findings(before.tolerated)
+    expect Set.of(reported_findings(after)).has_all(Set.of(reported_findings(before)))
+  }
 }
