@@ -3,14 +3,14 @@ import ./records { Record }
 import ./rules
 
 // A consumer, and a time by its clock.
-pub type Tick = (Text, Moment)
+pub type ConsumerTime = (Text, Moment)
 
-// The ticks in which a place comes twice. Each has several batches, and the log can't show which
-// came first, or which of them a delivery was in.
-pub fn mixed_ticks(records: [Record]) -> Set<Tick> {
-  claim are_mixed_ticks(result, records)
+// The times at which a consumer used one place twice. Each has several batches, and the log can't
+// show which came first, or which of them a delivery was in.
+pub fn mixed_times(records: [Record]) -> Set<ConsumerTime> {
+  claim are_mixed_times(result, records)
 
-  var taken = Set<(Text, Moment, Int)>(), mixed = Set<Tick>()
+  var taken = Set<(Text, Moment, Int)>(), mixed = Set<ConsumerTime>()
   for position, record in records {
     invariant every consumer: Text, at: Moment, place: Int {
       taken.has((consumer, at, place))
@@ -31,8 +31,8 @@ pub fn mixed_ticks(records: [Record]) -> Set<Tick> {
   mixed
 }
 
-pub spec fn are_mixed_ticks(ticks: Set<Tick>, records: [Record]) -> Bool {
+pub spec fn are_mixed_times(times: Set<ConsumerTime>, records: [Record]) -> Bool {
   every consumer: Text, at: Moment {
-    ticks.has((consumer, at)) == rules.repeats_a_place(records, consumer, at)
+    times.has((consumer, at)) == rules.repeats_a_place(records, consumer, at)
   }
 }

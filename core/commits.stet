@@ -10,7 +10,7 @@ part proofs/commits
 pub data Counted { cover: Cover, delivery: Int }
 
 // A partition and an offset, which tell one copy of a message from another.
-pub type Place = (Text?, Int?)
+pub type CopyId = (Text?, Int?)
 
 // `covers` has the least cover of the delivery at each position.
 pub fn count(life: Life, covers: [Cover?]) -> List<Counted> {
@@ -21,17 +21,17 @@ pub fn count(life: Life, covers: [Cover?]) -> List<Counted> {
   var by_copy = least_by_copy(life, covers)
   spec least = by_copy
   for done, logged in life.acks {
-    invariant every place, counted in by_copy { least.get(place) == some(counted) }
-    invariant every place, counted in least {
-      by_copy.has(place) == not was_acked_by(life, done, place, counted.cover.ended)
+    invariant every copy_id, counted in by_copy { least.get(copy_id) == some(counted) }
+    invariant every copy_id, counted in least {
+      by_copy.has(copy_id) == not was_acked_by(life, done, copy_id, counted.cover.ended)
     }
 
     ack = logged.record
     if ack.answer != :accepted { continue }
     index = life.delivery_for(ack) else panic("reconstruct refuses an ack that has no delivery")
-    place = place_of(life.deliveries[index].record)
-    if by_copy.get(place) is some(counted) and ack.ended <= counted.cover.ended {
-      _ = by_copy.swap_remove(place)
+    copy_id = copy_of(life.deliveries[index].record)
+    if by_copy.get(copy_id) is some(counted) and ack.ended <= counted.cover.ended {
+      _ = by_copy.swap_remove(copy_id)
     }
   }
 
@@ -40,23 +40,23 @@ pub fn count(life: Life, covers: [Cover?]) -> List<Counted> {
 
 // A copy's least cover is the least for each delivery that it covers, so the last delivery that has
 // it is the one that it acknowledges.
-fn least_by_copy(life: Life, covers: [Cover?]) -> Map<Place, Counted> {
+fn least_by_copy(life: Life, covers: [Cover?]) -> Map<CopyId, Counted> {
   proved require every logged in life.deliveries { 0 <= logged.position < covers.size }
   claim are_least_by_copy(result, life, covers, life.deliveries.size)
 
-  var by_copy = Map<Place, Counted>()
+  var by_copy = Map<CopyId, Counted>()
   for index, logged in life.deliveries {
     invariant are_least_by_copy(by_copy, life, covers, index)
 
     counted = Counted { cover: covers[logged.position] else continue, delivery: index }
-    edit least = by_copy.get_or_insert(place_of(logged.record), counted)
+    edit least = by_copy.get_or_insert(copy_of(logged.record), counted)
     if counted.cover <= least.cover { least = counted }
   }
 
   by_copy
 }
 
-pub fn place_of(delivery: Delivery) -> Place { (delivery.partition, delivery.offset) }
+pub fn copy_of(delivery: Delivery) -> CopyId { (delivery.partition, delivery.offset) }
 
 // The claims above are written in these terms.
 
@@ -68,7 +68,7 @@ spec fn Counted.leads(self, life: Life, covers: [Cover?], count: Int) -> Bool {
     and cover == @cover
     and every index, logged in life.deliveries {
       if index < count
-          and place_of(logged.record) == place_of(own.record)
+          and copy_of(logged.record) == copy_of(own.record)
           and covers.get(logged.position) is some(some(other)) {
         @cover < other or (@cover == other and index <= @delivery)
       }
@@ -76,30 +76,30 @@ spec fn Counted.leads(self, life: Life, covers: [Cover?], count: Int) -> Bool {
 }
 
 spec fn are_least_by_copy(
-  by_copy: Map<Place, Counted>,
+  by_copy: Map<CopyId, Counted>,
   life: Life,
   covers: [Cover?],
   count: Int,
 ) -> Bool {
-  (every place, counted in by_copy {
+  (every copy_id, counted in by_copy {
     counted.leads(life, covers, count)
-      and place == place_of(life.deliveries[counted.delivery].record)
+      and copy_id == copy_of(life.deliveries[counted.delivery].record)
   })
     and every index, logged in life.deliveries {
       if index < count and covers.get(logged.position) is some(some(_)) {
-        by_copy.has(place_of(logged.record))
+        by_copy.has(copy_of(logged.record))
       }
     }
 }
 
 // One of the first `count` acks confirmed a delivery of that copy by then.
-spec fn was_acked_by(life: Life, count: Int, place: Place, time: Moment) -> Bool {
+spec fn was_acked_by(life: Life, count: Int, copy_id: CopyId, time: Moment) -> Bool {
   any at, logged in life.acks {
     at < count
       and logged.record.answer == :accepted
       and logged.record.ended <= time
       and any index, other in life.deliveries {
-        life.is_delivery_for(logged.record, index) and place_of(other.record) == place
+        life.is_delivery_for(logged.record, index) and copy_of(other.record) == copy_id
       }
   }
 }
@@ -109,7 +109,7 @@ spec fn Counted.counts(self, life: Life, covers: [Cover?]) -> Bool {
     and not was_acked_by(
       life,
       life.acks.size,
-      place_of(life.deliveries[@delivery].record),
+      copy_of(life.deliveries[@delivery].record),
       @cover.ended,
     )
 }

@@ -3,7 +3,7 @@
 // Each send that may have landed puts up to one copy of a message in the queue, and each finished
 // delivery uses one up. A delivery that comes after a finished one is a duplicate, and it's the
 // queue's own doing if no copy was left for it, or if its offset shows that its copy was used up.
-import ./commits { Counted, place_of }
+import ./commits { Counted, copy_of }
 import ./life { Life, could_cause }
 import ./promises { Promises }
 import ./records { Ack, Delivery, Record, Send }
@@ -40,9 +40,9 @@ fn has_replay(life: Life, promises: Promises) -> Bool {
   proved require life.is_well_formed()
   claim result == is_replayed(life, promises)
 
-  copies = life.deliveries.group_by(logged => place_of(logged.record))
+  copies = life.deliveries.group_by(logged => copy_of(logged.record))
   if promises.done_when == :delivered
-      and copies.any((place, own) => place is (some(_), some(_)) and own.size > 1) {
+      and copies.any((copy_id, own) => copy_id is (some(_), some(_)) and own.size > 1) {
     return true
   }
 
@@ -50,7 +50,7 @@ fn has_replay(life: Life, promises: Promises) -> Bool {
     committed = life.deliveries[counted.delivery].record
     finish = Finish { consumer: committed.consumer, at: counted.cover.ended }
     not counted.cover.timed_out
-      and copies[place_of(committed)].any(logged => finish.precedes(logged.record, promises))
+      and copies[copy_of(committed)].any(logged => finish.precedes(logged.record, promises))
   })
 }
 
@@ -253,10 +253,10 @@ spec fn runs_out_of_copies(life: Life, promises: Promises) -> Bool {
 spec fn is_replay_of(life: Life, earlier: Int, later: Int, promises: Promises) -> Bool {
   life.deliveries.get(earlier) is some(first)
     and life.deliveries.get(later) is some(second)
-    and place_of(first.record) == place_of(second.record)
+    and copy_of(first.record) == copy_of(second.record)
     and ((promises.done_when == :delivered
         and earlier != later
-        and place_of(first.record) is (some(_), some(_)))
+        and copy_of(first.record) is (some(_), some(_)))
       or any counted in life.commits {
         commits_to(counted, earlier)
           and rules.left_after(second.record, counted.cover.ended, first.record.consumer, promises)

@@ -2,7 +2,7 @@
 import ./batches
 import ./life { Life, describe_all }
 import ./passage {
-  Passage, is_judged_for_order, overtaking_has_order, overtaking_is_real, plain_overtaking_is_seen,
+  Passage, is_judged_for_order, judged_life_has_order, overtaking_is_real, plain_overtaking_is_seen,
   summary_holds_of_log, twin_holds_of_log,
 }
 import ./promises { Promises }
@@ -53,9 +53,9 @@ pub fn find(lives: Map<Text, Life>, records: [Record], promises: Promises) -> Li
 // A message has one passage, or several in a row if its earliest acceptances tie.
 fn passages_of(lives: Map<Text, Life>, records: [Record], promises: Promises) -> List<Passage> {
   proved require describe_all(lives, records) and every _, life in lives { life.has_one_key() }
-  claim cover(result, records, promises)
+  claim represent_log(result, records, promises)
 
-  mixed = batches.mixed_ticks(records)
+  mixed = batches.mixed_times(records)
   var passages = List<Passage>()
   for id, life in lives {
     invariant every other: Text {
@@ -64,7 +64,7 @@ fn passages_of(lives: Map<Text, Life>, records: [Record], promises: Promises) ->
       }
     }
 
-    proof overtaking_has_order(life, id, records, promises)
+    proof judged_life_has_order(life, id, records, promises)
     passage = Passage.of(id, life, mixed, promises) else continue
     proof summary_holds_of_log(passage, life, mixed, records, promises)
     twins = passage.twins(life, promises)
@@ -150,7 +150,7 @@ fn sort_arrivals(passages: [Passage], edit arrivals: List<Int>) {
 
   arrivals.sort_by(index => {
     passage = passages[index]
-    (passage.received.at, passage.received.place, passage.id[..])
+    (passage.received.at, passage.received.rank, passage.id[..])
   })
 }
 
@@ -207,7 +207,7 @@ fn sweep(
       Passage { offered, received, .. } = passages[next]
       if pairs.share_producer and offered.is_contested { continue }
       edit last = last_sent.get_or_insert(pairs.group(offered.clock, received.clock), next)
-      if (offered.at, offered.place) > (passages[last].offered.at, passages[last].offered.place) {
+      if (offered.at, offered.rank) > (passages[last].offered.at, passages[last].offered.rank) {
         last = next
       }
     }

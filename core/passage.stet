@@ -1,5 +1,5 @@
 // The moments in a message's life that bear on order, and what it takes to overtake.
-import ./batches { Tick, are_mixed_ticks }
+import ./batches { ConsumerTime, are_mixed_times }
 import ./life { Life, phantom_is_right }
 import ./promises { Allowance, Promises }
 import ./records { Delivery, Logged, Record, Send }
@@ -12,7 +12,7 @@ pub data Mark {
   position: Int,
   clock: Text,  // The producer or consumer that logged it.
   at: Moment,
-  place: Int,  // Orders the marks that one clock gave the same time.
+  rank: Int,  // Orders the marks that one clock gave the same time.
 
   // This is the earliest of its kind by the clocks, but one from another clock may really be.
   is_contested: Bool = false,
@@ -27,7 +27,7 @@ pub data Passage {
 }
 
 // Returns none for a message whose order can't be judged.
-pub fn Passage.of(id: Str, life: Life, mixed: Set<Tick>, promises: Promises) -> Passage? {
+pub fn Passage.of(id: Str, life: Life, mixed: Set<ConsumerTime>, promises: Promises) -> Passage? {
   claim if result is some(passage) {
     passage.id == id and if life.has_one_key() { passage.summarizes(life, mixed, promises) }
   }
@@ -85,13 +85,13 @@ fn Mark.precedes(self, later: Mark, margin: Allowance) -> Bool {
 
 // Times from two clocks have to differ by more than `margin`.
 pub fn Mark.is_before(self, later: Mark, margin: Allowance, is_one_clock: Bool) -> Bool {
-  if is_one_clock { (@at, @place) < (later.at, later.place) } else { later.at - @at > margin }
+  if is_one_clock { (@at, @rank) < (later.at, later.rank) } else { later.at - @at > margin }
 }
 
 fn earliest(marks: [Mark], margin: Allowance) -> Mark? {
   claim if result is some(first) {
     (every mark in marks { first.leads(mark, margin) })
-      and any mark in marks { first.is_copy_of(mark) }
+      and any mark in marks { first.agrees_with(mark) }
   }
 
   claim (result is none) == marks.is_empty()
@@ -99,36 +99,38 @@ fn earliest(marks: [Mark], margin: Allowance) -> Mark? {
     any mark in marks { mark.clock != first.clock }
   }
 
-  first = try marks.min_by(mark => (mark.at, mark.clock[..], mark.place))
+  first = try marks.min_by(mark => (mark.at, mark.clock[..], mark.rank))
   is_contested = marks.any(mark => mark.clock != first.clock and not first.precedes(mark, margin))
   Mark { ..first, is_contested }
 }
 
 // In one tick of its clock, a producer that waits first ends a send that began earlier, then makes
-// any that take no time, and last starts one that ends later. Those are places -1, 0 and 1. Nothing
+// any that take no time, and last starts one that ends later. Those are ranks -1, 0 and 1. Nothing
 // shows the order of the sends in the middle.
 fn start_mark(send: Logged<Send>, promises: Promises) -> Mark {
   Send { producer, started, ended, .. } = send.record
-  place = if promises.producers_wait and started < ended { 1 } else { 0 }
-  Mark { position: send.position, clock: producer, at: started, place }
+  rank = if promises.producers_wait and started < ended { 1 } else { 0 }
+  Mark { position: send.position, clock: producer, at: started, rank }
 }
 
 fn end_mark(send: Logged<Send>, promises: Promises) -> Mark {
   start = start_mark(send, promises)
-  Mark { ..start, at: send.record.ended, place: -start.place }
+  Mark { ..start, at: send.record.ended, rank: -start.rank }
 }
 
-// All the deliveries of a mixed tick get one place, so that none precedes another.
-fn delivery_mark(logged: Logged<Delivery>, mixed: Set<Tick>) -> Mark {
+// A delivery's rank is its place in its batch. At a mixed time they all get one rank, so that none
+// precedes another.
+fn delivery_mark(logged: Logged<Delivery>, mixed: Set<ConsumerTime>) -> Mark {
   Delivery { consumer, at, place_in_batch, .. } = logged.record
-  place = if mixed.has((consumer, at)) { 0 } else { place_in_batch }
-  Mark { position: logged.position, clock: consumer, at, place }
+  rank = if mixed.has((consumer, at)) { 0 } else { place_in_batch }
+  Mark { position: logged.position, clock: consumer, at, rank }
 }
 
 // The claims above are written in these terms.
 
-pub spec fn Mark.is_copy_of(self, mark: Mark) -> Bool {
-  @position == mark.position and @clock == mark.clock and @at == mark.at and @place == mark.place
+// The two are alike, but for whether they're contested.
+pub spec fn Mark.agrees_with(self, mark: Mark) -> Bool {
+  @position == mark.position and @clock == mark.clock and @at == mark.at and @rank == mark.rank
 }
 
 // It's no later than the other mark. Unless it's contested, it's surely before one of another
@@ -136,14 +138,19 @@ pub spec fn Mark.is_copy_of(self, mark: Mark) -> Bool {
 pub spec fn Mark.leads(self, other: Mark, margin: Allowance) -> Bool {
   @at <= other.at
     and if @clock == other.clock {
-      @at < other.at or @place <= other.place
+      @at < other.at or @rank <= other.rank
     } else {
       @is_contested or other.at - @at > margin
     }
 }
 
 // What a passage says of its message's records.
-pub spec fn Passage.summarizes(self, life: Life, mixed: Set<Tick>, promises: Promises) -> Bool {
+pub spec fn Passage.summarizes(
+  self,
+  life: Life,
+  mixed: Set<ConsumerTime>,
+  promises: Promises,
+) -> Bool {
   life.phantom_origin(promises) is none
     and (if @offered.is_contested {
       any send in life.sends { send.record.producer != @offered.clock }
@@ -157,20 +164,20 @@ pub spec fn Passage.summarizes(self, life: Life, mixed: Set<Tick>, promises: Pro
       }
     })
     and (any send in life.sends {
-      send.record.answer != :refused and @offered.is_copy_of(start_mark(send, promises))
+      send.record.answer != :refused and @offered.agrees_with(start_mark(send, promises))
     })
     and (every send in life.sends {
       send.record.key == some(@key)
         and (send.record.answer == :refused
           or @offered.leads(start_mark(send, promises), promises.clock_skew))
     })
-    and (any delivery in life.deliveries { @received.is_copy_of(delivery_mark(delivery, mixed)) })
+    and (any delivery in life.deliveries { @received.agrees_with(delivery_mark(delivery, mixed)) })
     and (every delivery in life.deliveries {
       @received.leads(delivery_mark(delivery, mixed), promises.delivery_margin())
     })
     and if @accepted is some(mark) {
       not may_drop_first_copy(life, promises) and any send in life.sends {
-        send.record.answer == :accepted and mark.is_copy_of(end_mark(send, promises))
+        send.record.answer == :accepted and mark.agrees_with(end_mark(send, promises))
       }
     }
 }
@@ -198,8 +205,8 @@ pub spec fn may_drop_first_copy(life: Life, promises: Promises) -> Bool {
 // A delivery's mark, in terms of the log.
 spec fn arrival_mark(records: [Record], position: Int, delivery: Delivery) -> Mark {
   Delivery { consumer, at, place_in_batch, .. } = delivery
-  place = if rules.repeats_a_place(records, consumer, at) { 0 } else { place_in_batch }
-  Mark { position, clock: consumer, at, place }
+  rank = if rules.repeats_a_place(records, consumer, at) { 0 } else { place_in_batch }
+  Mark { position, clock: consumer, at, rank }
 }
 
 // What it says of the log.
@@ -208,12 +215,12 @@ pub spec fn Passage.is_drawn_from(self, records: [Record], promises: Promises) -
   not rules.is_phantom(records, @id, promises)
     and records.get(@offered.position) is some(:send(offer))
     and rules.may_land(:send(offer), @id)
-    and @offered.is_copy_of(
+    and @offered.agrees_with(
       start_mark(Logged { position: @offered.position, record: offer }, promises)
     )
     and records.get(@received.position) is some(:delivery(arrival))
     and arrival.message == @id
-    and @received.is_copy_of(arrival_mark(records, @received.position, arrival))
+    and @received.agrees_with(arrival_mark(records, @received.position, arrival))
     and (every position, record in records {
       if record is :send(send) and send.message == @id {
         send.key == some(@key)
@@ -234,7 +241,7 @@ pub spec fn Passage.is_drawn_from(self, records: [Record], promises: Promises) -
         and records.get(mark.position) is some(:send(send))
         and send.message == @id
         and send.answer == :accepted
-        and mark.is_copy_of(end_mark(Logged { position: mark.position, record: send }, promises))
+        and mark.agrees_with(end_mark(Logged { position: mark.position, record: send }, promises))
     }
 }
 

@@ -25,7 +25,7 @@ pub data Delivery {
   partition: Text? = none,  // Needed with commits, and to audit one consumer per partition.
   place_in_batch: Int = 0,  // Orders one consumer's deliveries at one time, if no place repeats.
   receipt: Text? = none,    // The queue's tag for this delivery, which an ack repeats.
-  offset: Int? = none,      // The message's place in its partition. Needed with commits.
+  offset: Int? = none,      // Where the message is in its partition. Needed with commits.
 }
 
 // One attempt to acknowledge the consumer's latest delivery of a message, or with a `receipt`, the

@@ -3,7 +3,7 @@ part of commits
 
 proof fn acked_alike(life: Life, id: Str, records: [Record], delivery: Delivery, time: Moment) {
   require life.is_gathered_from(id, records), delivery.message == id
-  claim was_acked_by(life, life.acks.size, place_of(delivery), time)
+  claim was_acked_by(life, life.acks.size, copy_of(delivery), time)
     == rules.was_acked_by(records, delivery, time)
 
   prove every logged in life.acks {

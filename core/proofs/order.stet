@@ -9,7 +9,8 @@ spec fn are_real(overtakers: [Int?], passages: [Passage], promises: Promises) ->
   }
 }
 
-spec fn cover(passages: [Passage], records: [Record], promises: Promises) -> Bool {
+// Each passage is true of the log, and each message that has an order has an exact one.
+spec fn represent_log(passages: [Passage], records: [Record], promises: Promises) -> Bool {
   (every passage in passages { passage.is_drawn_from(records, promises) }) and every id: Text {
     if is_judged_for_order(records, id, promises) {
       any passage in passages { passage.id == id and passage.is_exact(records, promises) }
@@ -29,8 +30,8 @@ spec fn share_key(passages: [Passage], arrivals: [Int], key: Str) -> Bool {
 spec fn are_in_order(passages: [Passage], arrivals: [Int]) -> Bool {
   (every index in arrivals { 0 <= index < passages.size })
     and every j in 0..arrivals.size, i in 0..j {
-      (passages[arrivals[i]].received.at, passages[arrivals[i]].received.place)
-        <= (passages[arrivals[j]].received.at, passages[arrivals[j]].received.place)
+      (passages[arrivals[i]].received.at, passages[arrivals[i]].received.rank)
+        <= (passages[arrivals[j]].received.at, passages[arrivals[j]].received.rank)
     }
 }
 
@@ -89,8 +90,8 @@ spec fn are_last_sent(
     and every at in 0..count {
       if pairs.group_of(passages[arrivals[at]]) is some(group) {
         last_sent.get(group) is some(last)
-          and (passages[arrivals[at]].offered.at, passages[arrivals[at]].offered.place)
-            <= (passages[last].offered.at, passages[last].offered.place)
+          and (passages[arrivals[at]].offered.at, passages[arrivals[at]].offered.rank)
+            <= (passages[last].offered.at, passages[last].offered.rank)
       }
     }
 }
@@ -109,7 +110,7 @@ proof fn none_is_missed(
   records: [Record],
   promises: Promises,
 ) {
-  require cover(passages, records, promises)
+  require represent_log(passages, records, promises)
   require every first in passages, second in passages {
     if second.overtakes(first, promises) { rules.reports_overtaken(findings, first.id) }
   }

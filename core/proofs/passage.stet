@@ -9,11 +9,11 @@ proof fn later_copy_alike(life: Life, id: Str, records: [Record], promises: Prom
 pub proof fn summary_holds_of_log(
   passage: Passage,
   life: Life,
-  mixed: Set<Tick>,
+  mixed: Set<ConsumerTime>,
   records: [Record],
   promises: Promises,
 ) {
-  require life.describes(passage.id, records), are_mixed_ticks(mixed, records)
+  require life.describes(passage.id, records), are_mixed_times(mixed, records)
   require passage.summarizes(life, mixed, promises)
   claim passage.is_drawn_from(records, promises)
   claim passage.is_exact(records, promises)
@@ -52,7 +52,7 @@ pub proof fn overtaking_is_real(
   claim rules.shows_overtaking(evidence, records, first.id, second.id, promises)
 }
 
-pub proof fn overtaking_has_order(life: Life, id: Str, records: [Record], promises: Promises) {
+pub proof fn judged_life_has_order(life: Life, id: Str, records: [Record], promises: Promises) {
   require life.describes(id, records)
   claim if is_judged_for_order(records, id, promises) { has_order(life, promises) }
 }
