@@ -12,26 +12,44 @@ import ./rules
 part proofs/duplicates
 
 pub type Cause =
-  | resent       // The producer's retries are enough to account for it.
-  | redelivered  // They aren't.
+  | resent       // The producer's retries can account for it.
+  | redelivered  // They can't, since they made too few copies or an offset shows one coming twice.
 
 // When a consumer learned that the queue was done with a delivery.
 type Finish { consumer: Str, at: Moment }
 
+// Whether one copy is too few for its deliveries.
 pub fn is_duplicated(life: Life, promises: Promises) -> Bool {
   proved require life.is_well_formed()
+  claim result == is_repeated(life, promises)
 
-  count_copies(life, promises) is not none
+  life.deliveries.size >= 2 and runs_short(life, List.filled(life.deliveries.size, 1), promises)
 }
 
-pub fn find(life: Life, promises: Promises) -> Cause? {
+// Whose doing a duplicate is.
+pub fn cause_of(life: Life, promises: Promises) -> Cause {
   proved require life.is_well_formed()
-  claim if result is not none { life.deliveries.size >= 2 }
-  claim (result is not none) == is_repeated(life, promises)
   claim (result == :redelivered) == is_redelivered(life, promises)
 
-  cause = try count_copies(life, promises)
-  if cause == :resent and has_replay(life, promises) { :redelivered } else { cause }
+  if has_too_few_sends(life, promises) or has_replay(life, promises) {
+    :redelivered
+  } else {
+    :resent
+  }
+}
+
+// Whether the sends made too few copies for the deliveries.
+fn has_too_few_sends(life: Life, promises: Promises) -> Bool {
+  proved require life.is_well_formed()
+  claim result == runs_out_of_copies(life, promises)
+
+  sends = sends_in_order(life)
+  supply = life.deliveries.map(logged => max(1, copies_for(logged.record, sends, promises)))
+  prove every index, logged in life.deliveries {
+    supply[index] == max(1, copies_sent(life, logged.record, promises))
+  }
+
+  runs_short(life, supply, promises)
 }
 
 // Whether one copy came again after the queue was done with it. No retry can account for that,
@@ -54,19 +72,14 @@ fn has_replay(life: Life, promises: Promises) -> Bool {
   })
 }
 
-// The cause, as far as the number of sends shows it.
-fn count_copies(life: Life, promises: Promises) -> Cause? {
-  proved require life.is_well_formed()
-  claim if result is not none { life.deliveries.size >= 2 }
-  claim (result is not none) == is_repeated(life, promises)
-  claim (result == :redelivered) == runs_out_of_copies(life, promises)
+// Whether some delivery came when earlier ones had used up all the copies that there were for it.
+// `supply` has that number for each delivery.
+fn runs_short(life: Life, supply: [Int], promises: Promises) -> Bool {
+  proved require life.is_well_formed() and supply.size == life.deliveries.size
+  claim result == any index, copies in supply { copies_used(life, index, promises) >= copies }
 
-  if life.deliveries.size < 2 { return none }
-
-  sends = sends_in_order(life)
   finished_at = finish_times(life, promises)
-
-  var finishes = List<Finish>(), cause: Cause? = none
+  var finishes = List<Finish>()
   for index, logged in life.deliveries {
     invariant finishes.size
       == range_list(0, index).count(earlier => is_finished(life, earlier, promises))
@@ -78,14 +91,9 @@ fn count_copies(life: Life, promises: Promises) -> Cause? {
       }
     }
 
-    invariant cause != :redelivered
-    invariant (cause is not none)
-      == any earlier in 0..index { copies_used(life, earlier, promises) > 0 }
-    invariant every earlier in 0..index { not is_redelivery(life, earlier, promises) }
+    invariant every earlier in 0..index { copies_used(life, earlier, promises) < supply[earlier] }
 
     delivery = logged.record
-    copies = copies_for(delivery, sends, promises)
-    prove copies == copies_sent(life, delivery, promises)
     prove if finished_at[index] is not none {
       copies_used(life, index, promises) == finishes.size
     } by {
@@ -101,21 +109,16 @@ fn count_copies(life: Life, promises: Promises) -> Cause? {
 
     // Two finished deliveries need two copies, even if they overlapped.
     is_done = finished_at[index] is not none
-    if finishes.any(finish => is_done or finish.precedes(delivery, promises)) {
-      prove copies_used(life, index, promises) > 0
-      if finishes.size >= copies
-          and (is_done or finishes.count(finish => finish.precedes(delivery, promises)) >= copies) {
-        prove is_redelivery(life, index, promises)
-        return :redelivered
-      }
-
-      cause = :resent
+    copies = supply[index]
+    if finishes.size >= copies
+        and (is_done or finishes.count(finish => finish.precedes(delivery, promises)) >= copies) {
+      return true
     }
 
     if finished_at[index] is some(at) { finishes.push(Finish { consumer: delivery.consumer, at }) }
   }
 
-  cause
+  false
 }
 
 // The sends that may have landed, with the first to begin first.
@@ -237,7 +240,7 @@ spec fn copies_sent(life: Life, delivery: Delivery, promises: Promises) -> Int {
   life.sends.count(send => could_cause(send.record, delivery, promises))
 }
 
-spec fn is_redelivery(life: Life, index: Int, promises: Promises) -> Bool {
+spec fn has_no_copy_left(life: Life, index: Int, promises: Promises) -> Bool {
   life.deliveries.get(index) is some(logged)
     and copies_used(life, index, promises) >= max(1, copies_sent(life, logged.record, promises))
 }
@@ -247,7 +250,7 @@ pub spec fn is_repeated(life: Life, promises: Promises) -> Bool {
 }
 
 spec fn runs_out_of_copies(life: Life, promises: Promises) -> Bool {
-  any index in 0..life.deliveries.size { is_redelivery(life, index, promises) }
+  any index in 0..life.deliveries.size { has_no_copy_left(life, index, promises) }
 }
 
 spec fn is_replay_of(life: Life, earlier: Int, later: Int, promises: Promises) -> Bool {
@@ -270,9 +273,9 @@ spec fn is_replayed(life: Life, promises: Promises) -> Bool {
   }
 }
 
+// The cause is `:redelivered`.
 pub spec fn is_redelivered(life: Life, promises: Promises) -> Bool {
-  runs_out_of_copies(life, promises)
-    or (is_repeated(life, promises) and is_replayed(life, promises))
+  runs_out_of_copies(life, promises) or is_replayed(life, promises)
 }
 
 // Each time is the earliest at which one of the first so many acks and commits confirmed its

@@ -90,7 +90,7 @@ fn anomaly_in(id: Str, life: Life, promises: Promises, ended: Moment) -> Anomaly
 
   match life.fate(promises, ended) {
     :lost => :loss(id)
-    :duplicated => duplicates.find(life, promises).map(cause => Anomaly.duplicate(id, cause))
+    :duplicated => :duplicate(id, duplicates.cause_of(life, promises))
     :phantom => life.phantom_origin(promises).map(origin => Anomaly.phantom(id, origin))
     :delivered | :pending | :uncertain | :refused => none
   }

@@ -1,4 +1,4 @@
-// Carries what `find` says of one life over to the whole log.
+// Carries what this module says of one life over to the whole log.
 part of duplicates
 
 // Counting over distinct positions is counting over the log, if they include all that pass.
@@ -125,9 +125,7 @@ proof fn replayed_alike(life: Life, id: Str, records: [Record], promises: Promis
 pub proof fn holds_of_log(life: Life, id: Str, records: [Record], promises: Promises) {
   require life.describes(id, records)
   claim is_repeated(life, promises) == rules.is_repeated(records, id, promises)
-  claim if is_repeated(life, promises) {
-    is_redelivered(life, promises) == rules.is_redelivered(records, id, promises)
-  }
+  claim is_redelivered(life, promises) == rules.is_redelivered(records, id, promises)
 
   replayed_alike(life, id, records, promises)
   prove every index, logged in life.deliveries {
