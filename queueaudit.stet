@@ -174,7 +174,8 @@ pub fn audit(records: [Record], promises: Promises, ended: Moment) -> Report fai
   // Where duplicates are forbidden, a replay is a violation, whatever was retried.
   claim if succeeds and promises.delivery != :at_least_once {
     every id: Text {
-      if rules.is_replayed(records, id, promises) or rules.defies_commit(records, id, promises) {
+      if rules.is_replayed(records, id, promises)
+          or rules.arrives_unacked_after_any_commit(records, id, promises) {
         rules.blames_queue_for(result.violations, records, id)
       }
     }
@@ -227,7 +228,7 @@ pub fn audit(records: [Record], promises: Promises, ended: Moment) -> Report fai
   prove every id: Text {
     if promises.delivery != :at_least_once
         and (rules.is_replayed(records, id, promises)
-          or rules.defies_commit(records, id, promises)) {
+          or rules.arrives_unacked_after_any_commit(records, id, promises)) {
       rules.blames_queue_for(violations, records, id)
     }
   } by {

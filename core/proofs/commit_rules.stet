@@ -12,8 +12,8 @@ pub proof fn table_is_fair_to_commits(
 
   repeats_are_consumed(records, id, promises)
   committed_is_acknowledged(records, id)
-  late_replay_is_a_repeat(records, id, promises)
-  repeat_is_a_late_replay(records, id, promises)
+  arrival_after_commit_is_a_repeat(records, id, promises)
+  repeat_arrives_after_commit(records, id, promises)
 }
 
 pub proof fn skipped_is_lost(records: [Record], id: Str, promises: Promises, ended: Moment) {
@@ -25,17 +25,20 @@ pub proof fn skipped_is_lost(records: [Record], id: Str, promises: Promises, end
 
 pub proof fn replay_is_blamed(records: [Record], id: Text, promises: Promises, ended: Moment) {
   require every record in records { not runs_backward(record) }
-  claim if is_replayed(records, id, promises) or defies_commit(records, id, promises) {
+  claim if is_replayed(records, id, promises)
+      or arrives_unacked_after_any_commit(records, id, promises) {
     is_justified(:duplicate(id, :redelivered), records, promises, ended)
       or is_justified(:phantom(id, origin_of(records, id)), records, promises, ended)
   }
 
-  defiance_is_a_replay(records, id, promises)
+  unacked_arrival_is_a_replay(records, id, promises)
   replay_is_a_repeat(records, id, promises)
 }
 
-proof fn defiance_is_a_replay(records: [Record], id: Str, promises: Promises) {
-  claim if defies_commit(records, id, promises) { is_replayed(records, id, promises) }
+proof fn unacked_arrival_is_a_replay(records: [Record], id: Str, promises: Promises) {
+  claim if arrives_unacked_after_any_commit(records, id, promises) {
+    is_replayed(records, id, promises)
+  }
 
   spec margin = promises.transit.micros() + promises.clock_skew.micros()
   prove every later in 0..records.size, position in 0..records.size {
@@ -73,11 +76,11 @@ proof fn committed_is_acknowledged(records: [Record], id: Str) {
   }
 }
 
-proof fn late_replay_is_a_repeat(records: [Record], id: Str, promises: Promises) {
+proof fn arrival_after_commit_is_a_repeat(records: [Record], id: Str, promises: Promises) {
   require every record in records { not runs_backward(record) }
 
   spec margin = promises.transit.micros() + promises.clock_skew.micros()
-  claim if is_replayed_after_commit(records, id, margin) { is_repeated(records, id, promises) }
+  claim if arrives_after_any_commit(records, id, margin) { is_repeated(records, id, promises) }
 
   prove every later in 0..records.size, position in 0..records.size {
     if records[later] is :delivery(delivery)
@@ -99,12 +102,12 @@ proof fn late_replay_is_a_repeat(records: [Record], id: Str, promises: Promises)
 }
 
 // Only one commit counts for a copy, so two of its deliveries can't both be finished.
-proof fn repeat_is_a_late_replay(records: [Record], id: Str, promises: Promises) {
+proof fn repeat_arrives_after_commit(records: [Record], id: Str, promises: Promises) {
   claim if promises.done_when == :acknowledged
       and not has_ack(records, id)
       and has_one_copy(records, id)
       and is_repeated(records, id, promises) {
-    is_replayed_after_commit(records, id, promises.transit.micros())
+    arrives_after_any_commit(records, id, promises.transit.micros())
   }
 
   if promises.done_when == :acknowledged
@@ -114,7 +117,7 @@ proof fn repeat_is_a_late_replay(records: [Record], id: Str, promises: Promises)
       if delivery_at(records, later) is some(delivery)
           and delivery.message == id
           and is_repeat_of(records, earlier, later, promises) {
-        is_replayed_after_commit(records, id, promises.transit.micros())
+        arrives_after_any_commit(records, id, promises.transit.micros())
       }
     }
   }

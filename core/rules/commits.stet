@@ -124,7 +124,8 @@ pub spec fn has_one_copy(records: [Record], id: Str) -> Bool {
 }
 
 // A copy was delivered more than `margin` microseconds after a commit that covers it was accepted.
-pub spec fn is_replayed_after_commit(records: [Record], id: Str, margin: Int) -> Bool {
+// Any such commit will do, whereas `is_replayed` goes by the one that counts.
+pub spec fn arrives_after_any_commit(records: [Record], id: Str, margin: Int) -> Bool {
   any record in records, position in 0..records.size {
     record is :delivery(delivery)
       and delivery.message == id
@@ -135,11 +136,16 @@ pub spec fn is_replayed_after_commit(records: [Record], id: Str, margin: Int) ->
   }
 }
 
-// It has no ack, and the queue went back on a commit of it, whatever the clocks and the transit.
-pub spec fn defies_commit(records: [Record], id: Str, promises: Promises) -> Bool {
+// It came after such a commit whatever the clocks and the transit, and it has no ack that could
+// count in the commit's stead.
+pub spec fn arrives_unacked_after_any_commit(
+  records: [Record],
+  id: Str,
+  promises: Promises,
+) -> Bool {
   opaque
   not has_ack(records, id)
-    and is_replayed_after_commit(
+    and arrives_after_any_commit(
       records,
       id,
       promises.transit.micros() + promises.clock_skew.micros(),
@@ -154,10 +160,10 @@ pub spec fn is_fair_to_commits(fate: Fate, records: [Record], id: Str, promises:
     and (if relies_on_commits and fate is :delivered | :duplicated {
       was_read_and_committed(records, id)
     })
-    and (if is_replayed_after_commit(records, id, transit + promises.clock_skew.micros()) {
+    and (if arrives_after_any_commit(records, id, transit + promises.clock_skew.micros()) {
       fate is :duplicated | :phantom
     })
     and if relies_on_commits and has_one_copy(records, id) and fate == :duplicated {
-      is_replayed_after_commit(records, id, transit)
+      arrives_after_any_commit(records, id, transit)
     }
 }

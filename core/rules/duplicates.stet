@@ -111,6 +111,7 @@ pub spec fn is_replay_of(records: [Record], earlier: Int, later: Int, promises: 
       })
 }
 
+// One of its copies came again, which no retry can account for.
 pub spec fn is_replayed(records: [Record], id: Str, promises: Promises) -> Bool {
   opaque
   any earlier in 0..records.size, later in 0..records.size {
