@@ -104,18 +104,25 @@ fn earliest(marks: [Mark], margin: Allowance) -> Mark? {
   Mark { ..first, is_contested }
 }
 
-// In one tick of its clock, a producer that waits first ends a send that began earlier, then makes
-// any that take no time, and last starts one that ends later. Those are ranks -1, 0 and 1. Nothing
-// shows the order of the sends in the middle.
+// At one time by its clock, a producer that waits first ends a send that began earlier, then makes
+// any that take no time, and last starts one that ends later. Nothing shows the order of those in
+// the middle, nor of any sends if producers don't wait.
+const first_rank = -1
+const middle_rank = 0
+const last_rank = 1
+
 fn start_mark(send: Logged<Send>, promises: Promises) -> Mark {
-  Send { producer, started, ended, .. } = send.record
-  rank = if promises.producers_wait and started < ended { 1 } else { 0 }
-  Mark { position: send.position, clock: producer, at: started, rank }
+  rank = if shows_rank(send.record, promises) { last_rank } else { middle_rank }
+  Mark { position: send.position, clock: send.record.producer, at: send.record.started, rank }
 }
 
 fn end_mark(send: Logged<Send>, promises: Promises) -> Mark {
-  start = start_mark(send, promises)
-  Mark { ..start, at: send.record.ended, rank: -start.rank }
+  rank = if shows_rank(send.record, promises) { first_rank } else { middle_rank }
+  Mark { position: send.position, clock: send.record.producer, at: send.record.ended, rank }
+}
+
+fn shows_rank(send: Send, promises: Promises) -> Bool {
+  promises.producers_wait and send.started < send.ended
 }
 
 // A delivery's rank is its place in its batch. At a mixed time they all get one rank, so that none
