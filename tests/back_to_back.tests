@@ -101,6 +101,17 @@ test "if two producers had a message accepted at one time, either's next send co
   expect run_long(later, promises) == run_long(later, ordered)
 }
 
+test "of tied acceptances, the first by name is cited if it can be, and then the first listed" {
+  tied = ["p3", "p2", "p1"].map(producer => send("a", 0, 5, producer: producer))
+  by_p2_and_p3 = [send("b", 5, 9, producer: "p2"), send("c", 5, 9, producer: "p3")]
+  records = tied + by_p2_and_p3 + [deliver("b", 20), deliver("c", 21, "c2"), deliver("a", 22, "c2")]
+  expect cited(run_long(records, waiting).violations) == [(:overtaking("a", "c"), [0, 4, 6, 7])]
+
+  by_p1 = [send("d", 5, 9), deliver("d", 19, "c2")]
+  expect cited(run_long(records + by_p1, skewed).violations)
+    == [(:overtaking("a", "d"), [2, 8, 9, 7])]
+}
+
 test "each of 100 swaps is found among 2,000 messages" {
   var records = List.filled_by(2000, i => send("m{i}", 2 * i, 2 * i + 2))
   for turn in 0..2000 {
