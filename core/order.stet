@@ -2,8 +2,8 @@
 import ./batches
 import ./life { Life, describe_all }
 import ./passage {
-  Passage, is_judged_for_order, judged_life_has_order, overtaking_is_real, plain_overtaking_is_seen,
-  summary_holds_of_log, twin_holds_of_log,
+  Mark, Passage, is_judged_for_order, judged_life_has_order, overtaking_is_real,
+  plain_overtaking_is_seen, summary_holds_of_log,
 }
 import ./promises { Promises }
 import ./records { Record, cite }
@@ -21,6 +21,9 @@ table Pairs    | share_producer: Bool | share_consumer: Bool {
   one_of_each  | true                 | true
 }
 
+// The index of a passage that overtook another, and of the other's acceptance that shows it.
+data Overtaker { passage: Int, acceptance: Int }
+
 // Returns each message that was overtaken, with one message that overtook it.
 pub fn find(lives: Map<Text, Life>, records: [Record], promises: Promises) -> List<Finding> {
   proved require describe_all(lives, records) and every _, life in lives { life.has_one_key() }
@@ -36,13 +39,13 @@ pub fn find(lives: Map<Text, Life>, records: [Record], promises: Promises) -> Li
   overtakers = overtakers_of(passages, promises)
   var findings = List<Finding>()
   for index, overtaker in overtakers {
+    by = overtaker else continue
     first = passages[index]
-    second = passages[overtaker else continue]
-    if findings.last()?.anomaly is some(:overtaking(last, _)) and last == first.id { continue }
-    accepted = first.accepted else panic("only an accepted message can be overtaken")
+    second = passages[by.passage]
+    accepted = first.acceptances[by.acceptance]
     marks = [accepted, second.offered, second.received, first.received]
     evidence = cite(records, marks.map(mark => mark.position))
-    proof overtaking_is_real(first, second, evidence, records, promises)
+    proof overtaking_is_real(first, second, accepted, evidence, records, promises)
     findings.push(Finding { anomaly: :overtaking(first.id, second.id), evidence })
   }
 
@@ -50,7 +53,7 @@ pub fn find(lives: Map<Text, Life>, records: [Record], promises: Promises) -> Li
   findings
 }
 
-// A message has one passage, or several in a row if its earliest acceptances tie.
+// One for each message whose order can be judged.
 fn passages_of(lives: Map<Text, Life>, records: [Record], promises: Promises) -> List<Passage> {
   proved require describe_all(lives, records) and every _, life in lives { life.has_one_key() }
   claim represent_log(result, records, promises)
@@ -67,29 +70,23 @@ fn passages_of(lives: Map<Text, Life>, records: [Record], promises: Promises) ->
     proof judged_life_has_order(life, id, records, promises)
     passage = Passage.of(id, life, mixed, promises) else continue
     proof summary_holds_of_log(passage, life, mixed, records, promises)
-    twins = passage.twins(life, promises)
-    prove every twin in twins { twin.is_drawn_from(records, promises) } by {
-      twin_holds_of_log(twin, passage, life, records, promises)
-    }
-
     passages.push(passage)
-    passages.append(twins)
   }
 
   passages
 }
 
-// For each passage, the index of one that overtook it, if any did.
-fn overtakers_of(passages: [Passage], promises: Promises) -> List<Int?> {
+// For each passage, one that overtook it, if any did.
+fn overtakers_of(passages: [Passage], promises: Promises) -> List<Overtaker?> {
   claim are_real(result, passages, promises)
   claim every index, first in passages {
     every second in passages {
-      if second.overtakes(first, promises) { result[index] is not none }
+      if second.is_ahead_of(first, promises) { result[index] is not none }
     }
   }
 
   by_key = arrivals_by_key(passages)
-  var overtakers = List<Int?>.filled(passages.size, none)
+  var overtakers = List<Overtaker?>.filled(passages.size, none)
   for _, arrivals in by_key {
     invariant are_real(overtakers, passages, promises)
     invariant every other, done in by_key {
@@ -110,7 +107,7 @@ fn overtakers_of(passages: [Passage], promises: Promises) -> List<Int?> {
 
   prove every i, first in passages {
     every j, second in passages {
-      if second.overtakes(first, promises) { overtakers[i] is not none }
+      if second.is_ahead_of(first, promises) { overtakers[i] is not none }
     }
   } by {
     some_sweep_compares(first, second, promises)
@@ -160,7 +157,7 @@ fn sweep(
   arrivals: [Int],
   pairs: Pairs,
   promises: Promises,
-  edit overtakers: List<Int?>,
+  edit overtakers: List<Overtaker?>,
 ) {
   proved require are_real(overtakers, passages, promises) and are_in_order(passages, arrivals)
   proved require every i in arrivals, j in arrivals { passages[i].key == passages[j].key }
@@ -216,13 +213,44 @@ fn sweep(
       if pairs.catches(passage, passages[arrivals[at]], promises) { at < arrived }
     }
 
-    if overtakers[index] is none
-        and passage.accepted is some(accepted)
-        and last_sent.get(pairs.group(accepted.clock, passage.received.clock)) is some(suspect)
-        and passages[suspect].overtakes(passage, promises) {
-      overtakers[index] = suspect
+    // A finding cites the first acceptance that shows an overtaking, whichever sweep finds it.
+    limit = overtakers[index]?.acceptance else passage.acceptances.size
+    if find_overtaker(passage, limit, passages, last_sent, pairs, promises) is some(found) {
+      overtakers[index] = found
     }
   }
+}
+
+// Tries the passage's first `limit` acceptances in turn, each against the last of its group to be
+// sent.
+fn find_overtaker(
+  passage: Passage,
+  limit: Int,
+  passages: [Passage],
+  last_sent: Map<(Text, Text), Int>,
+  pairs: Pairs,
+  promises: Promises,
+) -> Overtaker? {
+  proved require 0 <= limit <= passage.acceptances.size
+  proved require every _, last in last_sent { 0 <= last < passages.size }
+  claim if result is some(found) { found.is_real(passage, passages, promises) }
+  claim every acceptance, accepted in passage.acceptances {
+    if acceptance < limit
+        and last_sent.get(pairs.group(accepted.clock, passage.received.clock)) is some(suspect)
+        and passages[suspect].overtakes(passage, accepted, promises) {
+      result is not none
+    }
+  }
+
+  for acceptance in 0..limit {
+    accepted = passage.acceptances[acceptance]
+    suspect = last_sent.get(pairs.group(accepted.clock, passage.received.clock)) else continue
+    if passages[suspect].overtakes(passage, accepted, promises) {
+      return Overtaker { passage: suspect, acceptance }
+    }
+  }
+
+  none
 }
 
 fn Pairs.group(self, producer: Str, consumer: Str) -> (Text, Text) {

@@ -21,9 +21,9 @@ pub data Mark {
 pub data Passage {
   id: Text,
   key: Text,
-  offered: Mark,    // It can't have been in the queue before this.
-  accepted: Mark?,  // It was surely in the queue by this.
-  received: Mark,   // Its first delivery. Redeliveries have no bearing on order.
+  offered: Mark,            // It can't have been in the queue before this.
+  acceptances: List<Mark>,  // It was surely in the queue by each of these, which have one time.
+  received: Mark,           // Its first delivery. Redeliveries have no bearing on order.
 }
 
 // Returns none for a message whose order can't be judged.
@@ -52,28 +52,28 @@ pub fn Passage.of(id: Str, life: Life, mixed: Set<ConsumerTime>, promises: Promi
 
   prove sends.size == life.sends.count(send => send.record.answer != :refused)
   prove may_be_later_copy == may_drop_first_copy(life, promises)
-  accepted = if may_be_later_copy { none } else { earliest(answers, promises.clock_skew) }
-  Passage { id, key, offered, accepted, received }
+  acceptances = if may_be_later_copy { List<Mark>() } else { first_acceptances(answers, promises) }
+  Passage { id, key, offered, acceptances, received }
 }
 
-// Another producer may have had the message accepted at the very same time. If it waits, it may
-// have started its next send then too, which only its own acceptance shows. So each such acceptance
-// gets a copy of the passage.
-pub fn Passage.twins(self, life: Life, promises: Promises) -> List<Passage> {
-  claim every twin in result { twin.is_twin_of(self, life, promises) }
+// The earliest answer, and then any that other producers had at the very same time. One that waits
+// may have started its next send then too, which only its own acceptance shows.
+fn first_acceptances(answers: [Mark], promises: Promises) -> List<Mark> {
+  claim every answer in answers {
+    result.first() is some(mark) and mark.leads(answer, promises.clock_skew)
+  }
 
-  if not promises.producers_wait { return [] }
-  first = @accepted else return []
-  tied = life.sends.filter(send => {
-    Send { answer, ended, producer, .. } = send.record
-    answer == :accepted and ended == first.at and producer != first.clock
-  })
+  claim every mark in result {
+    any answer in answers { mark.agrees_with(answer) }
+  }
 
-  tied.map(send => Passage { ..self, accepted: end_mark(send, promises) })
+  first = earliest(answers, promises.clock_skew) else return []
+  if not promises.producers_wait { return [first] }
+  [first] + answers.filter(answer => answer.at == first.at and answer.clock != first.clock)
 }
 
-pub fn Passage.overtakes(self, other: Passage, promises: Promises) -> Bool {
-  accepted = other.accepted else return false
+// Whether it overtook the other, going by `accepted`, which is one of the other's acceptances.
+pub fn Passage.overtakes(self, other: Passage, accepted: Mark, promises: Promises) -> Bool {
   @key == other.key
     and accepted.precedes(@offered, promises.clock_skew)
     and @received.precedes(other.received, promises.delivery_margin())
@@ -167,7 +167,8 @@ pub spec fn Passage.summarizes(
     })
     and (every send in life.sends {
       if send.record.answer == :accepted and not may_drop_first_copy(life, promises) {
-        @accepted is some(mark) and mark.leads(end_mark(send, promises), promises.clock_skew)
+        @acceptances.first() is some(mark)
+          and mark.leads(end_mark(send, promises), promises.clock_skew)
       }
     })
     and (any send in life.sends {
@@ -182,19 +183,16 @@ pub spec fn Passage.summarizes(
     and (every delivery in life.deliveries {
       @received.leads(delivery_mark(delivery, mixed), promises.delivery_margin())
     })
-    and if @accepted is some(mark) {
+    and every mark in @acceptances {
       not may_drop_first_copy(life, promises) and any send in life.sends {
         send.record.answer == :accepted and mark.agrees_with(end_mark(send, promises))
       }
     }
 }
 
-// It's the same passage, but for which of the message's accepted sends it has.
-pub spec fn Passage.is_twin_of(self, other: Passage, life: Life, promises: Promises) -> Bool {
-  other.accepted is not none and any send in life.sends {
-    send.record.answer == :accepted
-      and self == Passage { ..other, accepted: end_mark(send, promises) }
-  }
+// It overtook the other, going by any of the other's acceptances.
+pub spec fn Passage.is_ahead_of(self, other: Passage, promises: Promises) -> Bool {
+  any accepted in other.acceptances { @overtakes(other, accepted, promises) }
 }
 
 pub spec fn has_order(life: Life, promises: Promises) -> Bool {
@@ -243,7 +241,7 @@ pub spec fn Passage.is_drawn_from(self, records: [Record], promises: Promises) -
         @received.leads(arrival_mark(records, position, delivery), promises.delivery_margin())
       }
     })
-    and if @accepted is some(mark) {
+    and every mark in @acceptances {
       not rules.may_be_later_copy(records, @id, promises)
         and records.get(mark.position) is some(:send(send))
         and send.message == @id
@@ -272,7 +270,7 @@ pub spec fn Passage.is_exact(self, records: [Record], promises: Promises) -> Boo
           and send.message == @id
           and send.answer == :accepted
           and not rules.may_be_later_copy(records, @id, promises) {
-        @accepted is some(mark)
+        @acceptances.first() is some(mark)
           and mark.leads(end_mark(Logged { position, record: send }, promises), promises.clock_skew)
       }
     }

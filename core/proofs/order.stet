@@ -1,11 +1,15 @@
 // The terms of this module's inner claims, and why the sweeps miss no overtaking.
 part of order
 
-spec fn are_real(overtakers: [Int?], passages: [Passage], promises: Promises) -> Bool {
+spec fn Overtaker.is_real(self, first: Passage, passages: [Passage], promises: Promises) -> Bool {
+  0 <= @passage < passages.size
+    and 0 <= @acceptance < first.acceptances.size
+    and passages[@passage].overtakes(first, first.acceptances[@acceptance], promises)
+}
+
+spec fn are_real(overtakers: [Overtaker?], passages: [Passage], promises: Promises) -> Bool {
   overtakers.size == passages.size and every index, overtaker in overtakers {
-    if overtaker is some(by) {
-      0 <= by < passages.size and passages[by].overtakes(passages[index], promises)
-    }
+    if overtaker is some(by) { by.is_real(passages[index], passages, promises) }
   }
 }
 
@@ -18,7 +22,7 @@ spec fn represent_log(passages: [Passage], records: [Record], promises: Promises
   }
 }
 
-spec fn keeps(overtakers: [Int?], before: [Int?]) -> Bool {
+spec fn keeps(overtakers: [Overtaker?], before: [Overtaker?]) -> Bool {
   overtakers.size == before.size
     and every index, overtaker in before { overtaker is none or overtakers[index] is not none }
 }
@@ -37,10 +41,19 @@ spec fn are_in_order(passages: [Passage], arrivals: [Int]) -> Bool {
 
 // The second overtook the first, in the way that this sweep looks for.
 spec fn Pairs.catches(self, first: Passage, second: Passage, promises: Promises) -> Bool {
-  first.accepted is some(accepted)
-    and (if @share_producer {
-      accepted.clock == second.offered.clock and not second.offered.is_contested
-    })
+  any accepted in first.acceptances { @catches_by(first, second, accepted, promises) }
+}
+
+spec fn Pairs.catches_by(
+  self,
+  first: Passage,
+  second: Passage,
+  accepted: Mark,
+  promises: Promises,
+) -> Bool {
+  (if @share_producer {
+    accepted.clock == second.offered.clock and not second.offered.is_contested
+  })
     and (if @share_consumer {
       first.received.clock == second.received.clock and not first.received.is_contested
     })
@@ -49,7 +62,7 @@ spec fn Pairs.catches(self, first: Passage, second: Passage, promises: Promises)
 }
 
 spec fn are_found(
-  overtakers: [Int?],
+  overtakers: [Overtaker?],
   passages: [Passage],
   arrivals: [Int],
   pairs: Pairs,
@@ -97,7 +110,7 @@ spec fn are_last_sent(
 }
 
 proof fn some_sweep_compares(first: Passage, second: Passage, promises: Promises) {
-  require second.overtakes(first, promises)
+  require second.is_ahead_of(first, promises)
   claim Pairs.unrelated.catches(first, second, promises)
     or Pairs.one_producer.catches(first, second, promises)
     or Pairs.one_consumer.catches(first, second, promises)
@@ -112,7 +125,7 @@ proof fn none_is_missed(
 ) {
   require represent_log(passages, records, promises)
   require every first in passages, second in passages {
-    if second.overtakes(first, promises) { rules.reports_overtaken(findings, first.id) }
+    if second.is_ahead_of(first, promises) { rules.reports_overtaken(findings, first.id) }
   }
 
   claim rules.reports_every_overtaking(findings, records, promises)
@@ -121,7 +134,7 @@ proof fn none_is_missed(
     if first.is_exact(records, promises)
         and second.is_exact(records, promises)
         and rules.was_plainly_overtaken(records, first.id, second.id, promises) {
-      second.overtakes(first, promises)
+      second.is_ahead_of(first, promises)
     }
   } by {
     // An overtaking that the log shows plainly is one that the two passages show.

@@ -22,29 +22,18 @@ pub proof fn summary_holds_of_log(
   later_copy_alike(life, passage.id, records, promises)
 }
 
-pub proof fn twin_holds_of_log(
-  twin: Passage,
-  passage: Passage,
-  life: Life,
-  records: [Record],
-  promises: Promises,
-) {
-  require life.describes(passage.id, records), passage.is_drawn_from(records, promises)
-  require twin.is_twin_of(passage, life, promises)
-  claim twin.is_drawn_from(records, promises)
-}
-
 pub proof fn overtaking_is_real(
   first: Passage,
   second: Passage,
+  accepted: Mark,
   evidence: [Logged<Record>],
   records: [Record],
   promises: Promises,
 ) {
   require first.is_drawn_from(records, promises), second.is_drawn_from(records, promises)
-  require second.overtakes(first, promises)
+  require first.acceptances.has(accepted), second.overtakes(first, accepted, promises)
   require rules.quotes(evidence, records), evidence.size == 4
-  require first.accepted is some(accepted) and rules.cites(evidence, accepted.position)
+  require rules.cites(evidence, accepted.position)
   require rules.cites(evidence, second.offered.position)
   require rules.cites(evidence, second.received.position),
     rules.cites(evidence, first.received.position)
@@ -66,5 +55,5 @@ pub proof fn plain_overtaking_is_seen(
   require first.is_drawn_from(records, promises), second.is_drawn_from(records, promises)
   require first.is_exact(records, promises), second.is_exact(records, promises)
   require rules.was_plainly_overtaken(records, first.id, second.id, promises)
-  claim second.overtakes(first, promises)
+  claim second.is_ahead_of(first, promises)
 }
