@@ -3,6 +3,8 @@ import json { Json }
 import ./escapes { escape_controls }
 import ./rules
 
+part record_text
+
 // What the queue answered. A timeout, a broken connection or a crash is `unknown`, since the
 // request may or may not have taken effect, and may yet.
 pub type Answer = accepted | refused | unknown
@@ -182,48 +184,6 @@ pub fn cite(records: [Record], cited: [Int]) -> List<Logged<Record>> {
 
   in_order = cited.sorted_by(position => (records[position].start(), position))
   in_order.map(position => Logged { position, record: records[position] })
-}
-
-pub Record is Shown {
-  fn text(self) -> Text {
-    line = match self {
-      :send(send) => {
-        key = optional_name("with key", send.key)
-        "{send.producer} sent {send.message}{key}: {send.answer} after {send.ended - send.started}"
-      }
-      :delivery(delivery) => {
-        source = optional_name("from", delivery.partition)
-        offset = if delivery.offset is some(given) { " at offset {given}" } else { "" }
-        receipt = optional_name("with receipt", delivery.receipt)
-        place = if delivery.place_in_batch != 0 {
-          ", at place {delivery.place_in_batch} in its batch"
-        } else {
-          ""
-        }
-
-        "{delivery.consumer} received {delivery.message}{source}{offset}{receipt}{place}"
-      }
-      :ack(ack) => {
-        receipt = optional_name("with receipt", ack.receipt)
-        outcome = "{ack.answer} after {ack.ended - ack.started}"
-        "{ack.consumer} acknowledged {ack.message}{receipt}: {outcome}"
-      }
-      :assignment(held) => {
-        end = if held.until is some(time) { "{time}" } else { "the end" }
-        "{held.consumer} held {held.partition} until {end}"
-      }
-      :commit(commit) => {
-        outcome = "{commit.answer} after {commit.ended - commit.started}"
-        "{commit.consumer} committed {commit.partition} up to offset {commit.offset}: {outcome}"
-      }
-    }
-
-    escape_controls(line)
-  }
-}
-
-fn optional_name(label: Str, name: Str?) -> Text {
-  if name is some(given) { " {label} {given}" } else { "" }
 }
 
 pub BadRecord is Shown {
