@@ -8,6 +8,7 @@ import ./core/order
 import ./core/partitions
 import ./core/promises as promised
 import ./core/records as logs
+import ./core/refusals
 import ./core/report
 import ./core/rules
 import ./core/verdicts
@@ -34,8 +35,8 @@ pub type Anomaly = report.Anomaly
 pub type Cause = duplicates.Cause
 pub type Origin = life.Origin
 pub type LoggedRecord = logs.Logged<Record>
-pub type BadRecord = logs.BadRecord
-pub type Problem = logs.Problem
+pub type BadRecord = refusals.BadRecord
+pub type Problem = refusals.Problem
 
 // Classifies every sent message, and finds what went wrong. The records may be in any order.
 // `ended` is when the consumers stopped listening.
@@ -188,19 +189,14 @@ pub fn audit(records: [Record], promises: Promises, ended: Moment) -> Report fai
     }
   }
 
-  logs.check_times(records)
-  logs.check_offsets(records)
-  lives = life.reconstruct(records)
-  proof life.nothing_is_contradicted(lives, records)
+  var lives = refusals.gather_or_refuse(records, promises, ended)
+  life.count_commits(edit lives, records)
   var findings = verdicts.find(lives, records, promises, ended)
   spec settled = findings
   findings.append(order.find(lives, records, promises))
   if promises.one_consumer_per_partition {
     findings.append(partitions.find(records, promises, ended))
   }
-
-  // This comes last, so that a record which is bad in itself is refused whatever the end.
-  logs.check_end(records, ended)
 
   messages = verdicts.classify(lives, records, promises, ended)
   prove if not messages.is_empty() { rules.was_sent(records, messages[0].id) }

@@ -28,7 +28,7 @@ pub fn count(life: Life, covers: [Cover?]) -> List<Counted> {
 
     ack = logged.record
     if ack.answer != :accepted { continue }
-    index = life.delivery_for(ack) else panic("reconstruct refuses an ack that has no delivery")
+    index = life.delivery_for(ack) else panic("check_life refuses an ack that has no delivery")
     copy_id = copy_of(life.deliveries[index].record)
     if by_copy.get(copy_id) is some(counted) and ack.ended <= counted.cover.ended {
       _ = by_copy.swap_remove(copy_id)

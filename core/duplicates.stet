@@ -161,7 +161,7 @@ fn finish_times(life: Life, promises: Promises) -> List<Moment?> {
 
     ack = logged.record
     if ack.answer != :accepted { continue }
-    index = life.delivery_for(ack) else panic("reconstruct refuses an ack that has no delivery")
+    index = life.delivery_for(ack) else panic("check_life refuses an ack that has no delivery")
     times[index] = min(times[index] else ack.ended, ack.ended)
   }
 

@@ -3,9 +3,7 @@ import ./commits { Counted }
 import ./covers
 import ./duplicates
 import ./promises { Promises }
-import ./records {
-  Ack, BadRecord, Delivery, Logged, Problem, Record, Send, cite, has_commits, positions,
-}
+import ./records { Ack, Delivery, Logged, Record, Send, cite, has_commits, positions }
 import ./rules
 
 part proofs/life
@@ -31,29 +29,9 @@ pub data Life {
   commits: List<Counted> = [],  // One commit may be here for several copies.
 }
 
-pub fn reconstruct(records: [Record]) -> Map<Text, Life> {
-  proved require every record in records { not rules.needs_offset(records, record) }
-  claim if fails BadRecord { position, problem } { is_contradicted(records, position, problem) }
-  claim if succeeds { describe_all(result, records) }
-  claim if succeeds {
-    every _, life in result { life.is_consistent() }
-  }
-
-  var lives = gather(records)
-  for _, life in lives { life.check_consistent() }
-  if has_commits(records) {
-    least = covers.find(records)
-    for _, edit life in lives { life.count_commits(least) }
-  }
-
-  lives
-}
-
-fn gather(records: [Record]) -> Map<Text, Life> {
-  claim name_all(result, records)
-  claim every id, life in result {
-    life.is_gathered_from(id, records) and life.commits.is_empty()
-  }
+// The lives have no commits until `count_commits` adds them.
+pub fn gather(records: [Record]) -> Map<Text, Life> {
+  claim are_gathered_from(result, records)
 
   var lives = Map<Text, Life>()
   for position, record in records {
@@ -94,18 +72,16 @@ fn arrival_order(delivery: Logged<Delivery>) -> (Moment, Int, Int) {
   (delivery.record.at, delivery.record.place_in_batch, delivery.position)
 }
 
-fn Life.check_consistent(self) {
-  proved require @is_sorted()
-  claim succeeds == @is_consistent()
-  claim if fails BadRecord { position, problem } { @contradicts(position, problem) }
+pub fn count_commits(edit lives: Map<Text, Life>, records: [Record]) {
+  proved require every record in records { not rules.needs_offset(records, record) }
+  proved require are_gathered_from(lives, records)
+    and every _, life in lives { life.is_consistent() }
+  claim describe_all(lives, records)
+  claim every _, life in lives { life.is_consistent() }
 
-  if @sends.first_where(send => send.record.key != @sends[0].record.key) is some(odd) {
-    fail BadRecord { position: odd.position, problem: :key_changed }
-  }
-
-  if @acks.first_where(ack => @delivery_for(ack.record) is none) is some(stray) {
-    fail BadRecord { position: stray.position, problem: :ack_without_delivery }
-  }
+  if not has_commits(records) { return }
+  least = covers.find(records)
+  for _, edit life in lives { life.count_commits(least) }
 }
 
 fn Life.count_commits(edit self, least: [covers.Cover?]) {
@@ -223,26 +199,6 @@ pub spec fn Life.is_consistent(self) -> Bool {
   @has_one_key() and every logged in @acks { @has_delivery_for(logged.record) }
 }
 
-pub spec fn Life.contradicts(self, position: Int, problem: Problem) -> Bool {
-  match problem {
-    :key_changed => any logged in @sends {
-      logged.position == position and logged.record.key != @sends[0].record.key
-    }
-    :ack_without_delivery => any logged in @acks {
-      logged.position == position and not @has_delivery_for(logged.record)
-    }
-    else => false
-  }
-}
-
-pub spec fn is_contradicted(records: [Record], position: Int, problem: Problem) -> Bool {
-  0 <= position < records.size and match problem {
-    :key_changed => rules.changes_key(records, position)
-    :ack_without_delivery => rules.is_stray_ack(records, records[position])
-    else => false
-  }
-}
-
 spec fn Life.is_in_log_order(self) -> Bool {
   every j in 0..@deliveries.size, i in 0..j { @deliveries[i].position < @deliveries[j].position }
 }
@@ -305,6 +261,12 @@ spec fn name_all(lives: Map<Text, Life>, records: [Record]) -> Bool {
   every record in records {
     if record.message() is some(id) { lives.has(id) }
   }
+}
+
+pub spec fn are_gathered_from(lives: Map<Text, Life>, records: [Record]) -> Bool {
+  (every id, life in lives {
+    life.is_gathered_from(id, records) and life.commits.is_empty()
+  }) and name_all(lives, records)
 }
 
 pub spec fn describe_all(lives: Map<Text, Life>, records: [Record]) -> Bool {

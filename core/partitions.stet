@@ -1,6 +1,6 @@
 // Checks that a partition has one consumer at a time, and that only that one gets its messages.
 import ./promises { Promises }
-import ./records { Assignment, BadRecord, Delivery, Logged, Record, cite }
+import ./records { Assignment, Delivery, Logged, Record, cite }
 import ./report { Anomaly, Finding }
 import ./rules
 
@@ -41,24 +41,13 @@ type Partition { everyone: Timeline, by_consumer: Map<Text, Timeline> }
 
 pub fn find(records: [Record], promises: Promises, ended: Moment) -> List<Finding> {
   proved require promises.one_consumer_per_partition
-  claim if fails BadRecord { position, problem } {
-    rules.has_problem(records, position, problem, promises, ended)
+  proved require every record in records {
+    not rules.lacks_partition(record) and not rules.has_unknown_partition(records, record)
   }
 
-  claim if succeeds {
-    every record in records {
-      not rules.lacks_partition(record) and not rules.has_unknown_partition(records, record)
-    }
-  }
-
-  claim if succeeds {
-    every finding in result { is_sound(finding, records, promises, ended) }
-  }
-
-  claim if succeeds {
-    rules.reports_every_trespass(result, records, promises)
-      and rules.reports_every_clash(result, records, promises, ended)
-  }
+  claim every finding in result { is_sound(finding, records, promises, ended) }
+  claim rules.reports_every_trespass(result, records, promises)
+  claim rules.reports_every_clash(result, records, promises, ended)
 
   partitions = gather(records, ended)
   find_shared(partitions, records, promises, ended)
@@ -122,21 +111,12 @@ fn find_trespasses(
   ended: Moment,
 ) -> List<Finding> {
   proved require promises.one_consumer_per_partition and describe_all(partitions, records, ended)
-  claim if fails BadRecord { position, problem } {
-    rules.has_problem(records, position, problem, promises, ended)
+  proved require every record in records {
+    not rules.lacks_partition(record) and not rules.has_unknown_partition(records, record)
   }
 
-  claim if succeeds {
-    every record in records {
-      not rules.lacks_partition(record) and not rules.has_unknown_partition(records, record)
-    }
-  }
-
-  claim if succeeds {
-    every finding in result { is_sound(finding, records, promises, ended) }
-  }
-
-  claim if succeeds { rules.reports_every_trespass(result, records, promises) }
+  claim every finding in result { is_sound(finding, records, promises, ended) }
+  claim rules.reports_every_trespass(result, records, promises)
 
   var findings = List<Finding>()
   for position, record in records {
@@ -149,9 +129,8 @@ fn find_trespasses(
     invariant every finding in findings { is_sound(finding, records, promises, ended) }
 
     :delivery(delivery) = record else continue
-    name = delivery.partition else fail BadRecord { position, problem: :no_partition }
-    partition = partitions.get(name)
-      else fail BadRecord { position, problem: :partition_never_assigned }
+    name = delivery.partition else panic("check_partitions refuses a delivery without one")
+    partition = partitions[name]
     proof entitled_alike(partition.everyone.tenures, name, delivery, records, promises, ended)
     tenures = partition.shows_trespass(delivery, promises) else continue
     finding = Finding {

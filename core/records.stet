@@ -69,20 +69,6 @@ pub Record is Json { tag = :member("type") }
 // A record, and its position in the list that was audited, counted from 0.
 pub data Logged<T: Owned> { position: Int, record: T }
 
-// The records contradict themselves or `ended`, so a verdict on the queue would be a guess.
-pub data BadRecord { position: Int, problem: Problem }
-
-pub type Problem =
-  | ends_before_start
-  | key_changed  // Two sends of one message have different keys, so an id was probably reused.
-  // A delivery's record is missing, or a receipt is wrong, so its message might be called lost.
-  | ack_without_delivery
-  | no_partition  // One consumer per partition was promised, and this delivery names no partition.
-  // The same promise, and no assignment names this delivery's partition.
-  | partition_never_assigned
-  | no_offset        // The list has a commit, and this delivery lacks a partition or an offset.
-  | ended_too_early  // No send starts before `ended`, so no message could be called lost.
-
 pub fn Send.may_have_landed(self) -> Bool { @answer != :refused }
 
 pub fn Record.message(self) -> Str? {
@@ -114,59 +100,7 @@ pub fn Record.end(self) -> Moment {
   }
 }
 
-pub fn check_times(records: [Record]) {
-  claim if fails BadRecord { position, problem } {
-    problem == :ends_before_start
-      and 0 <= position < records.size
-      and rules.runs_backward(records[position])
-  }
-
-  claim if succeeds {
-    every record in records { not rules.runs_backward(record) }
-  }
-
-  for position, record in records {
-    if record.end() < record.start() { fail BadRecord { position, problem: :ends_before_start } }
-  }
-}
-
 pub fn has_commits(records: [Record]) -> Bool { records.any(record => record is :commit(_)) }
-
-pub fn check_offsets(records: [Record]) {
-  claim if fails BadRecord { position, problem } {
-    problem == :no_offset
-      and 0 <= position < records.size
-      and rules.needs_offset(records, records[position])
-  }
-
-  claim if succeeds {
-    every record in records { not rules.needs_offset(records, record) }
-  }
-
-  if not has_commits(records) { return }
-  for position, record in records {
-    if record is :delivery(delivery) and (delivery.partition is none or delivery.offset is none) {
-      fail BadRecord { position, problem: :no_offset }
-    }
-  }
-}
-
-pub fn check_end(records: [Record], ended: Moment) {
-  claim if fails BadRecord { position, problem } {
-    problem == :ended_too_early
-      and rules.is_first_send(records, position)
-      and not rules.has_send_before(records, ended)
-  }
-
-  claim if succeeds and any record in records { record is :send(_) } {
-    rules.has_send_before(records, ended)
-  }
-
-  position = records.find_where(record => record is :send(_)) else return
-  if not records.any(record => record is :send(send) and send.started < ended) {
-    fail BadRecord { position, problem: :ended_too_early }
-  }
-}
 
 pub fn positions<T: Owned>(entries: [Logged<T>]) -> List<Int> {
   entries.map(entry => entry.position)
@@ -184,21 +118,4 @@ pub fn cite(records: [Record], cited: [Int]) -> List<Logged<Record>> {
 
   in_order = cited.sorted_by(position => (records[position].start(), position))
   in_order.map(position => Logged { position, record: records[position] })
-}
-
-pub BadRecord is Shown {
-  fn text(self) -> Text {
-    reason = match @problem {
-      :ends_before_start => "it ends before it starts"
-      :key_changed => "an earlier send of its message has another key"
-      :ack_without_delivery =>
-        "its message hadn't been delivered to that consumer, or not with that receipt"
-      :no_partition => "it names no partition, and one consumer per partition is promised"
-      :partition_never_assigned => "no assignment names its partition"
-      :no_offset => "it lacks a partition or an offset, and the records include a commit"
-      :ended_too_early => "no send starts before the end that was given"
-    }
-
-    "can't audit record #{@position}: {reason}"
-  }
 }

@@ -3,7 +3,8 @@
 import ./duplicates { Cause }
 import ./life { Fate, Origin }
 import ./promises { Promises }
-import ./records { Ack, Assignment, Delivery, Logged, Problem, Record, Send }
+import ./records { Ack, Assignment, Delivery, Logged, Record, Send }
+import ./refusals { Problem }
 import ./report { Anomaly, Finding, Message }
 
 part rules/commits, rules/duplicates, rules/evidence, rules/findings, rules/order

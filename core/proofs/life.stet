@@ -1,13 +1,6 @@
 // Carries what a life says of its message over to the whole log.
 part of life
 
-pub proof fn nothing_is_contradicted(lives: Map<Text, Life>, records: [Record]) {
-  require describe_all(lives, records) and every _, life in lives { life.is_consistent() }
-  claim every position, record in records {
-    not rules.changes_key(records, position) and not rules.is_stray_ack(records, record)
-  }
-}
-
 pub proof fn fate_is_right(
   life: Life,
   id: Str,
