@@ -34,23 +34,34 @@ pub fn Passage.of(id: Str, life: Life, mixed: Set<ConsumerTime>, promises: Promi
 
   claim if life.has_one_key() and has_order(life, promises) { result is not none }
 
+  key = try (try life.sends.first()).record.key
   if life.phantom_origin(promises) is not none { return none }
-  sends = life.sends.filter(send => send.record.may_have_landed())
-  key = try (try sends.first()).record.key
-  offered = try earliest(sends.map(send => start_mark(send, promises)), promises.clock_skew)
+
+  // A `filter` before a `map` would copy every send, here and below.
+  starts = life.sends.filter_map(send => if send.record.may_have_landed() {
+    start_mark(send, promises)
+  } else {
+    none
+  })
+
+  offered = try earliest(starts, promises.clock_skew)
   arrivals = life.deliveries.map(delivery => delivery_mark(delivery, mixed))
   received = try earliest(arrivals, promises.delivery_margin())
 
   // A queue that may lose messages might drop the accepted copy and deliver a later one.
   may_be_later_copy =
-    sends.size > 1 and promises.delivery.may_lose and not promises.deduplicates_sends
-  answers =
-    sends.filter(send => send.record.answer == :accepted).map(send => end_mark(send, promises))
+    starts.size > 1 and promises.delivery.may_lose and not promises.deduplicates_sends
+  answers = life.sends.filter_map(send => if send.record.answer == :accepted {
+    end_mark(send, promises)
+  } else {
+    none
+  })
+
   prove every send in life.sends {
-    if send.record.answer == :accepted { sends.has(send) and answers.has(end_mark(send, promises)) }
+    if send.record.answer == :accepted { answers.has(end_mark(send, promises)) }
   }
 
-  prove sends.size == life.sends.count(send => send.record.answer != :refused)
+  prove starts.size == life.sends.count(send => send.record.answer != :refused)
   prove may_be_later_copy == may_drop_first_copy(life, promises)
   acceptances = if may_be_later_copy { List<Mark>() } else { first_acceptances(answers, promises) }
   Passage { id, key, offered, acceptances, received }
