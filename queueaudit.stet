@@ -199,55 +199,11 @@ pub fn audit(records: [Record], promises: Promises, ended: Moment) -> Report fai
   }
 
   messages = verdicts.classify(lives, records, promises, ended)
-  prove if not messages.is_empty() { rules.was_sent(records, messages[0].id) }
   violations = findings.filter(finding => finding.anomaly.breaks(promises))
   tolerated = findings.filter(finding => not finding.anomaly.breaks(promises))
+
+  proof rules.do_no_harm(records, promises, ended)
   proof rules.verdicts_stay_single(settled, findings[settled.size..], violations + tolerated)
-  prove every message in messages { rules.matches_findings(message, violations + tolerated) } by {
-    rules.fate_matches_findings(message, violations + tolerated, records, promises, ended)
-  }
-
-  prove every message in messages {
-    if rules.has_two_receipts(records, message.id) {
-      rules.is_repeated(records, message.id, promises)
-    }
-  } by {
-    rules.two_receipts_are_a_repeat(records, message.id, promises)
-  }
-
-  prove every message in messages {
-    rules.is_fair_to_commits(message.fate, records, message.id, promises)
-  } by {
-    rules.table_is_fair_to_commits(records, message.id, promises, ended)
-  }
-
-  prove every id: Text {
-    if promises.delivery != :at_least_once
-        and (rules.is_replayed(records, id, promises)
-          or rules.arrives_unacked_after_any_commit(records, id, promises)) {
-      rules.blames_queue_for(violations, records, id)
-    }
-  } by {
-    rules.replay_is_blamed(records, id, promises, ended)
-  }
-
-  prove every message in messages {
-    if rules.was_skipped(records, message.id, promises, ended) { message.fate == :lost }
-  } by {
-    rules.skipped_is_lost(records, message.id, promises, ended)
-  }
-
-  prove every finding in violations + tolerated {
-    if finding.anomaly is :overtaking(first, second) {
-      not rules.may_be_sent_in_reverse(records, first, second)
-        and not rules.may_be_received_in_order(records, first, second)
-    }
-  } by {
-    if finding.anomaly is :overtaking(first, second) {
-      rules.overtaken_was_sent_first(records, first, second, promises)
-      rules.overtaken_arrived_last(records, first, second, promises)
-    }
-  }
-
+  proof rules.messages_agree(messages, violations + tolerated, records, promises, ended)
   Report { messages, violations, tolerated }
 }

@@ -9,7 +9,7 @@ import ./report { Anomaly, Finding, Message }
 
 part rules/commits, rules/duplicates, rules/evidence, rules/findings, rules/order
 part rules/partitions, rules/refusals
-part proofs/commit_rules, proofs/rules
+part proofs/audit, proofs/commit_rules, proofs/rules
 
 pub spec fn was_sent(records: [Record], id: Str) -> Bool {
   any record in records { record is :send(send) and send.message == id }

@@ -1,12 +1,7 @@
 // What follows from the rules for commits alone.
 part of rules
 
-pub proof fn table_is_fair_to_commits(
-  records: [Record],
-  id: Str,
-  promises: Promises,
-  ended: Moment,
-) {
+proof fn table_is_fair_to_commits(records: [Record], id: Str, promises: Promises, ended: Moment) {
   require every record in records { not runs_backward(record) }
   claim is_fair_to_commits(fate_of(records, id, promises, ended), records, id, promises)
 
@@ -16,14 +11,14 @@ pub proof fn table_is_fair_to_commits(
   repeat_arrives_after_commit(records, id, promises)
 }
 
-pub proof fn skipped_is_lost(records: [Record], id: Str, promises: Promises, ended: Moment) {
+proof fn skipped_is_lost(records: [Record], id: Str, promises: Promises, ended: Moment) {
   require every record in records { not is_stray_ack(records, record) }
   claim if was_skipped(records, id, promises, ended) {
     fate_of(records, id, promises, ended) == :lost
   }
 }
 
-pub proof fn replay_is_blamed(records: [Record], id: Text, promises: Promises, ended: Moment) {
+proof fn replay_is_blamed(records: [Record], id: Text, promises: Promises, ended: Moment) {
   require every record in records { not runs_backward(record) }
   claim if is_replayed(records, id, promises)
       or arrives_unacked_after_any_commit(records, id, promises) {

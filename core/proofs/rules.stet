@@ -12,7 +12,7 @@ pub proof fn repeats_are_consumed(records: [Record], id: Str, promises: Promises
 }
 
 // Each of the two acks confirms a delivery with its own receipt, and one of those came first.
-pub proof fn two_receipts_are_a_repeat(records: [Record], id: Str, promises: Promises) {
+proof fn two_receipts_are_a_repeat(records: [Record], id: Str, promises: Promises) {
   require every record in records { not is_stray_ack(records, record) }
   claim if has_two_receipts(records, id) { is_repeated(records, id, promises) }
 
@@ -48,7 +48,7 @@ proof fn some_delivery_is_latest(records: [Record], ack: Ack, count: Int) {
   if count > 0 { some_delivery_is_latest(records, ack, count - 1) }
 }
 
-pub proof fn fate_matches_findings(
+proof fn fate_matches_findings(
   message: Message,
   findings: [Finding],
   records: [Record],
@@ -70,23 +70,13 @@ pub proof fn verdicts_stay_single(verdicts: [Finding], others: [Finding], all: [
   claim repeats_no_verdict(all)
 }
 
-pub proof fn overtaken_was_sent_first(
-  records: [Record],
-  first: Str,
-  second: Str,
-  promises: Promises,
-) {
+proof fn overtaken_was_sent_first(records: [Record], first: Str, second: Str, promises: Promises) {
   require every record in records { not runs_backward(record) }
   require was_overtaken(records, first, second, promises)
   claim not may_be_sent_in_reverse(records, first, second)
 }
 
-pub proof fn overtaken_arrived_last(
-  records: [Record],
-  first: Str,
-  second: Str,
-  promises: Promises,
-) {
+proof fn overtaken_arrived_last(records: [Record], first: Str, second: Str, promises: Promises) {
   require was_overtaken(records, first, second, promises)
   claim not may_be_received_in_order(records, first, second)
 }
