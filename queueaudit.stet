@@ -41,11 +41,13 @@ pub type Problem = refusals.Problem
 // Classifies every sent message, and finds what went wrong. The records may be in any order.
 // `ended` is when the consumers stopped listening.
 pub fn audit(records: [Record], promises: Promises, ended: Moment) -> Report fails BadRecord {
-  // It always ends, with a report or a BadRecord.
+  // --- Refusals ---
+
+  // An audit always ends, with a report or a BadRecord.
   claim never panics
   claim terminates
 
-  // It refuses the records exactly when one is bad, and names one that is.
+  // The records are refused exactly when one is bad, and the refusal names one that is.
   claim if fails BadRecord { position, problem } {
     rules.has_problem(records, position, problem, promises, ended)
   }
@@ -56,12 +58,15 @@ pub fn audit(records: [Record], promises: Promises, ended: Moment) -> Report fai
     }
   }
 
-  // There's no report on messages that were all sent once the consumers had stopped listening. And
-  // no loss goes unreported because the end was refused.
+  // There's no report on messages that were all sent once the consumers had stopped listening.
   claim if succeeds and not result.messages.is_empty() { rules.has_send_before(records, ended) }
+
+  // No loss goes unreported because the end was refused.
   claim if fails BadRecord { problem: :ended_too_early, .. } {
     every id: Text { not rules.is_missing(records, id, promises, ended) }
   }
+
+  // --- Fates ---
 
   // Every sent message gets one fate, and it's the right one.
   claim if succeeds { rules.classifies_once(result.messages, records) }
@@ -71,6 +76,16 @@ pub fn audit(records: [Record], promises: Promises, ended: Moment) -> Report fai
         and rules.is_fair(message.fate, records, message.id, promises, ended)
     }
   }
+
+  // A commit finishes what its own consumer had read, and nothing else. A replay is a duplicate if
+  // it came after an accepted commit, and not if it came before.
+  claim if succeeds {
+    every message in result.messages {
+      rules.is_fair_to_commits(message.fate, records, message.id, promises)
+    }
+  }
+
+  // --- Findings of every kind ---
 
   // Nothing is reported without grounds.
   claim if succeeds {
@@ -84,6 +99,8 @@ pub fn audit(records: [Record], promises: Promises, ended: Moment) -> Report fai
     (every finding in result.violations { rules.is_forbidden(finding.anomaly, promises) })
       and every finding in result.tolerated { not rules.is_forbidden(finding.anomaly, promises) }
   }
+
+  // --- Losses, duplicates and phantoms ---
 
   // Every loss, duplicate and phantom is reported, once, and agrees with its message's fate.
   claim if succeeds {
@@ -100,75 +117,21 @@ pub fn audit(records: [Record], promises: Promises, ended: Moment) -> Report fai
     }
   }
 
-  // So is every overtaken message, unless it was a close call between several clocks.
+  // A message that vanished is lost, however far the consumers committed. That's a violation
+  // wherever losses are forbidden.
   claim if succeeds {
-    rules.reports_every_overtaking(result.violations + result.tolerated, records, promises)
-  }
-
-  // So is every breach of one consumer per partition.
-  claim if succeeds and promises.one_consumer_per_partition {
-    rules.reports_every_trespass(result.violations, records, promises)
-      and rules.reports_every_clash(result.violations, records, promises, ended)
-  }
-
-  // The queue is never blamed for an order that the producer itself may have used.
-  claim if succeeds {
-    every finding in result.violations + result.tolerated {
-      if finding.anomaly is :overtaking(first, second) {
-        not rules.may_be_sent_in_reverse(records, first, second)
-      }
-    }
-  }
-
-  // Nor is it blamed if the consumer may have got the two in order, however it numbered them.
-  claim if succeeds {
-    every finding in result.violations + result.tolerated {
-      if finding.anomaly is :overtaking(first, second) {
-        not rules.may_be_received_in_order(records, first, second)
-      }
-    }
-  }
-
-  // Every finding comes with the records that show it, and every message with all of its own.
-  claim if succeeds {
-    every finding in result.violations + result.tolerated {
-      rules.is_shown(finding, records, promises, ended)
-    }
-  }
-
-  claim if succeeds {
-    every message in result.messages { rules.is_history(message.history, records, message.id) }
-  }
-
-  // A message that vanished, or came from nowhere, isn't passed over.
-  claim if succeeds and promises.delivery != :at_most_once {
     every id: Text {
       if rules.has_vanished(records, id, promises, ended) {
-        rules.reports(result.violations, :loss(id))
+        (any message in result.messages { message.id == id and message.fate == :lost })
+          and (promises.delivery == :at_most_once or rules.reports(result.violations, :loss(id)))
       }
     }
   }
 
-  claim if succeeds {
-    every id: Text {
-      if rules.is_from_nowhere(records, id) {
-        rules.reports(result.violations, :phantom(id, :never_sent))
-      }
-    }
-  }
-
-  // Nor is one that was acknowledged under two receipts, however its deliveries were timed.
+  // A message that was acknowledged under two receipts is never merely delivered.
   claim if succeeds {
     every message in result.messages {
       if rules.has_two_receipts(records, message.id) { message.fate is :duplicated | :phantom }
-    }
-  }
-
-  // A commit finishes what its own consumer had read, and nothing else. A replay is a duplicate if
-  // it came after an accepted commit, and not if it came before.
-  claim if succeeds {
-    every message in result.messages {
-      rules.is_fair_to_commits(message.fate, records, message.id, promises)
     }
   }
 
@@ -182,15 +145,68 @@ pub fn audit(records: [Record], promises: Promises, ended: Moment) -> Report fai
     }
   }
 
-  // A message that the consumers skipped is lost, however far they committed.
+  // A delivery of a message that nobody sent is always a violation.
   claim if succeeds {
-    every message in result.messages {
-      if rules.was_skipped(records, message.id, promises, ended) { message.fate == :lost }
+    every id: Text {
+      if rules.is_from_nowhere(records, id) {
+        rules.reports(result.violations, :phantom(id, :never_sent))
+      }
     }
   }
 
+  // --- Order ---
+
+  // Every overtaken message is reported, unless it was a close call between several clocks.
+  claim if succeeds {
+    rules.reports_every_overtaking(result.violations + result.tolerated, records, promises)
+  }
+
+  // The queue is never blamed for an order that the producer itself may have used.
+  claim if succeeds {
+    every finding in result.violations + result.tolerated {
+      if finding.anomaly is :overtaking(first, second) {
+        not rules.may_be_sent_in_reverse(records, first, second)
+      }
+    }
+  }
+
+  // The queue is never blamed if the consumer may have got the two in order, however it numbered
+  // them.
+  claim if succeeds {
+    every finding in result.violations + result.tolerated {
+      if finding.anomaly is :overtaking(first, second) {
+        not rules.may_be_received_in_order(records, first, second)
+      }
+    }
+  }
+
+  // --- Partitions ---
+
+  // Every breach of one consumer per partition is reported, if that was promised.
+  claim if succeeds and promises.one_consumer_per_partition {
+    rules.reports_every_trespass(result.violations, records, promises)
+      and rules.reports_every_clash(result.violations, records, promises, ended)
+  }
+
+  // --- Evidence ---
+
+  // Every finding comes with the records that show it.
+  claim if succeeds {
+    every finding in result.violations + result.tolerated {
+      rules.is_shown(finding, records, promises, ended)
+    }
+  }
+
+  // Every message comes with all of its own records.
+  claim if succeeds {
+    every message in result.messages { rules.is_history(message.history, records, message.id) }
+  }
+
+  // --- The audit itself ---
+
   var lives = refusals.gather_or_refuse(records, promises, ended)
   life.count_commits(edit lives, records)
+
   var findings = verdicts.find(lives, records, promises, ended)
   spec settled = findings
   findings.append(order.find(lives, records, promises))

@@ -8,9 +8,9 @@ pub proof fn do_no_harm(records: [Record], promises: Promises, ended: Moment) {
   }
 
   claim every id: Text {
-    if was_skipped(records, id, promises, ended) { fate_of(records, id, promises, ended) == :lost }
+    if has_vanished(records, id, promises, ended) { fate_of(records, id, promises, ended) == :lost }
   } by {
-    skipped_is_lost(records, id, promises, ended)
+    vanished_is_lost(records, id, promises, ended)
   }
 
   claim every id: Text {

@@ -11,13 +11,6 @@ proof fn table_is_fair_to_commits(records: [Record], id: Str, promises: Promises
   repeat_arrives_after_commit(records, id, promises)
 }
 
-proof fn skipped_is_lost(records: [Record], id: Str, promises: Promises, ended: Moment) {
-  require every record in records { not is_stray_ack(records, record) }
-  claim if was_skipped(records, id, promises, ended) {
-    fate_of(records, id, promises, ended) == :lost
-  }
-}
-
 proof fn replay_is_blamed(records: [Record], id: Text, promises: Promises, ended: Moment) {
   require every record in records { not runs_backward(record) }
   claim if is_replayed(records, id, promises)

@@ -108,13 +108,6 @@ pub spec fn has_ack(records: [Record], id: Str) -> Bool {
   }
 }
 
-// The queue accepted it, it never arrived, and its time is up.
-pub spec fn was_skipped(records: [Record], id: Str, promises: Promises, ended: Moment) -> Bool {
-  was_accepted(records, id)
-    and not was_delivered(records, id)
-    and not is_in_grace(records, id, promises, ended)
-}
-
 pub spec fn has_one_copy(records: [Record], id: Str) -> Bool {
   every one in records, other in records {
     if one is :delivery(a) and other is :delivery(b) and a.message == id and b.message == id {

@@ -86,11 +86,11 @@ pub spec fn matches_findings(message: Message, findings: [Finding]) -> Bool {
       == (any origin: Origin { reports(findings, :phantom(message.id, origin)) })
 }
 
-// It was accepted, and no consumer ever had it.
+// The queue accepted it, it never arrived, and its time is up.
 pub spec fn has_vanished(records: [Record], id: Str, promises: Promises, ended: Moment) -> Bool {
-  is_missing(records, id, promises, ended)
+  was_accepted(records, id)
     and not was_delivered(records, id)
-    and not may_be_acknowledged(records, id)
+    and not is_in_grace(records, id, promises, ended)
 }
 
 pub spec fn is_from_nowhere(records: [Record], id: Str) -> Bool {
