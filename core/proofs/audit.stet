@@ -61,7 +61,12 @@ pub proof fn messages_agree(
 
   require every finding in findings { is_justified(finding.anomaly, records, promises, ended) }
   require reports_every_verdict(findings, records, promises, ended)
-  claim if not messages.is_empty() { was_sent(records, messages[0].id) }
+  claim if not messages.is_empty() {
+    any record in records { record is :send(_) }
+  } by {
+    prove was_sent(records, messages[0].id)
+  }
+
   claim every message in messages { matches_findings(message, findings) } by {
     fate_matches_findings(message, findings, records, promises, ended)
   }
