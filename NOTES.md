@@ -24,15 +24,11 @@
 
 ## Other rules
 
-### Fates and refusals
-- Sends with one message id are retries of one message, even from different producers.
+### Fates
 - The grace period runs from the end of a message's latest record, refused sends aside. It includes
   its last instant, and clock skew is added to it.
 - A message that arrives after its grace period, or after `ended`, is still delivered.
 - A message that nobody sent has a finding, but no fate.
-- `:ended_too_early` is given only if the records have no other problem.
-- Even a refused commit makes each delivery need a partition and an offset. One that lacks either is
-  refused with `:no_offset`, even if `:no_partition` would fit it too.
 
 ### Acks, commits and duplicates
 - An ack or a commit is of a consumer's latest delivery. Of those with one time, that's the one with
@@ -51,21 +47,23 @@
   overtook it.
 - A message isn't overtaken if it has no key, hasn't arrived, or was never accepted, since a
   timed-out send may land at any later time.
-- Under at-most-once without deduplication, a message that may have landed twice isn't overtaken
-  even if it was retried only after it arrived.
+- Under at-most-once without deduplication, a retry keeps a message from being overtaken even if it
+  came after the message had arrived.
 - Clock skew isn't applied between two sends of one producer, or between one consumer's deliveries
   and acks. For order it's applied even there, if another clock has a record of the later event
   within the skew. For order between deliveries, `transit` is added wherever skew is applied.
 - For order, a message has one acceptance and one first delivery, the earliest by the clocks. So an
   overtaking within the skew (plus `transit`, for deliveries) is passed over if it takes a later
   record to show it. If two producers' acceptances tie, each counts with `producers_wait`, and
-  without it only that of the first producer by name.
+  without it only that of the first producer by name. If two consumers' first deliveries tie, only
+  that of the first by name counts.
 
 ### Partitions
-- Partitions are audited only if one consumer per partition is promised.
 - An assignment that overlaps earlier ones is reported once, with the longest-lasting of them.
 
 ### The report
 - A report's messages are in the order that the records first name them.
+- Losses, duplicates and phantoms are listed first, then overtakings, then shared partitions, and
+  last wrong consumers.
 - In text, a name's line separators and direction marks are escaped like its control characters. A
   backslash is left as it is.

@@ -1,10 +1,26 @@
 # queueaudit: Lost, Doubled or Reordered
 
-A Stet package that audits the records of a stress test against what a message queue promises. It
-returns losses, duplicates, overtakings and messages from nowhere, each with the records that show
-it. It allows for timed-out sends, redelivery, consumer handovers, clock skew and messages in flight.
+This Stet package tells you whether a message queue kept its promises during a stress test. You give
+it the records that your producers and consumers logged, and say what the queue promises. It returns
+the losses, duplicates, overtakings and messages from nowhere, each with the records that show it.
+It allows for timed-out sends, redelivery, consumer handovers, clock skew and messages in flight.
 
-Add it with `stet add PATH/TO/THIS/FOLDER local/queueaudit`, and then:
+The first section gets you a report. The next five are a reference to [records](#records),
+[commits](#commits), [promises](#promises), [the report](#the-report) and
+[how a run is judged](#how-a-run-is-judged). Before you trust a clean report, read the
+[limits](#limits), and [what's proved](#whats-proved) and [only tested](#whats-only-tested).
+
+## Auditing a run
+Make a program, and add this package to it. These commands take the package to be in a folder named
+queueaudit, inside the current one.
+
+```sh
+stet new myaudit tool empty
+cd myaudit
+stet add ../queueaudit local/queueaudit
+```
+
+Put this in src/main.stet. It logs three sends, of which the last timed out, and one delivery.
 
 ```stet
 import local/queueaudit { Delivery, Promises, Record, Send }
@@ -25,6 +41,9 @@ fn main() {
 }
 ```
 
+Then `stet run` prints the report. `a` was accepted and never arrived, so it's lost. `c` may never
+have reached the queue, so it's only uncertain.
+
 ```text
 3 messages sent, 1 delivered, 1 lost, 1 uncertain
 1 violation, 0 tolerated
@@ -36,36 +55,37 @@ a was lost
 `ended` is the time at which the consumers stopped listening, and not the test's length. One that's
 too early leaves losses pending, and the report may then be clean.
 
-[demo/main.stet](demo/main.stet) audits a log in JSON Lines, with keys, acknowledgments and a
-handover. 400,000 records take about half a second, with acks or with commits. But the time can grow
-with the square of one message's deliveries, so 100,000 of those may take minutes.
+[demo/main.stet](demo/main.stet) is a fuller example. It audits a log in JSON Lines, with keys,
+acknowledgments and a handover. To see its report, run `stet run demo/main.stet` in this folder.
 
 ## Records
-They may come in any order. An `answer` is `:accepted`, `:refused` or, for a timeout or a crash,
-`:unknown`. Producers and consumers are named, and one name stands for one clock.
+The records may come in any order. An `answer` is `:accepted`, `:refused` or, for a timeout or a
+crash, `:unknown`. Producers and consumers are named, and one name stands for one clock.
 
 | Record | Fields | |
 |-|-|-|
 | `Send` | `message`, `producer`, `key?`, `started`, `ended`, `answer` | A retry is another Send of the same message. |
-| `Delivery` | `message`, `consumer`, `at`, `partition?`, `place_in_batch?`, `receipt?`, `offset?` | Equal times show no order, so number each consumer's deliveries with `place_in_batch`, and let the places run on from batch to batch. A delivery with no place has place 0. `receipt` is the queue's tag for the delivery, and `offset` is the message's place in its partition. |
+| `Delivery` | `message`, `consumer`, `at`, `partition?`, `place_in_batch?`, `receipt?`, `offset?` | Equal times show no order, so number each consumer's deliveries with `place_in_batch`, and let the places run on from batch to batch. A delivery with no place has place 0. `receipt` is the queue's tag for the delivery, and `offset` is where the message is in its partition. |
 | `Ack` | `message`, `consumer`, `started`, `ended`, `answer`, `receipt?` | It's of that consumer's latest delivery of the message, at or before `started`. With a `receipt`, it's of the latest that had that receipt, so receipts may be reused. A negative acknowledgment is `:refused`. |
 | `Commit` | `consumer`, `partition`, `offset`, `started`, `ended`, `answer` | `offset` is that of the next message to read. See Commits, below. |
 | `Assignment` | `consumer`, `partition`, `from`, `until?` | `until` is when it gave the partition up, or crashed. Log a renewed lease as one assignment. |
 
-If you do number each batch from 0, log the whole batch with one time. Otherwise the end of one batch
-may share a time with the start of the next, and seem to have come after it.
+If the records can't be audited, `audit` fails with a `BadRecord`, which has a record's `position`
+and its `problem`. Where there are several problems, it gives the one from the first row that fits.
 
-`audit` fails with a `BadRecord`, which has the record's `position` and the `problem`, if a record
-ends before it starts, a message changes its key, or an ack follows no delivery to its consumer
-(with its receipt, if it has one). If one consumer per partition is promised, each delivery must
-name a partition that some assignment does. Once the list has a commit, each delivery must have a
-partition and an offset, or the problem is `:no_offset`. If the list has sends, and none of them,
-refused or not, starts before `ended`, it fails at the first send in the list with
-`:ended_too_early`. There's no allowance for skew in that.
+| Problem | When it's given | Which record is named |
+|-|-|-|
+| `:ends_before_start` | A record ends before it starts. | The first such record. |
+| `:no_offset` | The list has a commit, even a refused one, and a delivery lacks a partition or an offset. | The first such delivery. |
+| `:key_changed`, `:ack_without_delivery` | A message changes its key, or an ack follows no delivery to its consumer (with its receipt, if it has one). | Messages are checked in the order that the list first names them, each for its key and then for its acks. |
+| `:no_partition`, `:partition_never_assigned` | One consumer per partition is promised, and a delivery names no partition, or one that no assignment does. | The first such delivery. |
+| `:ended_too_early` | The list has sends, and none of them, refused or not, starts before `ended`. Skew isn't allowed for. | The first send. |
 
 ## Commits
 If your consumers commit offsets, give each delivery its partition and offset, log each commit as it
-happens, and audit with `done_when: :acknowledged`. A commit that covers nothing is no error.
+happens, and audit with `done_when: :acknowledged`. A commit that covers nothing is no error. To try
+one, add `Commit` to the first example's import, and give it these records and promises. Both
+messages are then delivered.
 
 ```stet
 records: List<Record> = [
@@ -86,8 +106,8 @@ records: List<Record> = [
 promises = Promises { delivery: :exactly_once, done_when: :acknowledged, grace: 1s }
 ```
 
-In JSON, its `type` is `commit`. A *copy* is one message at one partition and offset. A replay
-delivers the same copy again, and a producer's retry may make another.
+In JSON, a commit's `type` is `commit`. A *copy* is one message at one partition and offset. A
+replay delivers the same copy again, and a producer's retry may make another.
 
 1. A commit *covers* each copy in its partition, with a lower offset than its own, that its own
    consumer received at or before its start. A refused commit covers nothing.
@@ -101,12 +121,6 @@ delivers the same copy again, and a producer's retry may make another.
 4. It's in the history of each message that it counts for, once. It's in no other history, and
    prolongs no other message's grace.
 5. Offsets and commits have no bearing on order, or on who holds a partition.
-
-There are two limits:
-
-- **A lower commit takes nothing back,** so a replay after a deliberate rewind is a duplicate.
-- **Two consumers that both commit one copy** don't make a duplicate by that alone. It looks just
-  like a consumer that got its partition back.
 
 ## Promises
 | Field | Default | Meaning |
@@ -166,136 +180,174 @@ are none. `report.tolerated` has the rest, such as duplicates under at-least-onc
 In the text of a report, a finding, an anomaly or a record, a control character in a name is shown
 as an escape, such as `\n` or `\u{1b}`. Fields and JSON keep names as they were given.
 
-## What it won't find
-- **Two copies in one batch, without receipts.** Under `done_when: :acknowledged`, acks without
-  receipts can't show that two copies reached one consumer before it acknowledged either, since both
-  are taken to be of the latest. Nor can acks of two copies that had the same receipt. If your queue
-  gives none, audit again with `done_when: :delivered`, which counts every redelivery too.
-- **What your `done_when` doesn't ask for.** Under `:delivered`, a message that's never acknowledged
-  isn't lost. Under `:acknowledged`, a redelivery before the ack isn't a duplicate.
-- **A duplicate that a producer's retry may explain** is only tolerated, even under exactly-once,
-  unless `deduplicates_sends` is set. That includes one that only acks show, whatever its offsets.
-  A retry doesn't explain a copy that's delivered after an accepted commit that counts for it or,
-  under `done_when: :delivered`, one that's delivered twice with the same partition and offset.
-- **The loss of a timed-out send.** It's `uncertain`, even if it was delivered and then never
+## How a run is judged
+
+### Losses
+A consumer has *finished* with a message once it's delivered or, under `done_when: :acknowledged`,
+once it has an ack that wasn't refused or a commit that counts. One that timed out will do. A
+message that nobody finished with is pending while its grace period lasts, and then lost if the
+queue had accepted it. That's so even if it was delivered.
+
+### Duplicates
+A message is duplicated if it arrived twice and is no phantom. If it has to be acknowledged, it must
+also have arrived again after an ack was accepted, allowing for skew and `transit`, or have accepted
+acks of two different deliveries.
+
+The cause is `:redelivered` in any of these cases, and otherwise it's `:resent`:
+
+- A copy came after an accepted commit that counts for it, allowing for skew and `transit`.
+- Under `done_when: :delivered`, two deliveries give the same partition and offset.
+- The message came again with no copy left. Each send that wasn't refused may make a copy, and each
+  finished delivery uses one up, unless its ack or commit timed out.
+
+### Overtakings
+`a` was overtaken by `b` if they share a key, `a` was sent first, and both arrived, `b` first.
+Phantoms aren't judged for order.
+
+- *Sent first* means accepted before any send of `b` began, refused ones aside. With
+  `producers_wait`, the same producer's send of `b` may begin at that very time.
+- *Arrived first* means before any delivery of `a`. One consumer's deliveries with the same time go
+  by `place_in_batch`.
+- Times from different clocks have to differ by more than the skew, and two consumers' deliveries by
+  `transit` on top.
+
+### Partitions
+Partitions are audited only if one consumer per partition is promised. A `:wrong_consumer` got a
+message without holding its partition, allowing for `handover` and the skew. Two consumers'
+assignments *clash* if each lasted past the other's start by more than `handover` plus the skew.
+That's a `:shared_partition`, whose newcomer is the one that came later.
+
+### Evidence
+Evidence is in order of time. A message's `history` has each of its records and each commit that
+counts for it, and is the evidence of a loss, a duplicate or a phantom. An overtaking cites a send
+and a delivery of each message. A shared partition cites the two assignments, with any delivery
+after `ended` that it takes to show the clash. A wrong consumer cites the delivery, and may cite
+assignments of its partition.
+
+## Limits
+
+### What your log has to get right
+- **Message ids have to be unique across producers.** Otherwise the sends pass as retries, and a
+  loss can pass as clean.
+- **An empty key is a key.** Messages that have one are judged for order against each other, so
+  leave `key` out where there's none.
+- **A consumer that fetches on several threads needs a name for each.** One name's deliveries are
+  taken to be logged in the order that they left the queue.
+- **A batch that's numbered from 0 has to be logged with one time.** Otherwise the end of one batch
+  may share a time with the start of the next, and be reported as overtaken by it.
+
+### Losses that can pass
+- **A timed-out send is never lost.** It's `uncertain`, even if it was delivered and then never
   acknowledged.
-- **A loss after an ack that timed out.** That ack counts, even if the message was then redelivered,
-  handed back and never seen again.
-- **The order of a producer's overlapping sends.** It isn't judged, and they're no error, even with
-  `producers_wait`.
-- **The order of two sends that both take no time,** at one instant, such as two from 5 to 5 ms.
-  Even a producer that waits may have made either first. If many of yours do, log finer times, and
-  if any clock stays coarser, include its tick in `clock_skew`.
-- **The order of batches that share a time.** If two of a consumer's deliveries have the same time
+- **An ack that timed out counts,** even if the message was then redelivered, handed back and never
+  seen again.
+- **A commit that timed out counts even after a replay,** as an ack does.
+- **Under `done_when: :delivered`, a message that's never acknowledged isn't lost.**
+
+### Duplicates that can pass
+- **A duplicate that a producer's retry may explain is only tolerated,** even under exactly-once,
+  unless `deduplicates_sends` is set. That includes one that only acks show, whatever its offsets.
+
+The rest are under `done_when: :acknowledged`. To count every second delivery, audit again with
+`done_when: :delivered`.
+
+- **A redelivery before the ack isn't a duplicate.**
+- **Two copies in one batch need receipts.** Acks without receipts can't show that two copies
+  reached one consumer before it acknowledged either, since both are taken to be of the latest. Nor
+  can acks of two copies that had the same receipt.
+- **A second copy that has no accepted ack or commit can pass.**
+- **A replay can pass even below another consumer's accepted commit,** if that consumer hadn't
+  received the copy.
+- **Two consumers that both commit one copy don't make a duplicate by that alone.** It looks just
+  like a consumer that got its partition back.
+- **Two commits of one copy within the skew can hide a close call,** since only the first counts.
+
+### Duplicates that you may not expect
+- **A lower commit takes nothing back,** so a replay after a deliberate rewind is a duplicate.
+
+### Overtakings that can pass
+- **A producer's overlapping sends have no order.** They're no error, even with `producers_wait`.
+- **Two sends that both take no time, at one instant, have no order.** Even a producer that waits
+  may have made either first. If many of yours do, log finer times, and if any clock stays coarser,
+  include its tick in `clock_skew`.
+- **Batches that share a time have no order.** If two of a consumer's deliveries have the same time
   and the same place, none of its deliveries at that time shows order against another, whatever
-  their messages, keys or partitions. That's so if it logs two batches with one time, and numbers
-  each from 0. Let the places run on instead.
-- **Two other kinds of overtaking.** One is a close call, within the skew (plus `transit`, for
-  deliveries), where several clocks logged a message's sends or its deliveries. The other is any of
-  a retried message under at-most-once, unless `deduplicates_sends` is set.
-- **A partition that's shared in short leases.** `handover` limits each assignment, so two consumers
+  their messages, keys or partitions. Let the places run on from batch to batch instead.
+- **A close call between several clocks can pass.** That's where two sends or two deliveries are
+  within the skew of each other (plus `transit`, for deliveries), and more than one clock logged
+  those messages' sends, or their deliveries.
+- **Two consumers that tie for a first delivery can hide a close call,** even with no skew.
+- **Under at-most-once, a message that may have landed twice is never overtaken,** unless
+  `deduplicates_sends` is set. The queue may have dropped the first copy.
+
+### Shared partitions that can pass
+- **A partition can be shared in short leases.** `handover` limits each assignment, so two consumers
   that both log leases no longer than it can share a partition unreported.
-- **Sharing after the end, by a consumer that gets nothing more.** An assignment with no `until`
-  lasts to `ended`, or to its own consumer's last delivery from that partition if that's later.
+- **An assignment that ends within `handover` of the start of a long one is no clash,** however long
+  the other goes on.
+- **Sharing after the end needs a delivery to show it.** An assignment with no `until` lasts to
+  `ended`, or to its own consumer's last delivery from that partition if that's later.
+
+### Speed
+- **One message with very many deliveries can be slow.** 400,000 records take about half a second,
+  with acks or with commits. But the time can grow with the square of one message's deliveries, so
+  100,000 of those may take minutes.
 
 ## What's proved
-These hold of every call of `audit`, in terms of the records that it was given. The claims are in
-[queueaudit.stet](queueaudit.stet), apart from those on `producers_wait` in core/proofs/rules.stet.
-Their terms are in core/rules.stet and core/rules/, which share no code with the audit.
+Stet's prover has checked that these hold for every list of records and every set of promises.
 
-A consumer has *finished* with a message once it's delivered or, under `done_when: :acknowledged`,
-once it has an unrefused ack or a commit that counts. One that timed out will do.
+- An audit always ends, and never panics. It's refused exactly when a record is bad, and the refusal
+  names a record that has the problem that it gives.
+- Every sent message gets exactly one fate, the first that fits in the table of fates.
+- A message is called lost only if the queue accepted it, its grace period is over and no consumer
+  finished with it. An accepted message that never arrived is lost once its grace period is over,
+  whatever was committed.
+- Every finding follows from the records by the rules above, and is a violation exactly when the
+  promises forbid it.
+- Every loss, duplicate and phantom that those rules show is reported once, with the right cause or
+  origin.
+- Under exactly-once or at-most-once, a copy that comes again after an accepted commit that counts
+  for it, by more than the skew and `transit`, makes a violation, whatever was retried.
+- Every overtaken message is reported, apart from the overtakings listed under Limits.
+- `a` is never reported as overtaken by `b` if one producer had finished sending `b` before it made
+  all of `a`'s accepted sends, unless that send of `b` was refused.
+- `a` is never reported as overtaken by `b` if only one consumer got `b`, and its log allows that it
+  got `a` first: at an earlier time, or at the same time in a place that's no higher or when two of
+  its batches began.
+- If one consumer per partition is promised, every wrong consumer is reported, and so is the
+  newcomer to every clash, or one of the two if they began together.
+- Every finding cites the records that show it, and every message has its whole history.
+- `producers_wait` changes no fate, and the grounds for no finding other than an overtaking.
 
-- **Refusals.** It ends without a panic. It fails exactly when some record is bad in one of the ways
-  listed under Records, and then names a record that has the problem that it gives. An `ended` that
-  would make any message lost is never refused as too early.
-- **Fates.** Every sent message gets exactly one fate, the first that fits in the table above, and
-  nothing else gets one. A message that a consumer finished with is never pending, lost, uncertain
-  or refused.
-- **Losses.** A message is called lost only if a send of it was accepted, its grace period is over,
-  and no consumer finished with it. So unknown sends alone never make a loss. An unfinished message
-  is pending for just as long as its grace period lasts, and then lost if it was accepted. That's so
-  even if it was delivered, but not if it's refused or a phantom.
-- **Duplicates.** A message is duplicated exactly when it's no phantom and arrived twice. If it has
-  to be acknowledged, it must also have arrived again after an ack was accepted, allowing for
-  skew and `transit`, or have accepted acks of two different deliveries. A message with accepted acks
-  of two different receipts is always duplicated, or else a phantom.
-- **Commits.** Fates, duplicates and histories follow rules 1 to 4 under Commits. A message that a
-  consumer received and then committed past is never pending, lost, uncertain or refused, unless the
-  commit was refused. If a message has to be acknowledged and has no ack, only such a commit can
-  finish it. An accepted message that never arrived is lost once its grace period is over, whatever
-  was committed.
-- **Replays.** A copy that's delivered after an accepted commit of it, by more than the skew and
-  `transit`, makes its message duplicated, or else a phantom. If that commit counts for the copy, or
-  the message has no acks, it's a violation of exactly-once or at-most-once, whatever was retried. A
-  message that has to be acknowledged, and has one copy and no acks, is duplicated only if it was
-  delivered more than `transit` after such a commit.
-- **Findings.** A sent message has a finding of loss, duplicate or phantom exactly when it has that
-  fate, and it has at most one. A phantom has the right origin. A delivery of a message that nobody
-  sent is a violation.
-- **A duplicate's cause** is `:redelivered` if a copy came after an accepted commit that counts for
-  it, allowing for skew and `transit`. So is that of two deliveries, under `done_when: :delivered`,
-  that give the same partition and offset. Otherwise it goes by counting. Each unrefused send may
-  make a copy, and each finished delivery uses one up, unless its ack or commit timed out. The cause
-  is `:redelivered` if the message came again with no copy left, and otherwise `:resent`.
-- **Overtakings.** `a` is reported as overtaken by `b` only if they share a key, `a` was sent first,
-  and both arrived, `b` first. If all that holds, `a` is always reported as overtaken by some
-  message. The exceptions are phantoms, an `a` that was retried under at-most-once without
-  deduplication, and close calls (below).
-  - *Sent first* means accepted before any unrefused send of `b` began. With `producers_wait`, the
-    same producer's send of `b` may begin at that very time, unless both sends took no time.
-  - *Arrived first* means before any delivery of `a`. One consumer's deliveries with the same time
-    go by `place_in_batch`, unless any two of them have the same place.
-  - Times from different clocks have to differ by more than the skew, and two consumers' deliveries
-    by `transit` on top.
-- **The producer's own order** isn't blamed on the queue. `a` is never reported as overtaken by `b`
-  if one producer ended an unrefused send of `b`, and only then made all of `a`'s accepted sends.
-- **Batches that share a time** aren't blamed on it either. `a` is never reported as overtaken by
-  `b` if one consumer had every delivery of `b`, and may have got `a` before each: at an earlier
-  time, or at the same time if `a`'s place is no higher or two of its deliveries then had place 0.
-- **`producers_wait`** changes no fate, nor which losses, duplicates, phantoms and wrong consumers
-  are reported, nor which assignments clash. It only lets more pairs count as overtakings.
-- **Partitions,** if one consumer per partition is promised. A `:wrong_consumer` is reported exactly
-  when a consumer got a message without holding its partition, allowing for `handover` and the skew.
-  Two consumers' assignments *clash* if each lasted past the other's start by more than `handover`
-  plus the skew. A `:shared_partition` is reported only for a clash. The consumer that came later to
-  a clash, or one of the two if they began together, is reported as a newcomer to that partition at
-  least once.
-- **Promises.** A finding is in `violations` if the promises forbid it, and otherwise in
-  `tolerated`.
-- **Evidence.** Each entry is the record at its position, and they're in order of time. A message's
-  `history` has each of its records and each commit that counts for it, once, and no others. So does
-  the evidence of a loss, a duplicate or a phantom. An overtaking cites a send and a delivery of
-  each message, among them the accepted send and the early delivery that prove it. A shared
-  partition cites the two assignments, with any delivery after `ended` that it takes to show the
-  clash. A wrong consumer cites the delivery, with nothing else but assignments of its partition.
-
-The proofs assume that memory doesn't run out, and that Stet's library does what it claims.
+The exact statements are the claims on `audit` in [queueaudit.stet](queueaudit.stet), apart from the
+last, which is in core/proofs/rules.stet. Their terms are in core/rules.stet and core/rules/, which
+share no code with the audit. The proofs assume that memory doesn't run out, and that Stet's library
+does what it claims.
 
 ## What's only tested
-- **That the rules suit a real queue.** The proofs show that a report follows from the records by
-  the rules above. That those rules never accuse a queue which kept its promises is tested, on a
-  simulated one with several partitions, timeouts, retries, handovers, receipts, skewed clocks and
-  deliveries that take up to `transit`. It also runs with commits, where it replays what wasn't
-  committed and gives partitions back to earlier consumers. Its consumers give no places, number
-  each batch from 0, or let the places run on. A smaller simulation has producers that wait, with
-  clocks so coarse that many sends seem to take no time. Another has only sends and deliveries, on
-  clocks that count in different ticks.
-- **That `producers_wait` leaves the rest of a report exactly as it was,** with the same evidence in
-  the same order, and that each message that's reported as overtaken without it is so with it too.
-- **Close calls in order,** where the two sends, or the two deliveries, are within the skew of each
-  other (plus `transit`, for deliveries), and more than one clock logged those messages' sends, or
-  their deliveries. One that's reported is proved to be real. Which ones are reported is tested, and
-  NOTES.md has the rule.
-- **The choice of witnesses:** which rival a shared partition cites, which assignments a wrong
-  consumer does, and that an overtaking cites the overtaker's first send and the other's first
-  delivery.
-- **The number of findings:** that an overtaking or a partition finding isn't repeated, and that a
-  consumer which breaks a partition's rule again gets another.
-- The order of a report's messages.
-- A report's methods and text, JSON, and speed.
+- **The rules suit a real queue.** The proofs show only that a report follows the rules. That the
+  rules never accuse a queue which kept its promises is tested on simulated queues. Those have
+  timeouts, retries, handovers, receipts, commits, batches, slow deliveries, producers that wait,
+  and clocks that are skewed or coarse.
+- **The right problem is given first,** when a list has several.
+- **The right close calls in order are reported.** One that's reported is proved to be real, and
+  NOTES.md says which ones are.
+- **The right witnesses are chosen** where there's a choice, such as which rival a shared partition
+  cites, or which send and delivery an overtaking does.
+- **Findings of order and partitions aren't repeated,** and a consumer that breaks a partition's
+  rule again gets another.
+- **`producers_wait` leaves the rest of a report exactly as it was,** and clears no overtaken
+  message.
+- **A report's order, methods and text are right,** and so is a record's JSON.
+- **Large runs are fast.** test/large.stet audits runs of up to 500,000 records.
 
-The tests have examples at each boundary, runs of 400,000 records or more, and a slow model that's
-compared on over 50,000 random logs, some with commits, crowded batches or producers that wait, and
-some with records changed or dropped. Each refusal of one is checked to say something true.
-That an allowance isn't negative is checked at run time, when the `Promises` are made.
+The tests have examples at each boundary, and compare the audit with a slow model in tests/model/ on
+over 50,000 random logs. That an allowance isn't negative is checked at run time, when the
+`Promises` are made.
+
+To check all of this yourself, run these in this folder. They take a few minutes.
+
+```sh
+stet prove --thorough
+stet test --thorough --scripts
+```
