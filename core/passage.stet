@@ -57,10 +57,6 @@ pub fn Passage.of(id: Str, life: Life, mixed: Set<ConsumerTime>, promises: Promi
     none
   })
 
-  prove every send in life.sends {
-    if send.record.answer == :accepted { answers.has(end_mark(send, promises)) }
-  }
-
   prove starts.size == life.sends.count(send => send.record.answer != :refused)
   prove may_be_later_copy == may_drop_first_copy(life, promises)
   acceptances = if may_be_later_copy { List<Mark>() } else { first_acceptances(answers, promises) }

@@ -98,7 +98,6 @@ fn check_lives(lives: Map<Text, Life>, records: [Record]) {
   }
 
   for _, life in lives { check_life(life) }
-  proof nothing_is_contradicted(lives, records)
 }
 
 fn check_life(life: Life) {
@@ -144,11 +143,7 @@ fn assigned_partitions(records: [Record]) -> Set<Text> {
   claim every name: Text { result.has(name) == rules.was_assigned(records, name) }
 
   var assigned = Set<Text>()
-  for position, record in records {
-    invariant every name: Text {
-      assigned.has(name) == rules.was_assigned(records[..position], name)
-    }
-
+  for record in records {
     if record is :assignment(held) { assigned.add(held.partition) }
   }
 

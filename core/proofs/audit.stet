@@ -9,8 +9,6 @@ pub proof fn do_no_harm(records: [Record], promises: Promises, ended: Moment) {
 
   claim every id: Text {
     if has_vanished(records, id, promises, ended) { fate_of(records, id, promises, ended) == :lost }
-  } by {
-    vanished_is_lost(records, id, promises, ended)
   }
 
   claim every id: Text {

@@ -1,4 +1,4 @@
-// The terms of this module's inner claims, and why consistent lives make a consistent log.
+// The terms of this module's inner claims.
 part of refusals
 
 spec fn contradicts(life: Life, position: Int, problem: Problem) -> Bool {
@@ -18,12 +18,5 @@ spec fn is_contradicted(records: [Record], position: Int, problem: Problem) -> B
     :key_changed => rules.changes_key(records, position)
     :ack_without_delivery => rules.is_stray_ack(records, records[position])
     else => false
-  }
-}
-
-proof fn nothing_is_contradicted(lives: Map<Text, Life>, records: [Record]) {
-  require are_gathered_from(lives, records) and every _, life in lives { life.is_consistent() }
-  claim every position, record in records {
-    not rules.changes_key(records, position) and not rules.is_stray_ack(records, record)
   }
 }

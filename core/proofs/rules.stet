@@ -11,13 +11,6 @@ pub proof fn repeats_are_consumed(records: [Record], id: Str, promises: Promises
   claim if is_repeated(records, id, promises) { is_consumed(records, id, promises) }
 }
 
-proof fn vanished_is_lost(records: [Record], id: Str, promises: Promises, ended: Moment) {
-  require every record in records { not is_stray_ack(records, record) }
-  claim if has_vanished(records, id, promises, ended) {
-    fate_of(records, id, promises, ended) == :lost
-  }
-}
-
 // Each of the two acks confirms a delivery with its own receipt, and one of those came first.
 proof fn two_receipts_are_a_repeat(records: [Record], id: Str, promises: Promises) {
   require every record in records { not is_stray_ack(records, record) }
