@@ -129,25 +129,35 @@ fn check_partitions(records: [Record]) {
     }
   }
 
-  assigned = assigned_partitions(records)
+  // The first delivery from each partition stands for the rest, so one pass over the list is
+  // enough.
+  var assigned = Set<Text>(), first_from = Map<Text?, Int>()
   for position, record in records {
-    :delivery(delivery) = record else continue
-    name = delivery.partition else fail BadRecord { position, problem: :no_partition }
+    invariant every name: Text {
+      assigned.has(name) == rules.was_assigned(records[..position], name)
+    }
+
+    invariant every partition, first in first_from {
+      records.get(first) is some(:delivery(delivery)) and delivery.partition == partition
+    }
+
+    invariant every earlier in 0..position {
+      if records[earlier] is :delivery(delivery) { first_from.has(delivery.partition) }
+    }
+
+    if record is :assignment(held) { assigned.add(held.partition) }
+    if record is :delivery(delivery) and not first_from.has(delivery.partition) {
+      first_from[delivery.partition] = position
+    }
+  }
+
+  // These are in the order of the list, so the first bad delivery is the one that's named.
+  for partition, position in first_from {
+    name = partition else fail BadRecord { position, problem: :no_partition }
     if not assigned.has(name) {
       fail BadRecord { position, problem: :partition_never_assigned }
     }
   }
-}
-
-fn assigned_partitions(records: [Record]) -> Set<Text> {
-  claim every name: Text { result.has(name) == rules.was_assigned(records, name) }
-
-  var assigned = Set<Text>()
-  for record in records {
-    if record is :assignment(held) { assigned.add(held.partition) }
-  }
-
-  assigned
 }
 
 fn check_end(records: [Record], ended: Moment) {
