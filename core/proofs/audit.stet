@@ -39,6 +39,7 @@ pub proof fn do_no_harm(records: [Record], promises: Promises, ended: Moment) {
         and not may_be_received_in_order(records, first, second)
     }
   } by {
+    // One lemma is for the producer, and the other for the consumer.
     overtaken_was_sent_first(records, first, second, promises)
     overtaken_arrived_last(records, first, second, promises)
   }
